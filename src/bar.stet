@@ -1,0 +1,71 @@
+// One bar of the whole orchestra's music.
+import bytes { Bytes }
+import ./pitch { ConcertPitch, Key }
+import ./rhythm { Length, Meter, Tempo }
+
+pub type BarNumber = u32
+pub type Mark = Text where not it.is_empty() and is_printable(it) and not it.has(' ')
+
+// A note, a chord, or a rest if there are no pitches.
+pub data Event { length: Length, pitches: List<ConcertPitch> }
+pub type Voice = List<Event>
+
+// What one player has in one bar. `instrument` is an index into the score's instruments.
+pub data Staff { instrument: Size, voices: List<Voice> }
+
+pub data Signature { meter: Meter, key: Key, tempo: Tempo }
+
+// A bar holds everything that's in force during it, and not just what changes there. So it means
+// the same whichever bar comes before it, and a cut can't lose a change. A change is written out
+// wherever a bar differs from the one before.
+pub type Bar {
+  pub readonly number: BarNumber,
+  pub readonly mark: Mark?,
+  pub readonly signature: Signature,
+  pub readonly staves: List<Staff>,  // one for each of the score's players
+}
+  // Every voice fills its bar exactly.
+  claim every staff in @staves {
+    every voice in staff.voices {
+      voice.sum(event => event.length.ticks()) == @signature.meter.ticks()
+    }
+  }
+
+pub Bar is Bytes
+
+// A voice that's too long or too short. `ticks` is its length.
+pub data Misfit { player: Size, voice: Size, ticks: Int }
+
+pub fn Bar.new(
+  number: BarNumber,
+  take mark: Mark?,
+  signature: Signature,
+  take staves: List<Staff>,
+) -> Bar {
+  for player, staff in staves {
+    for voice, events in staff.voices {
+      ticks = events.sum(event => event.length.ticks())
+      if ticks != signature.meter.ticks() { fail Misfit { player, voice, ticks } }
+    }
+  }
+
+  Bar { number, mark, signature, staves }
+}
+
+pub fn Event.is_rest(self) -> Bool { @pitches.is_empty() }
+
+pub fn Staff.is_silent(self) -> Bool {
+  claim result == every voice in @voices {
+    every event in voice { event.pitches.size == 0 }
+  }
+
+  @voices.all(voice => voice.all(event => event.is_rest()))
+}
+
+pub fn is_printable(text: Str) -> Bool {
+  for char in text.chars {
+    if char.is_unsafe_to_print() { return false }
+  }
+
+  true
+}

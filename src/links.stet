@@ -1,0 +1,57 @@
+// Ties and slurs, which are stored apart from the bars and point at their notes.
+import ./bar { Bar, Event }
+import ./pitch { ConcertPitch }
+
+// Where an event is. Each field is an index, so `bar` is a bar's position and not its number.
+pub data Spot { bar: Size, player: Size, voice: Size, event: Size }
+
+// One pitch of the note or chord at a spot.
+pub data Head { spot: Spot, pitch: Size }
+
+pub data Tie { start: Head, end: Head }
+pub data Slur { start: Spot, end: Spot }
+
+pub fn event_at(bars: [Bar], spot: Spot) -> read Event? {
+  staff = try (try bars.get(spot.bar)).staves.get(spot.player)
+  (try staff.voices.get(spot.voice)).get(spot.event)
+}
+
+pub fn pitch_at(bars: [Bar], head: Head) -> ConcertPitch? {
+  (try event_at(bars, head.spot)).pitches.get(head.pitch)
+}
+
+pub fn is_note_at(bars: [Bar], spot: Spot) -> Bool {
+  event_at(bars, spot) is some(event) and not event.is_rest()
+}
+
+// Returns where the same voice goes on after `spot`, whether or not anything is there.
+pub fn Spot.next(self, bars: [Bar]) -> Spot {
+  require event_at(bars, self) is not none
+
+  if @event + 1 < bars[@bar].staves[@player].voices[@voice].size {
+    Spot { ..self, event: @event + 1 }
+  } else {
+    Spot { ..self, bar: @bar + 1, event: 0 }
+  }
+}
+
+// A tie holds one sound into the very next event of its voice, on the same instrument. The two
+// ends may be spelled differently, as across a change of key.
+pub fn Tie.fits(self, bars: [Bar]) -> Bool {
+  first = pitch_at(bars, @start) else return false
+  second = pitch_at(bars, @end) else return false
+  first.semitones() == second.semitones()
+    and @end.spot == @start.spot.next(bars)
+    and instrument_at(bars, @start.spot) == instrument_at(bars, @end.spot)
+}
+
+fn instrument_at(bars: [Bar], spot: Spot) -> Size { bars[spot.bar].staves[spot.player].instrument }
+
+// A slur runs from a note to a later note of the same voice.
+pub fn Slur.fits(self, bars: [Bar]) -> Bool {
+  is_note_at(bars, @start)
+    and is_note_at(bars, @end)
+    and @start.player == @end.player
+    and @start.voice == @end.voice
+    and (@start.bar < @end.bar or (@start.bar == @end.bar and @start.event < @end.event))
+}

@@ -1,0 +1,242 @@
+// Reads a score from the text notation that README.md describes.
+import ./bar { Bar, BarNumber, Event, Mark, Signature, Staff }
+import ./links { Head, Slur, Spot, Tie }
+import ./pitch
+import ./rhythm
+import ./score { Header, Instrument, Name, Score, Title }
+
+pub data Mistake { line: Size, message: Text }
+
+type Line { number: Size, text: Str, words: List<Str> }
+
+fn Line.mistake(self, take message: Text) -> Mistake { Mistake { line: @number, message } }
+
+// The ends of links that have begun, each with its line for error messages.
+type Pending {
+  tie_starts: List<(Head, Size)> = [],
+  slur_starts: Map<(Size, Size), List<(Spot, Size)>> = Map(),  // by player and voice
+}
+
+type Reader {
+  header: Header,
+  in_hand: List<Size>,  // each player's instrument
+  bars: List<Bar> = [],
+  slurs: List<Slur> = [],
+  pending: Pending = Pending {},
+}
+
+pub fn read_score(text: Str) -> Score {
+  lines = significant_lines(text)
+  bar_starts = List.filled_by(lines.size, at => at).filter(at => lines[at].words[0] == "bar")
+  first = bar_starts.first()
+    else fail Mistake { line: lines.last()?.number else 1, message: "the score has no bars" }
+
+  var reader = read_header(lines[0], lines[min(1, first)..first])
+  for at, start in bar_starts {
+    reader.read_bar(lines[start], lines[start + 1..(bar_starts.get(at + 1) else lines.size)])
+  }
+
+  ties = reader.pending.tie_starts.map(((start, line)) => tie_from(reader.bars, start, line))
+  for _, starts in reader.pending.slur_starts {
+    if starts.first() is some((_, line)) { fail Mistake { line, message: "a slur never ends" } }
+  }
+
+  Reader { header, bars, slurs, .. } = take reader
+  Score.checked(header, bars, ties, slurs) else panic("each rule was checked on its own line")
+}
+
+fn significant_lines(text: Str) -> List<Line> {
+  var lines = List<Line>()
+  for at, line in text.lines() {
+    trimmed = line.trim()
+    if trimmed.is_empty() or trimmed.starts_with("#") { continue }
+    lines.push(Line { number: at + 1, text: trimmed, words: trimmed.words().list() })
+  }
+
+  lines
+}
+
+fn read_header(first: Line, rest: [Line]) -> Reader {
+  ["title", _, ..] = first.words else fail first.mistake("expected a title, as in: title Overture")
+  title = Title.of(first.text.trim_prefix("title").trim())
+    else fail first.mistake("the title has a control character")
+  var header = Header { title, instruments: [], players: [] }, in_hand = List<Size>()
+  for line in rest {
+    match line.words {
+      ["instrument", name, "sounds", sounds, "needs", seconds] => {
+        if header.instruments.any(other => other.name == name) {
+          fail line.mistake("there's already an instrument named {name}")
+        }
+
+        header.instruments.push(read_instrument(line, name, sounds, seconds))
+      }
+      ["player", name, "on", instrument] => {
+        if header.players.any(other => other == name) {
+          fail line.mistake("there's already a player named {name}")
+        }
+
+        header.players.push(read_name(line, name))
+        in_hand.push(find_instrument(header, line, instrument))
+      }
+      else => fail line.mistake(
+        "expected `instrument NAME sounds PITCH needs 5s`, `player NAME on INSTRUMENT` or a bar"
+      )
+    }
+  }
+
+  Reader { header, in_hand }
+}
+
+fn read_instrument(line: Line, name: Str, sounds: Str, seconds: Str) -> Instrument {
+  Instrument {
+    name: read_name(line, name),
+    sounds: read_pitch(line, sounds),
+    seconds_to_switch: parse_seconds(seconds)
+      else fail line.mistake("{seconds} isn't a time like 5s"),
+  }
+}
+
+fn parse_seconds(text: Str) -> u16? { u16.of(try (try text.strip_suffix("s")).parse_digits(10)) }
+
+fn read_name(line: Line, word: Str) -> Name {
+  Name.of(word) else fail line.mistake("{word} isn't a name: use a to z, digits and hyphens")
+}
+
+fn read_pitch(line: Line, word: Str) -> pitch.ConcertPitch {
+  pitch.parse_pitch(word) else fail line.mistake("{word} isn't a pitch like F#4")
+}
+
+fn find_instrument(header: Header, line: Line, name: Str) -> Size {
+  header.instruments.find_where(instrument => instrument.name == name)
+    else fail line.mistake("there's no instrument named {name}")
+}
+
+fn find_player(header: Header, line: Line, name: Str) -> Size {
+  header.players.find_where(player => player == name)
+    else fail line.mistake("there's no player named {name}")
+}
+
+fn Reader.read_bar(edit self, heading: Line, body: [Line]) {
+  (number, mark, signature) = read_heading(heading, @bars.last())
+  var staves = @in_hand.map(instrument => Staff { instrument, voices: [] })
+  var voice_lines = Map<(Size, Size), Size>()
+  for line in body {
+    if line.words is ["switch", name, "to", instrument] {
+      player = find_player(@header, line, name)
+      if not staves[player].voices.is_empty() {
+        fail line.mistake("a switch has to come before the player's notes in its bar")
+      }
+
+      @in_hand[player] = find_instrument(@header, line, instrument)
+      staves[player].instrument = @in_hand[player]
+      continue
+    }
+
+    name = line.words[0].strip_suffix(":")
+      else fail line.mistake("expected `PLAYER: NOTES`, `switch PLAYER to INSTRUMENT` or a bar")
+    player = find_player(@header, line, name)
+    voice = staves[player].voices.size
+    voice_lines[(player, voice)] = line.number
+    var events = List<Event>()
+    for event, word in line.words[1..] {
+      events.push(@read_event(line, word, Spot { bar: @bars.size, player, voice, event }))
+    }
+
+    staves[player].voices.push(events)
+  }
+
+  bar = Bar.new(number, mark, signature, staves) catch misfit {
+    line = voice_lines.get((misfit.player, misfit.voice)) else panic("every voice has a line")
+    length = rhythm.fraction_text(misfit.ticks)
+    fail Mistake {
+      line,
+      message: "the voice lasts {length}, but the bar is {signature.meter.text()}",
+    }
+  }
+
+  @bars.push(bar)
+}
+
+fn read_heading(line: Line, previous: (read Bar)?) -> (BarNumber, Mark?, Signature) {
+  number =
+    parse_bar_number(line.words.get(1) else "") else fail line.mistake("expected a bar number")
+  if previous is some(bar) and number <= bar.number {
+    fail line.mistake("bar {number} can't come after bar {bar.number}")
+  }
+
+  var mark: Mark? = none
+  var meter = previous?.signature.meter
+  var key = previous?.signature.key
+  var tempo = previous?.signature.tempo
+  var seen = Set<Str>()
+  for pair in line.words[2..].chunks(2) {
+    if seen.has(pair[0]) { fail line.mistake("{pair[0]} is given twice") }
+    seen.add(pair[0])
+    match pair {
+      ["mark", word] =>
+        mark = Mark.of(word) else fail line.mistake("the mark has a control character")
+      ["meter", word] =>
+        meter = rhythm.parse_meter(word) else fail line.mistake("{word} isn't a meter like 6/8")
+      ["key", word] =>
+        key = pitch.parse_key(word) else fail line.mistake("{word} isn't a key like 2#, 3b or 0")
+      ["tempo", word] =>
+        tempo = rhythm.parse_tempo(word) else fail line.mistake("{word} isn't a tempo like 4=120")
+      else => fail line.mistake("expected mark, meter, key or tempo, each with a value")
+    }
+  }
+
+  match (meter, key, tempo) {
+    (some(m), some(k), some(t)) => (number, mark, Signature { meter: m, key: k, tempo: t })
+    else => fail line.mistake("the first bar needs a meter, a key and a tempo")
+  }
+}
+
+pub fn parse_bar_number(text: Str) -> BarNumber? { BarNumber.of(try text.parse_digits(10)) }
+
+// Reads a word such as 4:r, 8.:F#5( or 2:C4~+E4.
+fn Reader.read_event(edit self, line: Line, word: Str, spot: Spot) -> Event {
+  (length_text, some(rest)) = word.cut(':') else fail line.mistake("{word} isn't a note like 4:C5")
+  length = rhythm.parse_length(length_text)
+    else fail line.mistake("{length_text} isn't a length like 4 or 8.")
+  without_starts = rest.trim_end_chars("(")
+  chord = without_starts.trim_end_chars(")")
+  if chord == "r" {
+    if chord != rest { fail line.mistake("a slur can't start or end on a rest") }
+    return Event { length, pitches: [] }
+  }
+
+  for _ in chord.size..without_starts.size { @end_slur(line, spot) }
+  for _ in without_starts.size..rest.size {
+    @pending.slur_starts.get_or_insert((spot.player, spot.voice), []).push((spot, line.number))
+  }
+
+  var pitches = List<pitch.ConcertPitch>()
+  for head in chord.split('+') {
+    if head.ends_with("~") {
+      @pending.tie_starts.push((Head { spot, pitch: pitches.size }, line.number))
+    }
+
+    pitches.push(read_pitch(line, head.trim_suffix("~")))
+  }
+
+  Event { length, pitches }
+}
+
+fn Reader.end_slur(edit self, line: Line, end: Spot) {
+  (start, _) = @pending.slur_starts.get_or_insert((end.player, end.voice), []).pop()
+    else fail line.mistake("a slur ends, but none has begun")
+  @slurs.push(Slur { start, end })
+}
+
+fn tie_from(bars: [Bar], start: Head, line: Size) -> Tie {
+  spot = start.spot.next(bars)
+  for pitch_index in 0..(links.event_at(bars, spot)?.pitches.size else 0) {
+    tie = Tie { start, end: Head { spot, pitch: pitch_index } }
+    if tie.fits(bars) { return tie }
+  }
+
+  fail Mistake {
+    line,
+    message: "a tie needs the same pitch next, in its voice and on its instrument",
+  }
+}

@@ -1,0 +1,88 @@
+const header = """
+  title Test
+  instrument flute sounds C4 needs 3s
+  instrument clarinet sounds Bb3 needs 5s
+  player reed on flute
+
+  """
+
+const first_bar = "bar 1 meter 2/4 key 0 tempo 4=60\n"
+
+fn mistake_in(text: Str) -> Text {
+  _ = read_score(text) catch mistake { return "{mistake.line}: {mistake.message}" }
+  "none"
+}
+
+fn mistake_in_header(lines: Str) -> Text { mistake_in("{header}{lines}\n{first_bar}") }
+
+fn mistake_in_music(lines: Str) -> Text { mistake_in("{header}{first_bar}{lines}") }
+
+test "signatures and instruments stay in force, and links point at their notes" {
+  music = """
+    reed: 4:C5( 4:E4+G4~
+    # A comment.
+    bar 2 mark A key 2#
+    reed: 2:G4)
+    bar 5
+    switch reed to clarinet
+    bar 6
+    """
+  read = read_score("{header}{first_bar}{music}")
+  expect read.bars.map(each => each.number) == [1, 2, 5, 6]
+  expect read.bars.map(each => each.mark) == [none, "A", none, none]
+  expect read.bars.map(each => each.signature.key) == [0, 2, 2, 2]
+  expect read.bars.map(each => each.staves[0].instrument) == [0, 0, 1, 1]
+
+  start = Spot { bar: 0, player: 0, voice: 0, event: 0 }
+  end = Spot { ..start, bar: 1 }
+  expect read.slurs == [Slur { start, end }]
+  expect read.ties == [
+    Tie {
+      start: Head { spot: Spot { ..start, event: 1 }, pitch: 1 },
+      end: Head { spot: end, pitch: 0 },
+    },
+  ]
+}
+
+test mistake_in {
+  ""                               => "1: the score has no bars"
+  "bar 1"                          => "1: expected a title, as in: title Overture"
+  "title \u{1b}\nbar 1"            => "1: the title has a control character"
+  "title T\nbar 1 meter 4/4 key 0" => "2: the first bar needs a meter, a key and a tempo"
+}
+
+test mistake_in_header {
+  "player reed on flute"                => "5: there's already a player named reed"
+  "player ../x on flute"                => "5: ../x isn't a name: use a to z, digits and hyphens"
+  "player brass on tuba"                => "5: there's no instrument named tuba"
+  "instrument flute sounds C4 needs 1s" => "5: there's already an instrument named flute"
+  "instrument horn sounds F needs 1s"   => "5: F isn't a pitch like F#4"
+  "instrument horn sounds F3 needs 1"   => "5: 1 isn't a time like 5s"
+  "reed: 2:r"                           => "5: expected `instrument NAME sounds PITCH needs 5s`, `player NAME on INSTRUMENT` or a bar"
+}
+
+const bad_tie = "6: a tie needs the same pitch next, in its voice and on its instrument"
+
+test mistake_in_music {
+  "reed: 2:r\nreed: 4.:C4"              => "7: the voice lasts 3/8, but the bar is 2/4"
+  "reed:"                               => "6: the voice lasts 0/1, but the bar is 2/4"
+  "horn: 2:r"                           => "6: there's no player named horn"
+  "reed 2:r"                            => "6: expected `PLAYER: NOTES`, `switch PLAYER to INSTRUMENT` or a bar"
+  "reed: C4"                            => "6: C4 isn't a note like 4:C5"
+  "reed: 17:C4"                         => "6: 17 isn't a length like 4 or 8."
+  "reed: 4:C4~ 4:D4"                    => bad_tie
+  "reed: 2:C4~"                         => bad_tie
+  "reed: 2:C4~\nbar 2\nswitch reed to clarinet\nreed: 2:C4" => bad_tie
+  "reed: 2:C4("                         => "6: a slur never ends"
+  "reed: 2:C4)("                        => "6: a slur ends, but none has begun"
+  "reed: 4:C4( 4:r)"                    => "6: a slur can't start or end on a rest"
+  "reed: 2:C4\nswitch reed to clarinet" => "7: a switch has to come before the player's notes in its bar"
+  "bar"                                 => "6: expected a bar number"
+  "bar 1"                               => "6: bar 1 can't come after bar 1"
+  "bar 2 key 0 key 1#"                  => "6: key is given twice"
+  "bar 2 key"                           => "6: expected mark, meter, key or tempo, each with a value"
+  "bar 2 key D"                         => "6: D isn't a key like 2#, 3b or 0"
+  "bar 2 meter 4/5"                     => "6: 4/5 isn't a meter like 6/8"
+  "bar 2 tempo 90"                      => "6: 90 isn't a tempo like 4=120"
+  "bar 2 mark \u{7}"                    => "6: the mark has a control character"
+}

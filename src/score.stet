@@ -47,6 +47,11 @@ pub fn Score.checked(
   if is_valid { Score { header, bars, ties, slurs } } else { none }
 }
 
+// Returns what a player has in hand in the bar at position `at`.
+pub fn Score.instrument(self, at: Size, player: Size) -> read Instrument {
+  @header.instruments[@bars[at].staves[player].instrument]
+}
+
 fn Header.has_distinct_names(self) -> Bool {
   Set.of(@players).size == @players.size
     and Set.of(@instruments.map(instrument => instrument.name)).size == @instruments.size

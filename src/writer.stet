@@ -1,0 +1,91 @@
+// Writes music in the text notation that the reader takes.
+import ./bar { Bar, Signature, Voice }
+import ./links { Head, Spot }
+import ./pitch { ConcertPitch, Pitch }
+import ./score { Score }
+
+// A score's ties and slurs, looked up by note.
+pub type LinkIndex { tie_starts: Set<Head>, slur_starts: Map<Spot, Int>, slur_ends: Map<Spot, Int> }
+
+pub fn LinkIndex.new(score: Score) -> LinkIndex {
+  var slur_starts = Map<Spot, Int>(), slur_ends = Map<Spot, Int>()
+  for slur in score.slurs {
+    slur_starts.increment(slur.start)
+    slur_ends.increment(slur.end)
+  }
+
+  LinkIndex { tie_starts: Set.of(score.ties.map(tie => tie.start)), slur_starts, slur_ends }
+}
+
+// `start` is where the voice's first event is, and `shown` gives the pitch to write for each note.
+pub fn voice_text(
+  voice: Voice,
+  start: Spot,
+  index: LinkIndex,
+  shown: fn(ConcertPitch) -> Pitch,
+) -> Text {
+  var text = ""
+  for at, event in voice {
+    spot = Spot { ..start, event: at }
+    if at > 0 { text.add(" ") }
+    text.add("{event.length.text()}:")
+    if event.is_rest() { text.add("r") }
+    for head, concert in event.pitches {
+      if head > 0 { text.add("+") }
+      text.add(shown(concert).text())
+      if index.tie_starts.has(Head { spot, pitch: head }) { text.add("~") }
+    }
+
+    text.add(")".repeat(index.slur_ends.get(spot) else 0))
+    text.add("(".repeat(index.slur_starts.get(spot) else 0))
+  }
+
+  text
+}
+
+// Lists what has to be stated to get from `before` to `now`, such as "key 2#".
+pub fn signature_changes(before: Signature?, now: Signature) -> List<Text> {
+  var changes = List<Text>()
+  if before?.meter != now.meter { changes.push("meter {now.meter.text()}") }
+  if before?.key != now.key { changes.push("key {pitch.key_text(now.key)}") }
+  if before?.tempo != now.tempo { changes.push("tempo {now.tempo.text()}") }
+  changes
+}
+
+// Writes the whole score at concert pitch.
+pub fn score_text(score: Score) -> Text {
+  header = score.header
+  var text = "title {header.title}\n"
+  for each in header.instruments {
+    text.add("instrument {each.name} sounds {each.sounds.text()} needs {each.seconds_to_switch}s\n")
+  }
+
+  for player, name in header.players {
+    text.add("player {name} on {score.instrument(0, player).name}\n")
+  }
+
+  index = LinkIndex(score)
+  for at, bar in score.bars {
+    previous = score.bars.get(at - 1)
+    text.add("\n{heading(previous?.signature, bar)}\n")
+    for player, staff in bar.staves {
+      name = header.players[player]
+      if previous is some(before) and before.staves[player].instrument != staff.instrument {
+        text.add("  switch {name} to {score.instrument(at, player).name}\n")
+      }
+
+      for voice, events in staff.voices {
+        start = Spot { bar: at, player, voice, event: 0 }
+        text.add("  {name}: {voice_text(events, start, index, concert => concert)}\n")
+      }
+    }
+  }
+
+  text
+}
+
+fn heading(before: Signature?, bar: Bar) -> Text {
+  var words: List<Text> = ["bar {bar.number}"]
+  if bar.mark is some(mark) { words.push("mark {mark}") }
+  (words + signature_changes(before, bar.signature)).join(" ")
+}

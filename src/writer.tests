@@ -1,0 +1,23 @@
+import ./samples { Sketch, lantern_text, score_of, sketched }
+
+test "the example is written as it was typed" {
+  expect score_text(score_of(lantern_text())) == lantern_text()
+}
+
+test "slurs may nest, or share a note" {
+  text = """
+    title Slurs
+    instrument flute sounds C4 needs 3s
+    player reed on flute
+
+    bar 0 meter 4/4 key 0 tempo 4.=60
+      reed: 4:C4(( 4:D4)( 4:E4 4:F4))
+
+    """
+  expect score_text(score_of(text)) == text
+}
+
+test "a score reads back as it's written" (sketch: Sketch) {
+  original = sketched(sketch)
+  expect score_of(score_text(original)) == original
+}

@@ -1,0 +1,36 @@
+import bytes { Bytes }
+import ./bar { Signature, Staff }
+import ./links { Slur, Tie }
+import ./samples { Sketch, lantern_text, score_of, sketched }
+import ./score { Header }
+
+test "a score reads back from its file" (sketch: Sketch) { expect reads_back(sketched(sketch)) }
+
+test "a file with a byte changed or its end missing is refused" (position: u16, new_byte: u8?) {
+  var file = encode(score_of(lantern_text()))
+  at = Int(position) % file.size
+  if new_byte == file[at] { return }
+  if new_byte is some(byte) { file[at] = byte } else { file.truncate(at) }
+  if at < 4 { expect decode(file) fails :not_a_score } else { expect decode(file) fails :damaged }
+}
+
+// These have the fields of Bar and Score but none of their claims, as another program's might.
+data LooseBar { number: u32, mark: Text?, signature: Signature, staves: List<Staff> }
+data LooseScore { header: Header, bars: List<LooseBar>, ties: List<Tie>, slurs: List<Slur> }
+LooseScore is Bytes
+
+fn forged(change: fn(edit LooseScore)) -> List<u8> {
+  var loose = bytes.try_decode<LooseScore>(bytes.encode(score_of(lantern_text())))
+    else panic("the two types have the same fields")
+  change(edit loose)
+  framed(bytes.encode(loose))
+}
+
+test "a file with a good checksum is refused if its music is wrong" {
+  expect decode(forged((edit _loose) => {})) == score_of(lantern_text())
+  expect decode(forged((edit loose) => loose.bars[0].signature.meter.beats = 5)) fails :invalid
+  expect decode(forged((edit loose) => loose.bars[1].number = 1)) fails :invalid
+  expect decode(forged((edit loose) => loose.ties[0].end.pitch = 1)) fails :invalid
+  expect decode(forged((edit loose) => loose.slurs[0].end.bar = 99)) fails :invalid
+  expect decode(forged((edit loose) => loose.header.players[0] = "horn")) fails :invalid
+}

@@ -45,6 +45,20 @@ pub fn Tie.fits(self, bars: [Bar]) -> Bool {
     and instrument_at(bars, @start.spot) == instrument_at(bars, @end.spot)
 }
 
+// Returns the tie from `start` to the next event of its voice, if they can be tied.
+pub fn tie_from(bars: [Bar], start: Head) -> Tie? {
+  require pitch_at(bars, start) is not none
+  claim if result is some(tie) { tie.start == start and tie.fits(bars) }
+
+  spot = start.spot.next(bars)
+  for pitch in 0..(try event_at(bars, spot)).pitches.size {
+    tie = Tie { start, end: Head { spot, pitch } }
+    if tie.fits(bars) { return tie }
+  }
+
+  none
+}
+
 fn instrument_at(bars: [Bar], spot: Spot) -> Size { bars[spot.bar].staves[spot.player].instrument }
 
 // A slur runs from a note to a later note of the same voice.
@@ -53,5 +67,9 @@ pub fn Slur.fits(self, bars: [Bar]) -> Bool {
     and is_note_at(bars, @end)
     and @start.player == @end.player
     and @start.voice == @end.voice
-    and (@start.bar < @end.bar or (@start.bar == @end.bar and @start.event < @end.event))
+    and @start.is_before(@end)
+}
+
+pub fn Spot.is_before(self, other: Spot) -> Bool {
+  @bar < other.bar or (@bar == other.bar and @event < other.event)
 }

@@ -36,7 +36,13 @@ pub fn read_score(text: Str) -> Score {
     reader.read_bar(lines[start], lines[start + 1..(bar_starts.get(at + 1) else lines.size)])
   }
 
-  ties = reader.pending.tie_starts.map(((start, line)) => tie_from(reader.bars, start, line))
+  ties = reader.pending.tie_starts.map(((start, line)) => {
+    links.tie_from(reader.bars, start) else fail Mistake {
+      line,
+      message: "a tie needs the same pitch next, in its voice and on its instrument",
+    }
+  })
+
   for _, starts in reader.pending.slur_starts {
     if starts.first() is some((_, line)) { fail Mistake { line, message: "a slur never ends" } }
   }
@@ -226,17 +232,4 @@ fn Reader.end_slur(edit self, line: Line, end: Spot) {
   (start, _) = @pending.slur_starts.get_or_insert((end.player, end.voice), []).pop()
     else fail line.mistake("a slur ends, but none has begun")
   @slurs.push(Slur { start, end })
-}
-
-fn tie_from(bars: [Bar], start: Head, line: Size) -> Tie {
-  spot = start.spot.next(bars)
-  for pitch_index in 0..(links.event_at(bars, spot)?.pitches.size else 0) {
-    tie = Tie { start, end: Head { spot, pitch: pitch_index } }
-    if tie.fits(bars) { return tie }
-  }
-
-  fail Mistake {
-    line,
-    message: "a tie needs the same pitch next, in its voice and on its instrument",
-  }
 }

@@ -31,20 +31,33 @@ pub type Score {
 
 pub Score is Bytes { is_saved = true }
 
-// Returns none if these would break one of Score's claims.
+pub fn is_valid(header: Header, bars: [Bar], ties: [Tie], slurs: [Slur]) -> Bool {
+  header.has_distinct_names()
+    and not bars.is_empty()
+    and (every at in 1..bars.size { bars[at - 1].number < bars[at].number })
+    and bars.all(bar => header.matches(bar))
+    and ties.all(tie => tie.fits(bars))
+    and slurs.all(slur => slur.fits(bars))
+}
+
+pub fn Score.new(
+  take header: Header,
+  take bars: List<Bar>,
+  take ties: List<Tie>,
+  take slurs: List<Slur>,
+) -> Score {
+  proved require is_valid(header, bars, ties, slurs)
+
+  Score { header, bars, ties, slurs }
+}
+
 pub fn Score.checked(
   take header: Header,
   take bars: List<Bar>,
   take ties: List<Tie>,
   take slurs: List<Slur>,
 ) -> Score? {
-  is_valid = header.has_distinct_names()
-    and not bars.is_empty()
-    and (every at in 1..bars.size { bars[at - 1].number < bars[at].number })
-    and bars.all(bar => header.matches(bar))
-    and ties.all(tie => tie.fits(bars))
-    and slurs.all(slur => slur.fits(bars))
-  if is_valid { Score { header, bars, ties, slurs } } else { none }
+  if is_valid(header, bars, ties, slurs) { Score(header, bars, ties, slurs) } else { none }
 }
 
 // Returns what a player has in hand in the bar at position `at`.

@@ -1,0 +1,193 @@
+// Takes bars out of a score, and repairs the ties and slurs that led into or out of them.
+import ./bar { Bar, BarNumber }
+import ./links { Head, Slur, Spot, Tie }
+import ./score { Score }
+
+// The bars with these numbers and all those between.
+pub data Passage { first: BarNumber, last: BarNumber } where first <= last
+
+pub type CutError = no_such_bar(BarNumber) | nothing_left
+
+pub table Mend    | text: Str {
+  tie_joined      | "tie is joined across the cut"
+  tie_out_dropped | "tie into the cut is dropped"
+  tie_in_dropped  | "tie out of the cut is dropped, so the note starts afresh"
+  slur_shortened  | "slur is shortened"
+  slur_dropped    | "slur is dropped, since only one of its notes is left"
+}
+
+// `spot` is a note of the new score.
+pub data Repair { spot: Spot, mend: Mend }
+pub data Outcome { score: Score, repairs: List<Repair> }
+
+pub fn is_cut(passages: [Passage], number: BarNumber) -> Bool {
+  passages.any(passage => passage.first <= number <= passage.last)
+}
+
+pub fn cut(score: Score, passages: [Passage]) -> Outcome {
+  // Just the named bars go, and nothing about the others changes.
+  claim if succeeds {
+    result.score.header == score.header
+      and result.score.bars == score.bars.filter(bar => {
+        passages.all(passage => bar.number < passage.first or bar.number > passage.last)
+      })
+  }
+
+  // A cut is only refused if it names a bar that isn't there, or would leave none.
+  claim succeeds
+    == (passages.all(passage => has_bar(score, passage.first) and has_bar(score, passage.last))
+      and score.bars.any(bar => not is_cut(passages, bar.number)))
+
+  for passage in passages {
+    if not has_bar(score, passage.first) { fail CutError.no_such_bar(passage.first) }
+    if not has_bar(score, passage.last) { fail CutError.no_such_bar(passage.last) }
+  }
+
+  left = survivors(score, passages)
+  if left.bars.is_empty() { fail CutError.nothing_left }
+
+  var repairs = List<Repair>()
+  ties = repaired_ties(score, left, edit repairs)
+  slurs = repaired_slurs(score, left, edit repairs)
+  Outcome { score: Score(score.header, take left.bars, ties, slurs), repairs }
+}
+
+fn has_bar(score: Score, number: BarNumber) -> Bool { score.bars.any(bar => bar.number == number) }
+
+// `kept_before[at]` is how many of the first `at` old bars survive. That's the new position of old
+// bar `at`, or of the next survivor if that one is cut.
+type Survivors { bars: List<Bar>, kept_before: List<Size> }
+
+fn Survivors.keeps(self, spot: Spot) -> Bool { @kept_before[spot.bar] < @kept_before[spot.bar + 1] }
+
+fn Survivors.moved(self, spot: Spot) -> Spot { Spot { ..spot, bar: @kept_before[spot.bar] } }
+
+fn Survivors.moved_head(self, head: Head) -> Head { Head { ..head, spot: @moved(head.spot) } }
+
+// What Survivors' comment says, for the first `done` old bars.
+spec fn lines_up(old_bars: [Bar], done: Int, bars: [Bar], kept_before: [Size]) -> Bool {
+  0 <= done <= old_bars.size
+    and kept_before.size == done + 1
+    and kept_before[done] == bars.size
+    and (every late in 0..done + 1 {
+      every early in 0..late { kept_before[early] <= kept_before[late] }
+    })
+    and every at in 0..done {
+      if kept_before[at] < kept_before[at + 1] {
+        kept_before[at + 1] == kept_before[at] + 1
+          and kept_before[at] < bars.size
+          and bars[kept_before[at]] == old_bars[at]
+      }
+    }
+}
+
+spec fn Survivors.are_from(self, score: Score) -> Bool {
+  lines_up(score.bars, score.bars.size, @bars, @kept_before)
+}
+
+fn survivors(score: Score, passages: [Passage]) -> Survivors {
+  claim result.are_from(score)
+  claim result.bars == score.bars.filter(bar => not is_cut(passages, bar.number))
+  claim every at in 1..result.bars.size { result.bars[at - 1].number < result.bars[at].number }
+
+  var bars = List<Bar>(), kept_before: List<Size> = [0]
+  for at, bar in score.bars {
+    invariant lines_up(score.bars, at, bars, kept_before)
+    invariant bars == score.bars[..at].filter(each => not is_cut(passages, each.number))
+    invariant every later in 1..bars.size { bars[later - 1].number < bars[later].number }
+    invariant if bars.last() is some(last) { at > 0 and last.number <= score.bars[at - 1].number }
+
+    if not is_cut(passages, bar.number) { bars.push(bar) }
+    kept_before.push(bars.size)
+  }
+
+  Survivors { bars, kept_before }
+}
+
+// A note that was tied into the cut is tied to the note after the cut, if that one was tied out of
+// it and has the same pitch. Any other tie that has lost an end is dropped.
+fn repaired_ties(score: Score, left: Survivors, edit repairs: List<Repair>) -> List<Tie> {
+  proved require left.are_from(score)
+  claim every tie in result { tie.fits(left.bars) }
+
+  var loose_ends = Set<Head>()
+  for tie in score.ties {
+    if not left.keeps(tie.start.spot) and left.keeps(tie.end.spot) {
+      loose_ends.add(left.moved_head(tie.end))
+    }
+  }
+
+  var ties = List<Tie>(), joined_ends = Set<Head>()
+  for tie in score.ties {
+    if not left.keeps(tie.start.spot) { continue }
+    start = left.moved_head(tie.start)
+    if left.keeps(tie.end.spot) {
+      ties.push(Tie { start, end: left.moved_head(tie.end) })
+    } else if links.tie_from(left.bars, start) is some(joined) and loose_ends.has(joined.end) {
+      ties.push(joined)
+      joined_ends.add(joined.end)
+      repairs.push(Repair { spot: start.spot, mend: :tie_joined })
+    } else {
+      repairs.push(Repair { spot: start.spot, mend: :tie_out_dropped })
+    }
+  }
+
+  for end in loose_ends.difference(joined_ends) {
+    repairs.push(Repair { spot: end.spot, mend: :tie_in_dropped })
+  }
+
+  ties
+}
+
+// A slur goes on covering those of its notes that survive, if there are at least two.
+fn repaired_slurs(score: Score, left: Survivors, edit repairs: List<Repair>) -> List<Slur> {
+  proved require left.are_from(score)
+  claim every slur in result { slur.fits(left.bars) }
+
+  var slurs = List<Slur>()
+  for slur in score.slurs {
+    if left.keeps(slur.start) and left.keeps(slur.end) {
+      slurs.push(Slur { start: left.moved(slur.start), end: left.moved(slur.end) })
+      continue
+    }
+
+    notes = surviving_notes(slur, left)
+    start = notes.first() else continue
+    end = notes[notes.size - 1]
+    if start.is_before(end) {
+      slurs.push(Slur { start, end })
+      repairs.push(Repair {
+        spot: if left.keeps(slur.start) { end } else { start },
+        mend: :slur_shortened,
+      })
+    } else {
+      repairs.push(Repair { spot: start, mend: :slur_dropped })
+    }
+  }
+
+  slurs
+}
+
+// Returns where the notes under an old slur are in the new score, in order.
+fn surviving_notes(slur: Slur, left: Survivors) -> List<Spot> {
+  claim every spot in result {
+    links.is_note_at(left.bars, spot)
+      and spot.player == slur.start.player
+      and spot.voice == slur.start.voice
+  }
+
+  start = left.moved(slur.start)
+  end = left.moved(slur.end)
+  var notes = List<Spot>()
+  for bar in start.bar..left.kept_before[slur.end.bar + 1] {
+    voice = left.bars[bar].staves[start.player].voices.get(start.voice) else continue
+    for event in 0..voice.size {
+      spot = Spot { ..start, bar, event }
+      is_outside = (left.keeps(slur.start) and spot.is_before(start))
+        or (left.keeps(slur.end) and end.is_before(spot))
+      if not is_outside and not voice[event].is_rest() { notes.push(spot) }
+    }
+  }
+
+  notes
+}

@@ -62,6 +62,8 @@ pub fn Staff.is_silent(self) -> Bool {
   @voices.all(voice => voice.all(event => event.is_rest()))
 }
 
+pub fn parse_bar_number(text: Str) -> BarNumber? { BarNumber.of(try text.parse_digits(10)) }
+
 pub fn is_printable(text: Str) -> Bool {
   for char in text.chars {
     if char.is_unsafe_to_print() { return false }

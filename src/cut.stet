@@ -1,10 +1,23 @@
 // Takes bars out of a score, and repairs the ties and slurs that led into or out of them.
-import ./bar { Bar, BarNumber }
+import ./bar { Bar, BarNumber, parse_bar_number }
 import ./links { Head, Slur, Spot, Tie }
 import ./score { Score }
 
 // The bars with these numbers and all those between.
 pub data Passage { first: BarNumber, last: BarNumber } where first <= last
+
+pub Passage is Shown, FromText {
+  misfit = "must be a bar number, or a range such as 17-32"
+
+  fn text(self) -> Text { "{@first}-{@last}" }
+
+  fn read(text: Str) -> Passage? {
+    (start, end) = text.cut('-')
+    first = try parse_bar_number(start)
+    last = try parse_bar_number(end else start)
+    if first <= last { Passage { first, last } } else { none }
+  }
+}
 
 pub type CutError = no_such_bar(BarNumber) | nothing_left
 

@@ -2,6 +2,8 @@
 import cli
 import io
 import system
+import ./cut { Passage }
+import ./cut_report { cut_report }
 import ./reader
 import ./score { Score }
 import ./score_file
@@ -9,15 +11,19 @@ import ./writer
 
 // Cuts bars from a musical score, and extracts the players' parts.
 type Command =
-  | pack(text: cli.File, Pack)  // make a binary score from text notation
-  | show(score: cli.File)       // print a binary score as text, at concert pitch
+  | pack(text: cli.File, Output)  // make a binary score from text notation
+  | show(score: cli.File)         // print a binary score as text, at concert pitch
+  // take out bars, such as 17-32, and save a new score
+  | cut(score: cli.File, bars: Passages, Output)
 
-data Pack {
+type Passages = List<Passage> where it.size > 0
+
+data Output {
   out: cli.File,  // the new score
 }
 
 Command is cli.Cli
-Pack is cli.Cli { out as "-o --out FILE" }
+Output is cli.Cli { out as "-o --out FILE" }
 
 // The score, or what was asked of it, is at fault.
 data Refused { message: Text }
@@ -38,10 +44,26 @@ fn pack(source: cli.File, out: Path) {
   save(score, out)
 }
 
+fn cut_bars(file: cli.File, passages: [Passage], out: Path) {
+  original = load(file)
+  outcome = cut.cut(original, passages) catch e {
+    fail Refused {
+      message: match e {
+        :no_such_bar(number) => "{file.text()} has no bar {number}"
+        :nothing_left => "that would cut every bar"
+      },
+    }
+  }
+
+  save(outcome.score, out)
+  io.write_stdout(cut_report(original, passages, outcome))
+}
+
 fn run(command: Command) {
   match command {
     :pack(source, options) => pack(source, options.out.path())
     :show(file) => io.with_stdout(add => add(writer.score_text(load(file))))
+    :cut(file, passages, options) => cut_bars(file, passages, options.out.path())
   }
 }
 

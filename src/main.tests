@@ -35,15 +35,56 @@ test "a wrong score exits with 1, and a wrong file or option with 2" with scenar
   })
 }
 
-test "pack doesn't overwrite a file" with scenarios {
+test "cut saves a score in which the lost changes are restated" with scenarios {
+  with_tool(() => {
+    result = run_command("cut show.pit 5-7 10 -o new.pit")
+    expect result.exit_code == 0 and result.stdout.starts_with("cut 4 of 12 bars\n")
+    expect run_command("show new.pit").stdout.ends_with("""
+      bar 4
+        horn: 2:r 2:D4~
+        keys: 2:G4+C5 2:A4+D5)
+
+      bar 8 meter 3/4 key 2#
+        switch reed to clarinet
+        reed: 4:D4( 4.:F#4 8:A4)
+        horn: 2:D4 4:r
+
+      bar 9
+        reed: 2.:B4
+
+      bar 11 mark C
+        reed: 2.:D5~
+
+      bar 12
+        reed: 2.:D5
+
+      """)
+  })
+}
+
+test "a cut that makes no sense saves nothing" with scenarios {
+  with_tool(() => {
+    expect run_command("cut show.pit 5-13 -o x") == failed(1, "show.pit has no bar 13")
+    expect run_command("cut show.pit 1-12 -o x") == failed(1, "that would cut every bar")
+    expect run_command(
+      "cut show.pit {each("", "7-5", "B", "5-", "1-2-3", "4294967296")} -o x"
+    ).exit_code == 2
+    expect read_file("x") is none
+  })
+}
+
+test "no command overwrites a file" with scenarios {
   with_tool(() => {
     expect run_command("pack show.txt -o show.txt") == failed(2, "show.txt: it already exists")
+    expect run_command("cut show.pit 2 -o show.pit") == failed(2, "show.pit: it already exists")
+    expect run_command("show show.pit").stdout == lantern_text()
     expect read_file("show.txt") == lantern_text()
   })
 }
 
 table Writing | arguments: Str {
   pack        | "pack show.txt -o new"
+  cut         | "cut show.pit 5-7 -o new"
 }
 
 test "whatever fails, the output is whole or absent" with scenarios {

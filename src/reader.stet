@@ -1,5 +1,5 @@
 // Reads a score from the text notation that README.md describes.
-import ./bar { Bar, BarNumber, Event, Mark, Signature, Staff }
+import ./bar { Bar, BarNumber, Event, Mark, Signature, Staff, parse_bar_number }
 import ./links { Head, Slur, Spot, Tie }
 import ./pitch
 import ./rhythm
@@ -196,8 +196,6 @@ fn read_heading(line: Line, previous: (read Bar)?) -> (BarNumber, Mark?, Signatu
     else => fail line.mistake("the first bar needs a meter, a key and a tempo")
   }
 }
-
-pub fn parse_bar_number(text: Str) -> BarNumber? { BarNumber.of(try text.parse_digits(10)) }
 
 // Reads a word such as 4:r, 8.:F#5( or 2:C4~+E4.
 fn Reader.read_event(edit self, line: Line, word: Str, spot: Spot) -> Event {

@@ -1,0 +1,54 @@
+// Tells the copyist what a cut has changed, besides taking out its bars.
+import ./bar { Bar, BarNumber }
+import ./cut { Outcome, Passage, is_cut }
+import ./score { Score }
+import ./writer { signature_changes }
+
+// `outcome` is from cutting `passages` out of `original`.
+pub fn cut_report(original: Score, passages: [Passage], outcome: Outcome) -> Text {
+  var entries = List<(BarNumber, Text)>(), last_kept: Size? = none
+  for at, bar in original.bars {
+    if is_cut(passages, bar.number) {
+      if bar.mark is some(mark) { entries.push((bar.number, "rehearsal mark {mark} is cut")) }
+      continue
+    }
+
+    if at > 0 and last_kept != at - 1 {
+      for change in lost_changes(original, last_kept, at) {
+        entries.push((bar.number, "restated {change}"))
+      }
+    }
+
+    last_kept = at
+  }
+
+  for repair in outcome.repairs {
+    name = original.header.players[repair.spot.player]
+    entries.push((outcome.score.bars[repair.spot.bar].number, "{name}: {repair.mend.text}"))
+  }
+
+  entries.sort_by(((number, _)) => number)
+  var text = "cut {original.bars.size - outcome.score.bars.size} of {original.bars.size} bars\n"
+  for (number, entry) in entries { text.add("bar {number}: {entry}\n") }
+  text
+}
+
+// Lists what the bar at position `after` has to state, now that it follows `before`, and didn't
+// have to state when it followed the last bar of the cut.
+fn lost_changes(original: Score, before: Size?, after: Size) -> List<Text> {
+  bar = original.bars[after]
+  last_cut = original.bars[after - 1]
+  own = signature_changes(last_cut.signature, bar.signature)
+  var lost = signature_changes(before.map(at => original.bars[at].signature), bar.signature)
+  lost.retain(change => not own.has(change))
+  for player, staff in bar.staves {
+    // If the cut opens the score, the player is holding what they used to begin with.
+    held = original.bars[before else 0].staves[player].instrument
+    if staff.instrument != held and staff.instrument == last_cut.staves[player].instrument {
+      name = original.header.players[player]
+      lost.push("the switch to {original.instrument(after, player).name} for {name}")
+    }
+  }
+
+  lost
+}

@@ -52,6 +52,9 @@ pub fn Bar.new(
   Bar { number, mark, signature, staves }
 }
 
+// This is false if bars have been cut between the two.
+pub fn Bar.directly_follows(self, before: Bar) -> Bool { Int(before.number) + 1 == @number }
+
 pub fn Event.is_rest(self) -> Bool { @pitches.is_empty() }
 
 pub fn Staff.is_silent(self) -> Bool {

@@ -1,9 +1,12 @@
 // The command line. This is the only module that reads or writes anything.
 import cli
+import error
+import file_trees
 import io
 import system
 import ./cut { Passage }
 import ./cut_report { cut_report }
+import ./parts { part_text }
 import ./reader
 import ./score { Score }
 import ./score_file
@@ -15,6 +18,7 @@ type Command =
   | show(score: cli.File)         // print a binary score as text, at concert pitch
   // take out bars, such as 17-32, and save a new score
   | cut(score: cli.File, bars: Passages, Output)
+  | parts(score: cli.File, Folder)  // write each player's part into a new folder
 
 type Passages = List<Passage> where it.size > 0
 
@@ -22,7 +26,12 @@ data Output {
   out: cli.File,  // the new score
 }
 
+data Folder {
+  out: cli.File,  // the new folder
+}
+
 Command is cli.Cli
+Folder is cli.Cli { out as "-o --out FOLDER" }
 Output is cli.Cli { out as "-o --out FILE" }
 
 // The score, or what was asked of it, is at fault.
@@ -59,11 +68,28 @@ fn cut_bars(file: cli.File, passages: [Passage], out: Path) {
   io.write_stdout(cut_report(original, passages, outcome))
 }
 
+// The folder appears whole or not at all, so nobody can be handed a part from an older version.
+fn save_parts(score: Score, out: Path) {
+  options = system.TreeOptions {
+    max_total_bytes: Size.largest(),
+    mode: 0o666,
+    allow_empty_target: true,
+  }
+
+  index = writer.LinkIndex(score)
+  file_trees.save_tree_with(out, options, (edit folder) => {
+    for player, name in score.header.players {
+      folder.add_file("{name}.txt", add => add(part_text(score, player, index)))
+    }
+  })
+}
+
 fn run(command: Command) {
   match command {
     :pack(source, options) => pack(source, options.out.path())
     :show(file) => io.with_stdout(add => add(writer.score_text(load(file))))
     :cut(file, passages, options) => cut_bars(file, passages, options.out.path())
+    :parts(file, options) => save_parts(load(file), options.out.path())
   }
 }
 
@@ -77,6 +103,7 @@ fn main() -> u8 {
     return match failure {
       Refused(refused) => report(1, refused.message)
       io.Error(problem) => report(2, problem.unquoted())
+      error.Error(problem) => report(2, problem.operator_message())
     }
   }
 

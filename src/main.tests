@@ -73,6 +73,19 @@ test "a cut that makes no sense saves nothing" with scenarios {
   })
 }
 
+test "parts writes a file for each player" with scenarios {
+  with_tool(() => {
+    expect run_command("parts show.pit -o monday") == CommandResult {}
+    for name in ["reed", "horn", "keys"] {
+      expect (try read_file("monday/{name}.txt")).contains("Part for {name},")
+    }
+
+    write_file("monday/reed.txt", "pencilled in")
+    expect run_command("parts show.pit -o monday") == failed(2, "monday: it already exists")
+    expect read_file("monday/reed.txt") == "pencilled in"
+  })
+}
+
 test "no command overwrites a file" with scenarios {
   with_tool(() => {
     expect run_command("pack show.txt -o show.txt") == failed(2, "show.txt: it already exists")
@@ -85,6 +98,7 @@ test "no command overwrites a file" with scenarios {
 table Writing | arguments: Str {
   pack        | "pack show.txt -o new"
   cut         | "cut show.pit 5-7 -o new"
+  parts       | "parts show.pit -o new"
 }
 
 test "whatever fails, the output is whole or absent" with scenarios {

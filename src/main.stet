@@ -10,6 +10,7 @@ import ./parts { part_text }
 import ./reader
 import ./score { Score }
 import ./score_file
+import ./switches { quick_switches }
 import ./writer
 
 // Cuts bars from a musical score, and extracts the players' parts.
@@ -42,7 +43,18 @@ fn load(file: cli.File) -> Score {
   score_file.decode(contents) catch e { fail Refused { message: "{file.text()}: {e.message}" } }
 }
 
-fn save(score: Score, out: Path) { io.save_new(out, score_file.encode(score)) }
+fn warn_of_quick_switches(score: Score) {
+  for player, name in score.header.players {
+    for quick in quick_switches(score, player) {
+      io.print_error("pit: warning: {name} has {quick.text(score)}")
+    }
+  }
+}
+
+fn save(score: Score, out: Path) {
+  io.save_new(out, score_file.encode(score))
+  warn_of_quick_switches(score)
+}
 
 fn pack(source: cli.File, out: Path) {
   text = io.read_text(source.path())
@@ -82,6 +94,8 @@ fn save_parts(score: Score, out: Path) {
       folder.add_file("{name}.txt", add => add(part_text(score, player, index)))
     }
   })
+
+  warn_of_quick_switches(score)
 }
 
 fn run(command: Command) {

@@ -86,6 +86,20 @@ test "parts writes a file for each player" with scenarios {
   })
 }
 
+test "a switch that a cut has rushed is warned of, and marked in the part" with scenarios {
+  with_tool(() => {
+    problem = "only 4.5s between flute in bar 2 and clarinet in bar 8, which needs 5s\n"
+    warning = "pit: warning: reed has {problem}"
+    result = run_command("cut show.pit 5-7 -o new.pit")
+    expect result.exit_code == 0 and result.stderr == warning
+    expect run_command("parts new.pit -o new") == CommandResult { stderr: warning }
+    expect (try read_file("new/reed.txt")).contains(
+      "switch to clarinet, key 1#\n      QUICK: {problem}"
+    )
+    expect run_command("cut show.pit 6-7 -o relaxed.pit").stderr == ""
+  })
+}
+
 test "no command overwrites a file" with scenarios {
   with_tool(() => {
     expect run_command("pack show.txt -o show.txt") == failed(2, "show.txt: it already exists")

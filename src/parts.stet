@@ -4,11 +4,13 @@ import ./links { Spot }
 import ./pitch { written_key, written_pitch }
 import ./rows { Row, rows_for }
 import ./score { Score }
+import ./switches { quick_switches }
 import ./writer { LinkIndex, signature_changes, voice_text }
 
 pub fn part_text(score: Score, player: Size, index: LinkIndex) -> Text {
   rows = rows_for(score.bars, player)
   held = instruments_to_hold(score, player)
+  warnings = Map.of(quick_switches(score, player), quick => (quick.last_bar + 1, quick))
   width = rows.map(row => label(score, row).size).max() else panic("a score has a bar")
   margin = " ".repeat(width + 3)
   var text = "{score.header.title}\nPart for {score.header.players[player]}, at written pitch\n"
@@ -20,6 +22,7 @@ pub fn part_text(score: Score, player: Size, index: LinkIndex) -> Text {
 
     stated = directions(score, held, row.start)
     if not stated.is_empty() { text.add("\n{margin}{stated.join(", ")}\n") }
+    if warnings.get(row.start) is some(quick) { text.add("{margin}QUICK: {quick.text(score)}\n") }
     for at, line in music_lines(score, player, row, index) {
       text.add("{(if at == 0 { label(score, row) } else { "" }).pad_start(width)} | {line}\n")
     }

@@ -37,6 +37,12 @@ pub fn Meter.ticks(self) -> Int {
   whole_note_ticks / @unit * @beats
 }
 
+// Returns how long up to a bar's worth of ticks lasts. It's rounded up to a microsecond, so that
+// rests which add up to exactly enough time aren't found to be short.
+pub fn Tempo.time_for(self, ticks: Int) -> Duration {
+  (ticks * 60_000_000).ceil_div(@beat.ticks() * @per_minute) * 1us
+}
+
 // Writes a number of ticks as a fraction of a whole note, such as 7/8.
 pub fn fraction_text(ticks: Int) -> Text {
   common = ticks.gcd(whole_note_ticks)

@@ -13,6 +13,14 @@ import ./score_file
 import ./switches { quick_switches }
 import ./writer
 
+// Files are only ever written by calls that refuse to replace what's there.
+claim never uses files except [
+  files.read,
+  io.save_new,
+  file_trees.save_tree_with,
+  file_trees.TreeWriter.add_file,
+]
+
 // Cuts bars from a musical score, and extracts the players' parts.
 type Command =
   | pack(text: cli.File, Output)  // make a binary score from text notation

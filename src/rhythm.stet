@@ -26,6 +26,8 @@ table eighths_of_plain_length(dots: Dots) -> Int {
 }
 
 pub fn Length.ticks(self) -> Int {
+  // Each dot adds half of what the one before it added.
+  claim result * @division * (1 << @dots) == whole_note_ticks * ((2 << @dots) - 1)
   claim 0 < result < 2 * whole_note_ticks
 
   divisions / @division * eighths_of_plain_length(@dots)

@@ -32,6 +32,7 @@ pub fn decode(file: [u8]) -> Score {
   bytes.try_decode<Score>(body) else fail Unreadable.invalid
 }
 
+// This is here for its claim: every score reads back from its file unchanged.
 pub fn reads_back(score: Score) -> Bool {
   claim succeeds and result
 

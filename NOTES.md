@@ -17,3 +17,25 @@
    a rehearsal mark or a change of meter.
 6. I'm warned if I have too little time to switch instruments.
 7. No file of mine is overwritten, and I never get half a set of parts.
+
+## Other rules
+- A tie is joined across a cut only if a note was tied into the cut and another out of it, in the same
+  voice, on the same pitch and instrument. Any other tie that loses an end is dropped.
+- A tie may join two spellings of one pitch, such as G#4 and Ab4, but never crosses a switch.
+- A slur keeps those of its notes that survive, and is dropped if fewer than two do.
+- Both ends of a range have to be bars that the score still has. Ranges may overlap.
+- Bar numbers have to rise, and may start at 0. A gap in them is shown in the parts as a cut. A cut
+  at the very start or end isn't marked.
+- A pickup is a bar with a short meter of its own.
+- A bar that has only rests counts as silent.
+- A part announces a switch right after the last note on the old instrument, wherever the score
+  marks it, and leaves out a switch to an instrument that then plays nothing.
+- The time for a switch runs from the end of the last note on one instrument to the start of the
+  first on the next, at the marked tempos. Exactly enough isn't warned of. Each bar's share is
+  rounded up to a microsecond.
+- A transposed key with more than six sharps or flats is respelled, and its notes with it. So is a
+  note that would need a triple sharp or flat.
+- Keys, meters, tempos and instruments change only at bar lines. The format has no repeats,
+  fermatas, dynamics or lyrics.
+- The format holds octaves 0 to 9, notes down to 128ths with up to three dots, tuplets of 3, 5, 7,
+  9, 11 and 13, up to 255 beats in a bar, and tempos from 1 to 999.

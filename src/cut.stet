@@ -77,25 +77,21 @@ fn Survivors.moved(self, spot: Spot) -> Spot { Spot { ..spot, bar: @kept_before[
 
 fn Survivors.moved_head(self, head: Head) -> Head { Head { ..head, spot: @moved(head.spot) } }
 
-// What Survivors' comment says, for the first `done` old bars.
-spec fn lines_up(old_bars: [Bar], done: Int, bars: [Bar], kept_before: [Size]) -> Bool {
-  0 <= done <= old_bars.size
-    and kept_before.size == done + 1
-    and kept_before[done] == bars.size
-    and (every late in 0..done + 1 {
-      every early in 0..late { kept_before[early] <= kept_before[late] }
+// What Survivors' comment says, for proofs.
+spec fn Survivors.are_from(self, score: Score) -> Bool {
+  count = score.bars.size
+  @kept_before.size == count + 1
+    and @kept_before[count] == @bars.size
+    and (every late in 0..count + 1 {
+      every early in 0..late { @kept_before[early] <= @kept_before[late] }
     })
-    and every at in 0..done {
-      if kept_before[at] < kept_before[at + 1] {
-        kept_before[at + 1] == kept_before[at] + 1
-          and kept_before[at] < bars.size
-          and bars[kept_before[at]] == old_bars[at]
+    and every at in 0..count {
+      if @kept_before[at] < @kept_before[at + 1] {
+        @kept_before[at + 1] == @kept_before[at] + 1
+          and @kept_before[at] < @bars.size
+          and @bars[@kept_before[at]] == score.bars[at]
       }
     }
-}
-
-spec fn Survivors.are_from(self, score: Score) -> Bool {
-  lines_up(score.bars, score.bars.size, @bars, @kept_before)
 }
 
 fn survivors(score: Score, passages: [Passage]) -> Survivors {
@@ -105,10 +101,7 @@ fn survivors(score: Score, passages: [Passage]) -> Survivors {
 
   var bars = List<Bar>(), kept_before: List<Size> = [0]
   for at, bar in score.bars {
-    invariant lines_up(score.bars, at, bars, kept_before)
     invariant bars == score.bars[..at].filter(each => not is_cut(passages, each.number))
-    invariant every later in 1..bars.size { bars[later - 1].number < bars[later].number }
-    invariant if bars.last() is some(last) { at > 0 and last.number <= score.bars[at - 1].number }
 
     if not is_cut(passages, bar.number) { bars.push(bar) }
     kept_before.push(bars.size)

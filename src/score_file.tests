@@ -1,10 +1,13 @@
 import bytes { Bytes }
 import ./bar { Signature, Staff }
+import ./drafts { Recipe }
 import ./links { Slur, Tie }
-import ./samples { Sketch, lantern_text, score_of, sketched }
+import ./samples { lantern_text, score_of }
 import ./score { Header }
 
-test "a score reads back from its file" (sketch: Sketch) { expect reads_back(sketched(sketch)) }
+test "a score reads back from its file" (recipe: Recipe) {
+  expect reads_back(recipe.draft().score())
+}
 
 test "a file with a byte changed or its end missing is refused" (position: u16, new_byte: u8?) {
   var file = encode(score_of(lantern_text()))

@@ -1,4 +1,5 @@
-import ./samples { Sketch, lantern_text, score_of, sketched }
+import ./drafts { Recipe }
+import ./samples { lantern_text, score_of }
 
 test "the example is written as it was typed" {
   expect score_text(score_of(lantern_text())) == lantern_text()
@@ -17,7 +18,7 @@ test "slurs may nest, or share a note" {
   expect score_text(score_of(text)) == text
 }
 
-test "a score reads back as it's written" (sketch: Sketch) {
-  original = sketched(sketch)
+test "a score reads back as it's written" (recipe: Recipe) {
+  original = recipe.draft().score()
   expect score_of(score_text(original)) == original
 }

@@ -1,0 +1,267 @@
+// Generated scores for the tests. A draft is music in a plain form that has no links, and shares
+// no types or arithmetic with the program, so the tests' models can work on it.
+import random { Rng }
+import ./samples { score_of }
+import ./score { Score }
+
+// `letter` counts from C, and `sharps` is negative for flats.
+pub data Tone { letter: Int, sharps: Int, octave: Int }
+
+pub fn Tone.sound(self) -> Int { 12 * @octave + [0, 2, 4, 5, 7, 9, 11][@letter] + @sharps }
+
+pub fn Tone.text(self) -> Text {
+  "{"CDEFGAB"[@letter..@letter + 1]}{"#".repeat(@sharps)}{"b".repeat(-@sharps)}{@octave}"
+}
+
+pub fn tone_of(text: Str) -> Tone {
+  Tone {
+    letter: "CDEFGAB".find_bytes(text[..1]) else panic("{text} has no letter"),
+    sharps: text.count("#") - text.count("b"),
+    octave: text[1..].trim_chars(ascii_set("#b")).to_int() else panic("{text} has no octave"),
+  }
+}
+
+pub data NoteHead { tone: Tone, is_tied: Bool = false }
+
+// A note, a chord or a rest. `slurs` has an id for each slur that it's under.
+pub data Note { value: Value, heads: List<NoteHead>, slurs: List<Int> = [] }
+
+// A step is a 24th of a whole note.
+pub table Value  | symbol: Str | steps: Int {
+  whole          | "1"         | 24
+  dotted_half    | "2."        | 18
+  half           | "2"         | 12
+  dotted_quarter | "4."        | 9
+  quarter        | "4"         | 6
+  eighth         | "8"         | 3
+  triplet        | "12"        | 2
+  sextuplet      | "24"        | 1
+}
+
+pub table Time | symbol: Str | steps: Int {
+  common       | "4/4"       | 24
+  alla_breve   | "2/2"       | 24
+  waltz        | "3/4"       | 18
+  jig          | "6/8"       | 18
+  pickup       | "1/4"       | 6
+}
+
+pub table Pace | symbol: Str | steps_per_minute: Int {
+  slow         | "4=60"      | 360
+  fast         | "4=120"     | 720
+  lilting      | "4.=80"     | 720
+  uneven       | "2=97"      | 1164
+}
+
+pub data DraftInstrument { name: Text, sounds: Tone, seconds: Int }
+pub data DraftStaff { instrument: DraftInstrument, voices: List<List<Note>> }
+
+pub data DraftBar {
+  number: u32,
+  mark: Text?,
+  time: Time,
+  key: Int,
+  pace: Pace,
+  staves: List<DraftStaff>,
+}
+
+pub data Draft { instruments: List<DraftInstrument>, players: List<Text>, bars: List<DraftBar> }
+
+// The sizes are apart from the seed, so that a failing draft can shrink.
+pub data Recipe { seed: u64, bars: BarCount, players: PlayerCount }
+type BarCount = Int where 1 <= it <= 16
+type PlayerCount = Int where 1 <= it <= 3
+
+const most_voices = 3
+
+pub fn Recipe.draft(self) -> Draft {
+  var rng = random.stream(@seed, @bars)
+  instruments = ["pipe", "horn", "viol"].map(name => random_instrument(edit rng, name))
+  players = ["ann", "bo", "cy"][..@players].map(name => "{name}")
+  var bars = List<DraftBar>()
+  for _ in 0..@bars {
+    bars.push(random_bar(edit rng, bars.last(), instruments, @players))
+  }
+
+  for player in 0..@players {
+    for voice in 0..most_voices {
+      add_ties(edit rng, edit bars, player, voice)
+      add_slurs(edit rng, edit bars, player, voice)
+    }
+  }
+
+  Draft { instruments, players, bars }
+}
+
+fn one_of<T: Copy>(edit rng: Rng, items: [T]) -> T { items[rng.below(items.size)] }
+
+// Most things stay as they were in the bar before, so that silent bars can be grouped.
+fn kept_or_one_of<T: Copy>(edit rng: Rng, take before: T?, items: [T]) -> T {
+  if rng.chance(0.8) and before is some(kept) { kept } else { one_of(edit rng, items) }
+}
+
+fn random_tone(edit rng: Rng) -> Tone {
+  Tone { letter: rng.below(7), sharps: rng.below(5) - 2, octave: rng.below(10) }
+}
+
+fn random_instrument(edit rng: Rng, name: Str) -> DraftInstrument {
+  usual = ["C4", "C4", "C5", "Bb3", "A3", "F3", "Eb2"].map(tone_of)
+  sounds = if rng.chance(0.75) { one_of(edit rng, usual) } else { random_tone(edit rng) }
+  DraftInstrument { name, sounds, seconds: rng.below(9) }
+}
+
+fn random_bar(
+  edit rng: Rng,
+  before: (read DraftBar)?,
+  instruments: [DraftInstrument],
+  players: Int,
+) -> DraftBar {
+  number = match before {
+    some(bar) => bar.number + if rng.chance(0.9) { 1 } else { u32(2 + rng.below(3)) }
+    none => one_of(edit rng, [u32(0), 1, 1, 95, 4_294_967_200])
+  }
+
+  time = kept_or_one_of(edit rng, before?.time, Time.all)
+  var staves = List<DraftStaff>()
+  for player in 0..players {
+    var voices = List<List<Note>>()
+    for _ in 0..one_of(edit rng, [0, 0, 0, 1, 1, 2, 2, most_voices]) {
+      voices.push(random_voice(edit rng, time))
+    }
+
+    held = before.map(bar => bar.staves[player].instrument)
+    staves.push(DraftStaff { instrument: kept_or_one_of(edit rng, held, instruments), voices })
+  }
+
+  DraftBar {
+    number,
+    mark: if rng.chance(0.15) { "M{number}" } else { none },
+    time,
+    key: kept_or_one_of(edit rng, before?.key, List.filled_by(15, at => at - 7)),
+    pace: kept_or_one_of(edit rng, before?.pace, Pace.all),
+    staves,
+  }
+}
+
+fn random_voice(edit rng: Rng, time: Time) -> List<Note> {
+  var notes = List<Note>(), steps_left = time.steps
+  while steps_left > 0 {
+    value = one_of(edit rng, Value.all.filter(each => each.steps <= steps_left).first_items(4))
+    var heads = List<NoteHead>()
+    for _ in 0..one_of(edit rng, [0, 0, 1, 1, 1, 2, 3]) {
+      heads.push(NoteHead { tone: random_note_tone(edit rng) })
+    }
+
+    notes.push(Note { value, heads })
+    steps_left -= value.steps
+  }
+
+  notes
+}
+
+// Most notes have one of two sounds, so that neighbors can often be tied.
+fn random_note_tone(edit rng: Rng) -> Tone {
+  if rng.chance(0.25) { return random_tone(edit rng) }
+  tone_of(["C4", "C4", "B#3", "G#4", "Ab4"][rng.below(5)])
+}
+
+fn add_ties(edit rng: Rng, edit bars: List<DraftBar>, player: Int, voice: Int) {
+  for at in 0..bars.size {
+    staff = bars[at].staves[player]
+    var notes = copy staff.voices.get(voice) else continue
+    count = notes.size
+    if at + 1 < bars.size and bars[at + 1].staves[player].instrument == staff.instrument {
+      if bars[at + 1].staves[player].voices.get(voice) is some(more) { notes.push(more[0]) }
+    }
+
+    for event in 0..min(count, notes.size - 1) {
+      for edit head in bars[at].staves[player].voices[voice][event].heads {
+        sound = head.tone.sound()
+        head.is_tied =
+          notes[event + 1].heads.any(next => next.tone.sound() == sound) and rng.chance(0.75)
+      }
+    }
+  }
+}
+
+// Slurs may nest, or share a note. One that's left open ends on the voice's last note.
+fn add_slurs(edit rng: Rng, edit bars: List<DraftBar>, player: Int, voice: Int) {
+  var open = List<Int>(), next_id = 0
+  for edit bar in bars {
+    edit notes = bar.staves[player].voices.get(voice) else continue
+    for edit note in notes {
+      if note.heads.is_empty() { continue }
+      note.slurs = open
+      while not open.is_empty() and rng.chance(0.35) { _ = open.pop() }
+      while rng.chance(0.25) {
+        open.push(next_id)
+        note.slurs.push(next_id)
+        next_id += 1
+      }
+    }
+  }
+}
+
+// A note's bar number, and its position in its voice there.
+pub data Place { number: u32, event: Int }
+
+pub fn Draft.notes_under(self, player: Int, voice: Int, slur: Int) -> List<Place> {
+  var places = List<Place>()
+  for bar in @bars {
+    notes = bar.staves[player].voices.get(voice) else continue
+    for event, note in notes {
+      if note.slurs.has(slur) { places.push(Place { number: bar.number, event }) }
+    }
+  }
+
+  places
+}
+
+// Returns the parentheses that follow a note. A slur with only one note isn't written.
+pub fn Draft.slur_signs(self, bar: DraftBar, player: Int, voice: Int, event: Int) -> Text {
+  here = Place { number: bar.number, event }
+  ids = bar.staves[player].voices[voice][event].slurs
+  slurs = ids.map(id => @notes_under(player, voice, id)).filter(notes => notes.size > 1)
+  ")".repeat(slurs.count(notes => notes.last() == here))
+    + "(".repeat(slurs.count(notes => notes.first() == here))
+}
+
+pub fn key_name(key: Int) -> Text { "{key.abs()}{["b", "", "#"][key.sign() + 1]}" }
+
+pub fn DraftBar.signature(self) -> List<Text> {
+  ["meter {@time.symbol}", "key {key_name(@key)}", "tempo {@pace.symbol}"]
+}
+
+// Each bar states its whole signature and its instruments.
+pub fn Draft.text(self) -> Text {
+  var text = "title Draft\n"
+  for each in @instruments {
+    text.add("instrument {each.name} sounds {each.sounds.text()} needs {each.seconds}s\n")
+  }
+
+  for name in @players { text.add("player {name} on {@instruments[0].name}\n") }
+  for bar in @bars {
+    text.add("bar {bar.number} {bar.signature().join(" ")}")
+    text.add(if bar.mark is some(mark) { " mark {mark}\n" } else { "\n" })
+    for player, staff in bar.staves {
+      text.add("switch {@players[player]} to {staff.instrument.name}\n")
+      for voice, notes in staff.voices {
+        text.add("{@players[player]}:")
+        for event, note in notes {
+          text.add(" {note.text()}{@slur_signs(bar, player, voice, event)}")
+        }
+
+        text.add("\n")
+      }
+    }
+  }
+
+  text
+}
+
+pub fn Note.text(self) -> Text {
+  heads = @heads.map(head => head.tone.text() + if head.is_tied { "~" } else { "" })
+  "{@value.symbol}:{if heads.is_empty() { "r" } else { heads.join("+") }}"
+}
+
+pub fn Draft.score(self) -> Score { score_of(@text()) }

@@ -1,4 +1,6 @@
-import ./samples { Note, Sketch, lantern_text, notes_of, score_of, sketched, text_of }
+import ./drafts { Recipe }
+import ./previews { model_cut, random_passages }
+import ./samples { lantern_text, score_of }
 import ./writer
 
 fn bars(first: BarNumber, last: BarNumber) -> Passage { Passage { first, last } }
@@ -51,32 +53,38 @@ test "a later cut goes by the same bar numbers" {
   expect cut(once, [bars(1, 4), bars(8, 12)]) fails :nothing_left
 }
 
-// The model works on a flat list of notes, which has no links to repair.
-fn model_cut(notes: [Note], numbers: [BarNumber]) -> List<Note> {
-  var left = List<Note>(), last_kept = -1
-  for at, note in notes {
-    if numbers.any(number => number == note.bar) { continue }
-    if last_kept >= 0 {
-      edit before = left[left.size - 1]
-      is_same_instrument = before.on_clarinet == note.on_clarinet
-      before.tied.retain(head => is_same_instrument and notes[at - 1].tied.has(head))
-    }
-
-    left.push(note)
-    last_kept = at
-  }
-
-  if last_kept >= 0 { left[left.size - 1].tied = [] }
-  left
+// The order of a score's slurs means nothing.
+fn in_order(slurs: [Slur]) -> List<Slur> {
+  slurs.sorted_by(slur => {
+    (
+      slur.start.player,
+      slur.start.voice,
+      slur.start.bar,
+      slur.start.event,
+      slur.end.bar,
+      slur.end.event,
+    )
+  })
 }
 
-test "a cut matches a simple model" (sketch: Sketch, choices: [Bool; 10]) {
-  numbers = List.filled_by(sketch.size, at => u32(at + 1)).filter(number => choices[number - 1])
-  passages = numbers.map(number => bars(number, number))
-  if numbers.size == sketch.size {
-    expect cut(sketched(sketch), passages) fails :nothing_left
-  } else {
-    expected = score_of(text_of(sketch, model_cut(notes_of(sketch), numbers)))
-    expect cut(sketched(sketch), passages).score == expected
+test "a cut matches a simple model" (recipe: Recipe, choices: [Bool; 16]) {
+  draft = recipe.draft()
+  var single_bars = List<Passage>()
+  for at, bar in draft.bars {
+    if choices[at] { single_bars.push(bars(bar.number, bar.number)) }
+  }
+
+  for passages in [single_bars, random_passages(draft, recipe.seed)] {
+    model = model_cut(draft, passages)
+    if model.bars.is_empty() {
+      expect cut(draft.score(), passages) fails :nothing_left
+      continue
+    }
+
+    after = cut(draft.score(), passages).score
+    expected = model.score()
+    expect after.header == expected.header and after.bars == expected.bars
+    expect after.ties == expected.ties
+    expect in_order(after.slurs) == in_order(expected.slurs)
   }
 }

@@ -1,9 +1,13 @@
+import ./drafts { Draft, DraftBar, Place, Recipe }
+import ./previews { model_cut, random_passages, tied_over }
 import ./samples { lantern_text, score_of }
 
-fn report_for(first: BarNumber, last: BarNumber, more_bars: Str = "") -> Text {
-  original = score_of(lantern_text() + more_bars)
-  passages = [Passage { first, last }]
+fn report_of(original: Score, passages: [Passage]) -> Text {
   cut_report(original, passages, cut.cut(original, passages))
+}
+
+fn report_for(first: BarNumber, last: BarNumber, more_bars: Str = "") -> Text {
+  report_of(score_of(lantern_text() + more_bars), [Passage { first, last }])
 }
 
 test "changes that the cut took are restated" {
@@ -35,4 +39,122 @@ test "a cut at the start restates the whole signature" {
     bar 2: restated tempo 4=120
 
     """
+}
+
+test "each of two passages is compared with the bar that's left before it" {
+  more = "bar 13 mark D key 0\nswitch reed to flute\nreed: 2.:G4~\nbar 14\nreed: 2.:G4"
+  passages = [Passage { first: 12, last: 13 }, Passage { first: 5, last: 7 }]
+  expect report_of(score_of(lantern_text() + more), passages) == """
+    cut 5 of 14 bars
+    bar 4: horn: tie is joined across the cut
+    bar 4: keys: slur is shortened
+    bar 5: rehearsal mark B is cut
+    bar 8: restated meter 3/4
+    bar 8: restated key 2#
+    bar 8: restated the switch to clarinet for reed
+    bar 11: reed: tie into the cut is dropped
+    bar 13: rehearsal mark D is cut
+    bar 14: restated key 0
+    bar 14: restated the switch to flute for reed
+    bar 14: reed: tie out of the cut is dropped, so the note starts afresh
+
+    """
+}
+
+// Lists what a bar has to state if it follows `before`, or else opens the score.
+fn statements(draft: Draft, before: (read DraftBar)?, bar: DraftBar) -> List<Text> {
+  var stated = bar.signature()
+  if before is some(other) { stated.retain(each => not other.signature().has(each)) }
+  for player, staff in bar.staves {
+    if staff.instrument != (before else draft.bars[0]).staves[player].instrument {
+      stated.push("the switch to {staff.instrument.name} for {draft.players[player]}")
+    }
+  }
+
+  stated
+}
+
+// Lists what became of a voice's ties at each end of the bar that moved from `old_at` to `at`.
+fn tie_news(
+  draft: Draft,
+  after: Draft,
+  old_at: Int,
+  at: Int,
+  player: Int,
+  voice: Int,
+) -> List<Text> {
+  var news = List<Text>()
+  if draft.bars.get(old_at + 1)?.number != after.bars.get(at + 1)?.number {
+    joined = tied_over(after.bars[at], player, voice).size
+    news.grow_by(joined, "tie is joined across the cut")
+    news.grow_to(tied_over(draft.bars[old_at], player, voice).size, "tie into the cut is dropped")
+  }
+
+  if old_at == 0 { return news }
+  was_held = Set.of(tied_over(draft.bars[old_at - 1], player, voice).map(head => head.tone.sound()))
+  for sound in was_held {
+    if at == 0
+        or tied_over(after.bars[at - 1], player, voice).all(head => head.tone.sound() != sound) {
+      news.push("tie out of the cut is dropped, so the note starts afresh")
+    }
+  }
+
+  news
+}
+
+// A slur is reported where it now starts, or where it now ends if only that has moved.
+fn slur_news(before: [Place], after: [Place]) -> (u32, Text)? {
+  start = try after.first()
+  end = try after.last()
+  if before.first() == start and before.last() == end { return none }
+  if start == end {
+    return (start.number, "slur is dropped, since only one of its notes is left")
+  }
+
+  (if before.first() == start { end.number } else { start.number }, "slur is shortened")
+}
+
+// Works out the report's lines, in no order, by comparing the drafts before and after the cut.
+fn model_entries(draft: Draft, after: Draft) -> List<Text> {
+  var lines = List<Text>(), slurs = Set<(Int, Int, Int)>()
+  for old_at, bar in draft.bars {
+    at = after.bars.find_where(kept => kept.number == bar.number) else {
+      if bar.mark is some(mark) { lines.push("bar {bar.number}: rehearsal mark {mark} is cut") }
+      continue
+    }
+
+    own = statements(draft, draft.bars.get(old_at - 1), bar)
+    for stated in statements(draft, after.bars.get(at - 1), bar) {
+      if not own.has(stated) { lines.push("bar {bar.number}: restated {stated}") }
+    }
+
+    for player, staff in bar.staves {
+      for voice, notes in staff.voices {
+        slurs.extend(notes.flat_map(note => note.slurs.map(id => (Int(player), Int(voice), id))))
+        for news in tie_news(draft, after, old_at, at, player, voice) {
+          lines.push("bar {bar.number}: {draft.players[player]}: {news}")
+        }
+      }
+    }
+  }
+
+  for (player, voice, id) in slurs {
+    before = draft.notes_under(player, voice, id)
+    (number, news) = slur_news(before, after.notes_under(player, voice, id)) else continue
+    lines.push("bar {number}: {draft.players[player]}: {news}")
+  }
+
+  lines
+}
+
+test "the report matches a simple model" (recipe: Recipe) {
+  draft = recipe.draft()
+  passages = random_passages(draft, recipe.seed)
+  after = model_cut(draft, passages)
+  if after.bars.is_empty() { return }
+  report = report_of(draft.score(), passages)
+  lines = report.lines().map(line => "{line}")
+  expect lines[0] == "cut {draft.bars.size - after.bars.size} of {draft.bars.size} bars"
+  expect lines[1..].sorted() == model_entries(draft, after).sorted()
+  expect lines[1..].filter_map(line => line.cut(':').0.trim_prefix("bar ").to_int()).is_sorted()
 }

@@ -15,7 +15,7 @@ pub fn random_passages(draft: Draft, seed: u64) -> List<Passage> {
   passages
 }
 
-pub fn survives(number: u32, passages: [Passage]) -> Bool {
+fn survives(number: u32, passages: [Passage]) -> Bool {
   passages.all(passage => number < passage.first or passage.last < number)
 }
 

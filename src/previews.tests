@@ -1,7 +1,8 @@
-// Generated cuts, and a model of what they do to a draft.
+// Generated cuts, and models of what they do to a draft and of the warnings that it should get.
 import random
 import ./cut { Passage }
 import ./drafts { Draft, DraftBar, NoteHead, Recipe }
+import ./score { Score }
 
 // Returns up to four, in any order. They may overlap, or span a gap in the bar numbers.
 pub fn random_passages(draft: Draft, seed: u64) -> List<Passage> {
@@ -50,4 +51,70 @@ pub fn model_cut(draft: Draft, passages: [Passage]) -> Draft {
   }
 
   Draft { ..draft, bars }
+}
+
+// The program's score, and the model of it.
+pub data Version { draft: Draft, score: Score }
+
+// Returns the score as it was written, and after each of up to two nights' cuts.
+pub fn versions(recipe: Recipe) -> List<Version> {
+  first = recipe.draft()
+  var found: List<Version> = [Version { draft: first, score: first.score() }]
+  for night in 0..2 {
+    passages = random_passages(found[night].draft, recipe.seed)
+    draft = model_cut(found[night].draft, passages)
+    if draft.bars.is_empty() { break }
+    found.push(Version { draft, score: cut.cut(found[night].score, passages).score })
+  }
+
+  found
+}
+
+// One step of a player's time, in the bar at position `bar`.
+data Step { bar: Int, is_playing: Bool }
+
+fn timeline(draft: Draft, player: Int) -> List<Step> {
+  var steps = List<Step>()
+  for at, bar in draft.bars {
+    voices = bar.staves[player].voices.map(notes => {
+      notes.flat_map(note => List.filled(note.value.steps, not note.heads.is_empty()))
+    })
+
+    for step in 0..bar.time.steps {
+      steps.push(Step { bar: at, is_playing: voices.any(voice => voice[step]) })
+    }
+  }
+
+  steps
+}
+
+pub data Warning { last_bar: Int, next_bar: Int, time: Duration, text: Text }
+
+pub fn model_warnings(draft: Draft, player: Int) -> List<Warning> {
+  steps = timeline(draft, player)
+  var warnings = List<Warning>()
+  for at, step in steps {
+    if not step.is_playing { continue }
+    last = steps[..at].find_last_where(other => other.is_playing) else continue
+    micros = steps[last + 1..at].chunks_by(rest => rest.bar).sum(share => {
+      (share.size * 60_000_000).ceil_div(draft.bars[share[0].bar].pace.steps_per_minute)
+    })
+
+    before = draft.bars[steps[last].bar]
+    after = draft.bars[step.bar]
+    from = before.staves[player].instrument
+    to = after.staves[player].instrument
+    if from == to or micros >= to.seconds * 1_000_000 { continue }
+    text = "only {micros / 1_000_000}.{micros / 100_000 % 10}s"
+      + " between {from.name} in bar {before.number} and {to.name} in bar {after.number},"
+      + " which needs {to.seconds}s"
+    warnings.push(Warning {
+      last_bar: steps[last].bar,
+      next_bar: step.bar,
+      time: micros * 1us,
+      text,
+    })
+  }
+
+  warnings
 }

@@ -1,4 +1,6 @@
-import ./samples { Sketch, notes_of, score_of, sketched }
+import ./drafts { Recipe }
+import ./previews { Warning, model_warnings, versions }
+import ./samples { score_of }
 
 // Returns the time for each switch that's too quick. Semicolons separate the lines of `music`.
 fn times_in(music: Str) -> List<Duration> {
@@ -29,22 +31,17 @@ test "the longest bar at the slowest tempo can be timed" {
   expect times_in(slow).is_empty()
 }
 
-test "the warnings match a simple model" (sketch: Sketch) {
-  notes = notes_of(sketch)
-  half_bars = notes.map(note => {
-    bar = sketch[note.bar - 1]
-    (if bar.is_waltz { 1500ms } else { 2s }) / (if bar.is_fast { 2 } else { 1 })
-  })
+test "the warnings match a simple model, before and after cuts" (recipe: Recipe) {
+  for version in versions(recipe) {
+    for player in 0..recipe.players {
+      found = quick_switches(version.score, player).map(quick => Warning {
+        last_bar: quick.last_bar,
+        next_bar: quick.next_bar,
+        time: quick.time,
+        text: quick.text(version.score),
+      })
 
-  var expected = List<(Int, Int, Duration)>()
-  for at, note in notes {
-    last = notes[..at].find_last_where(other => not other.heads.is_empty()) else continue
-    if note.heads.is_empty() or note.on_clarinet == notes[last].on_clarinet { continue }
-    var time = 0s
-    for rest in half_bars[last + 1..at] { time += rest }
-    if time < (if note.on_clarinet { 5s } else { 3s }) { expected.push((last / 2, at / 2, time)) }
+      expect found == model_warnings(version.draft, player)
+    }
   }
-
-  found = quick_switches(sketched(sketch), 1)
-  expect found.map(quick => (Int(quick.last_bar), Int(quick.next_bar), quick.time)) == expected
 }

@@ -226,7 +226,7 @@ pub fn Draft.slur_signs(self, bar: DraftBar, player: Int, voice: Int, event: Int
     + "(".repeat(slurs.count(notes => notes.first() == here))
 }
 
-pub fn key_name(key: Int) -> Text { "{key.abs()}{["b", "", "#"][key.sign() + 1]}" }
+fn key_name(key: Int) -> Text { "{key.abs()}{["b", "", "#"][key.sign() + 1]}" }
 
 pub fn DraftBar.signature(self) -> List<Text> {
   ["meter {@time.symbol}", "key {key_name(@key)}", "tempo {@pace.symbol}"]

@@ -1,5 +1,7 @@
 import ./cut { Passage }
-import ./samples { Sketch, lantern_text, notes_of, score_of, sketched }
+import ./drafts { Draft, DraftBar, DraftInstrument, Recipe, Tone, tone_of }
+import ./previews { model_warnings, versions }
+import ./samples { lantern_text, score_of }
 
 fn part_of(music: Score, player: Size) -> Text { part_text(music, player, LinkIndex(music)) }
 
@@ -60,54 +62,206 @@ test "a switch is left out once all of its notes are cut" {
   expect part_of(original, 0).contains("clarinet") and not part_of(after, 0).contains("clarinet")
 }
 
-// Follows the part from the top as a player would, and compares each bar with the sketch.
-test "playing the part gives the music of the score" (sketch: Sketch) {
-  notes = notes_of(sketch)
-  var stated = Map<Text, Text>(), next_bar = 1
-  for line in part_of(sketched(sketch), 1).lines()[2..] {
-    (numbers, some(music)) = line.trim().cut_text(" | ") else {
-      for direction in line.trim().split_text(", ") {
-        (what, value) = direction.replace("switch to", "on").cut(' ')
-        stated[what] = value else ""
-      }
+// Returns the second player's part, without its heading.
+fn reed_part(music: Str) -> Text {
+  header = """
+    title T
+    instrument flute sounds C4 needs 3s
+    instrument clarinet sounds Bb3 needs 5s
+    player other on flute
+    player reed on clarinet
+    """
+  part_of(score_of("{header}\n{music}"), 1).lines()[3..].join("\n")
+}
 
-      continue
+test "each voice is transposed, and has its own ties and slurs" {
+  music = """
+    bar 1 meter 3/4 key 0 tempo 4=60
+    reed: 4:C5~ 4:C5( 4:E5)
+    reed: 4:E4( 4:F4~) 4:F4
+    """
+  expect reed_part(music) == """
+        on clarinet, meter 3/4, key 2#, tempo 4=60
+    1 | 4:D5~ 4:D5( 4:F#5)
+      | 4:F#4( 4:G4~) 4:G4
+    """
+}
+
+test "notes follow the key of their own bar when it's respelled" {
+  music = """
+    bar 1 meter 2/4 key 4# tempo 4=60
+    reed: 4:B3 4:F#4
+    bar 2 key 5#
+    reed: 4:B3 4:F#4
+    """
+  expect reed_part(music) == """
+        on clarinet, meter 2/4, key 6#, tempo 4=60
+    1 | 4:C#4 4:G#4
+
+        key 5b
+    2 | 4:Db4 4:Ab4
+    """
+}
+
+test "a switch between neighboring bars is marked, even across a cut" {
+  music = """
+    bar 1 meter 2/4 key 0 tempo 4=60
+    reed: 2:C4
+    bar 2
+    switch reed to flute
+    reed: 4:C4 4:r
+    bar 9
+    switch reed to clarinet
+    reed: 2:C4
+    """
+  expect reed_part(music) == """
+        on clarinet, meter 2/4, key 2#, tempo 4=60
+    1 | 2:D4
+
+        switch to flute, key 0
+        QUICK: only 0.0s between clarinet in bar 1 and flute in bar 2, which needs 3s
+    2 | 4:C4 4:r
+
+        CUT from the end of bar 2 to bar 9
+
+        switch to clarinet, key 2#
+        QUICK: only 1.0s between flute in bar 2 and clarinet in bar 9, which needs 5s
+    9 | 2:D4
+    """
+}
+
+// A row as it's printed: the lines of words above it, its bar numbers and its lines of music.
+data PrintedRow { above: List<Text>, label: Text, music: List<Text> }
+
+fn printed_rows(part: Str) -> List<PrintedRow> {
+  var rows = List<PrintedRow>(), above = List<Text>()
+  for line in part.lines()[2..] {
+    match line.cut_text(" | ") {
+      (label, some(music)) if label.is_blank() and above.is_empty() =>
+        rows[rows.size - 1].music.push(music)
+      (label, some(music)) => rows.push(PrintedRow {
+        above: replace(edit above, []),
+        label: label.trim(),
+        music: [music],
+      })
+      else => if not line.is_empty() { above.push(line.trim()) }
     }
-
-    words = music.words().list()
-    count = if words is ["rest", digits, _] { try digits.to_int() } else { 1 }
-    expect numbers == if count == 1 { "{next_bar}" } else { "{next_bar}-{next_bar + count - 1}" }
-    on_clarinet = stated.get("on") == "clarinet"
-    for number in next_bar..next_bar + count {
-      bar = sketch[number - 1]
-      expect stated.has("[M{number}]") == bar.has_mark
-      expect stated.get("meter") == if bar.is_waltz { "3/4" } else { "4/4" }
-      expect stated.get("tempo") == if bar.is_fast { "4=120" } else { "4=60" }
-      expect stated.get("key") == ["0", "1#", "2#", "3#"][Int(bar.is_sharp) + 2 * Int(on_clarinet)]
-      for half in 0..2 {
-        note = notes[2 * (number - 1) + half]
-        written = if words[0] == "rest" {
-          "r"
-        } else {
-          try words[half].cut(':').1?.trim_chars(ascii_set("()"))
-        }
-
-        sounding = if on_clarinet {
-          written.replace("D4", "C4").replace("F#4", "E4")
-        } else {
-          written
-        }
-
-        heads = note.heads.map(head => if note.tied.has(head) { "{head}~" } else { "{head}" })
-        expect sounding == if heads.is_empty() { "r" } else { heads.join("+") }
-        if not heads.is_empty() {
-          expect on_clarinet == note.on_clarinet and (sounding != written) == on_clarinet
-        }
-      }
-    }
-
-    next_bar += count
   }
 
-  expect next_bar == sketch.size + 1
+  rows
+}
+
+fn plays(bar: DraftBar, player: Int) -> Bool {
+  bar.staves[player].voices.any(notes => notes.any(note => not note.heads.is_empty()))
+}
+
+// How many sharps the major key on this tone has.
+fn sharps_in_key_of(tone: Tone) -> Int { [0, 2, 4, -1, 1, 3, 5][tone.letter] + 7 * tone.sharps }
+
+fn key_for(instrument: DraftInstrument, concert: Int) -> Int {
+  var key = concert - sharps_in_key_of(instrument.sounds)
+  if key == concert { return key }
+  while key.abs() > 6 { key -= 12 * key.sign() }
+  key
+}
+
+fn in_hand(draft: Draft, player: Int, at: Int) -> DraftInstrument {
+  bar = draft.bars[at..].first_where(each => plays(each, player))
+    else draft.bars.last_where(each => plays(each, player))
+    else draft.bars[0]
+  bar.staves[player].instrument
+}
+
+// Lists all that the player has to know in the bar at position `at`.
+fn in_force(draft: Draft, player: Int, at: Int) -> List<Text> {
+  instrument = in_hand(draft, player, at)
+  written = DraftBar { ..draft.bars[at], key: key_for(instrument, draft.bars[at].key) }
+  ["switch to {instrument.name}"] + written.signature()
+}
+
+fn lines_above(draft: Draft, player: Int, at: Int) -> List<Text> {
+  bar = draft.bars[at]
+  var lines = List<Text>(), stated = in_force(draft, player, at)
+  if draft.bars.get(at - 1) is some(before) {
+    stated.retain(each => not in_force(draft, player, at - 1).has(each))
+    if bar.number - before.number > 1 {
+      lines.push("CUT from the end of bar {before.number} to bar {bar.number}")
+    }
+  } else {
+    stated[0] = stated[0].replace("switch to", "on")
+  }
+
+  if bar.mark is some(mark) { stated.insert(0, "[{mark}]") }
+  if not stated.is_empty() { lines.push(stated.join(", ")) }
+  for warning in model_warnings(draft, player) {
+    if warning.last_bar == at - 1 { lines.push("QUICK: {warning.text}") }
+  }
+
+  lines
+}
+
+// Plays each written note on the instrument, and compares what's heard with the draft.
+fn check_notes(draft: Draft, bar: DraftBar, player: Int, lines: [Text]) {
+  staff = bar.staves[player]
+  interval = staff.instrument.sounds.sound() - tone_of("C4").sound()
+  key = key_for(staff.instrument, bar.key)
+  expect lines.size == staff.voices.size
+  for voice, notes in staff.voices {
+    words = lines[voice].split(' ').list()
+    expect words.size == notes.size
+    for event, note in notes {
+      chord = (words[event].cut(':').1 else "").split('+').list()
+      var as_written = note
+      for at, edit head in as_written.heads {
+        written = tone_of(chord[at].trim_chars(ascii_set("~()")))
+        expect written.sound() + interval == head.tone.sound()
+
+        // It's the same degree of the written key, or the nearest that needs no triple sign.
+        var degree = sharps_in_key_of(head.tone) - bar.key
+        while degree + key > sharps_in_key_of(tone_of("B##4")) { degree -= 12 }
+        while degree + key < sharps_in_key_of(tone_of("Fbb4")) { degree += 12 }
+        expect sharps_in_key_of(written) - key == degree
+        head.tone = written
+      }
+
+      expect words[event] == as_written.text() + draft.slur_signs(bar, player, voice, event)
+    }
+  }
+}
+
+// Follows the part from the top, and compares each bar with the draft.
+fn check_part(draft: Draft, player: Int, part: Str) {
+  expect part.starts_with("Draft\nPart for {draft.players[player]}, at written pitch\n")
+  var start = 0
+  for row in printed_rows(part) {
+    first = draft.bars[start]
+    expect row.above == lines_above(draft, player, start)
+    var count = 1
+    if plays(first, player) {
+      check_notes(draft, first, player, row.music)
+    } else {
+      while draft.bars.get(start + count) is some(next)
+          and not plays(next, player)
+          and next.key == first.key
+          and lines_above(draft, player, start + count).is_empty() {
+        count += 1
+      }
+
+      expect row.music == [if count == 1 { "rest 1 bar" } else { "rest {count} bars" }]
+    }
+
+    last = draft.bars[start + count - 1]
+    expect row.label == if count == 1 { "{first.number}" } else { "{first.number}-{last.number}" }
+    start += count
+  }
+
+  expect start == draft.bars.size
+}
+
+test "playing a part gives the music of the score, before and after cuts" (recipe: Recipe) {
+  for version in versions(recipe) {
+    for player in 0..recipe.players {
+      check_part(version.draft, player, part_of(version.score, player))
+    }
+  }
 }

@@ -2,6 +2,8 @@
 import server/scenarios {
   CommandResult, check_all_or_nothing, check_concurrent, read_file, run_command, write_file,
 }
+import ./drafts { Draft, Recipe }
+import ./previews { model_cut, model_warnings, random_passages }
 import ./samples { lantern_text }
 
 // Starts with the example in show.txt and show.pit.
@@ -100,10 +102,45 @@ test "a switch that a cut has rushed is warned of, and marked in the part" with 
   })
 }
 
+fn warnings_for(draft: Draft) -> Text {
+  var text = ""
+  for player, name in draft.players {
+    for warning in model_warnings(draft, player) {
+      text.add("pit: warning: {name} has {warning.text}\n")
+    }
+  }
+
+  text
+}
+
+test "every player gets their own part, and every command's warnings" (recipe: Recipe)
+    with scenarios {
+  draft = recipe.draft()
+  passages = random_passages(draft, recipe.seed)
+  after = model_cut(draft, passages)
+  if after.bars.is_empty() { return }
+  expected = after.score()
+  scenarios.run(main, autostart: false, files: [("old.txt", draft.text())], () => {
+    expect run_command("pack old.txt -o old.pit") == CommandResult { stderr: warnings_for(draft) }
+    ranges = passages.map(passage => passage.text()).join(" ")
+    expect run_command("cut old.pit {ranges} -o new.pit") == CommandResult {
+      stdout: cut_report(draft.score(), passages, cut.cut(draft.score(), passages)),
+      stderr: warnings_for(after),
+    }
+
+    expect run_command("show new.pit") == CommandResult { stdout: writer.score_text(expected) }
+    expect run_command("parts new.pit -o new") == CommandResult { stderr: warnings_for(after) }
+    for player, name in after.players {
+      expect read_file("new/{name}.txt") == part_text(expected, player, writer.LinkIndex(expected))
+    }
+  })
+}
+
 test "no command overwrites a file" with scenarios {
   with_tool(() => {
     expect run_command("pack show.txt -o show.txt") == failed(2, "show.txt: it already exists")
     expect run_command("cut show.pit 2 -o show.pit") == failed(2, "show.pit: it already exists")
+    expect run_command("parts show.pit -o show.pit") == failed(2, "show.pit: it already exists")
     expect run_command("show show.pit").stdout == lantern_text()
     expect read_file("show.txt") == lantern_text()
   })

@@ -38,6 +38,11 @@ test without_bar_2 {
   "2:B3 | 4:C4( 4:D4) | 2:E4"          => "2:B3 | 2:E4"
 }
 
+test "a tie is only joined to one in its own voice" {
+  music = "2:C4\nreed: 2:C4~ | 2:C4~\nreed: 2:C4 | 2:C4\nreed: 2:C4"
+  expect without_bar_2(music) == "2:C4 | 2:C4 | 2:C4 | 2:C4, tie_out_dropped, tie_in_dropped"
+}
+
 test "passages may touch, overlap or come in any order" {
   lantern = score_of(lantern_text())
   whole = cut(lantern, [bars(5, 7)])

@@ -1,6 +1,7 @@
 // Writes one player's part, at written pitch.
 import ./bar { Signature }
 import ./links { Spot }
+import ./layout
 import ./pitch { written_key, written_pitch }
 import ./rows { Row, rows_for }
 import ./score { Score }
@@ -8,6 +9,8 @@ import ./switches { quick_switches }
 import ./writer { LinkIndex, signature_changes, voice_text }
 
 pub fn part_text(score: Score, player: Size, index: LinkIndex) -> Text {
+  proved require index.score == score
+
   rows = rows_for(score.bars, player)
   held = instruments_to_hold(score, player)
   warnings = Map.of(quick_switches(score, player), quick => (quick.last_bar + 1, quick))
@@ -72,20 +75,26 @@ fn label(score: Score, row: Row) -> Text {
 
 // Returns a line for each voice, or just one for a rest.
 fn music_lines(score: Score, player: Size, row: Row, index: LinkIndex) -> List<Text> {
+  proved require index.score == score
+  claim result == layout.music(score, player, row)
+
   bar = score.bars[row.start]
   staff = bar.staves[player]
   if staff.is_silent() {
     return ["rest {(row.end - row.start).with_noun("bar", "bars")}"]
   }
 
-  sounds = score.instrument(row.start, player).sounds
   List.filled_by(staff.voices.size, voice => {
-    start = Spot { bar: row.start, player, voice, event: 0 }
-    voice_text(
-      staff.voices[voice],
-      start,
-      index,
-      concert => written_pitch(concert, bar.signature.key, sounds),
-    )
+    voice_line(score, Spot { bar: row.start, player, voice, event: 0 }, index)
   })
+}
+
+fn voice_line(score: Score, start: Spot, index: LinkIndex) -> Text {
+  proved require index.score == score
+  claim result == layout.voice_line(score, start)
+
+  bar = score.bars[start.bar]
+  sounds = score.instrument(start.bar, start.player).sounds
+  events = bar.staves[start.player].voices[start.voice]
+  voice_text(events, start, index, concert => written_pitch(concert, bar.signature.key, sounds))
 }

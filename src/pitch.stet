@@ -1,4 +1,5 @@
 // Pitches and key signatures, and how a transposing instrument writes them.
+import ./notation
 
 // `fifths` is the letter's place on the line of fifths, where each step up adds a sharp to a key.
 pub table Letter | symbol: Str | semitones: Int | fifths: Int {
@@ -73,6 +74,8 @@ fn respelled(fifths: Int, low: Int, high: Int) -> Int {
 }
 
 pub fn Pitch.text(self) -> Text {
+  claim result == notation.of_pitch(self)
+
   signs = (if @accidental < 0 { "b" } else { "#" }).repeat(@accidental.abs())
   "{@letter.symbol}{signs}{@octave}"
 }

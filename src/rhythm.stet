@@ -1,4 +1,5 @@
 // Note lengths, meters and tempos. Time is counted in whole ticks, so that tuplets add up exactly.
+import ./notation
 
 // The ways to divide a whole note: down to 128ths, and by tuplets of 3, 5, 7, 9, 11 and 13.
 const divisions = 128 * 9 * 5 * 7 * 11 * 13
@@ -51,7 +52,11 @@ pub fn fraction_text(ticks: Int) -> Text {
   "{ticks / common}/{whole_note_ticks / common}"
 }
 
-pub fn Length.text(self) -> Text { "{@division}{".".repeat(@dots)}" }
+pub fn Length.text(self) -> Text {
+  claim result == notation.of_length(self)
+
+  "{@division}{".".repeat(@dots)}"
+}
 
 pub fn Meter.text(self) -> Text { "{@beats}/{@unit}" }
 

@@ -56,7 +56,7 @@ spec fn covers(rows: [Row], bar_count: Int) -> Bool {
     and every at in 1..rows.size { rows[at].start == rows[at - 1].end }
 }
 
-spec fn has_no_notes(bar: Bar, player: Size) -> Bool {
+pub spec fn has_no_notes(bar: Bar, player: Size) -> Bool {
   every voice in bar.staves[player].voices {
     every event in voice { event.pitches.size == 0 }
   }

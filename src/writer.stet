@@ -1,20 +1,38 @@
 // Writes music in the text notation that the reader takes.
 import ./bar { Bar, Signature, Voice }
 import ./links { Head, Spot }
+import ./notation
 import ./pitch { ConcertPitch, Pitch }
 import ./score { Score }
 
 // A score's ties and slurs, looked up by note.
-pub type LinkIndex { tie_starts: Set<Head>, slur_starts: Map<Spot, Int>, slur_ends: Map<Spot, Int> }
+pub type LinkIndex {
+  pub readonly score: ProofOnly<Score>,
+  tie_starts: Set<Head>,
+  slur_starts: Map<Spot, Int>,
+  slur_ends: Map<Spot, Int>,
+}
+  claim every head: Head {
+    @tie_starts.has(head) == @score.ties.any(tie => tie.start == head)
+  }
+  claim every spot: Spot {
+    (@slur_starts.get(spot) else 0) == @score.slurs.count(slur => slur.start == spot)
+  }
+  claim every spot: Spot {
+    (@slur_ends.get(spot) else 0) == @score.slurs.count(slur => slur.end == spot)
+  }
 
 pub fn LinkIndex.new(score: Score) -> LinkIndex {
+  claim result.score == score
+
   var slur_starts = Map<Spot, Int>(), slur_ends = Map<Spot, Int>()
   for slur in score.slurs {
     slur_starts.increment(slur.start)
     slur_ends.increment(slur.end)
   }
 
-  LinkIndex { tie_starts: Set.of(score.ties.map(tie => tie.start)), slur_starts, slur_ends }
+  tie_starts = Set.of(score.ties.map(tie => tie.start))
+  LinkIndex { score: proof_only(score), tie_starts, slur_starts, slur_ends }
 }
 
 // `start` is where the voice's first event is, and `shown` gives the pitch to write for each note.
@@ -24,13 +42,20 @@ pub fn voice_text(
   index: LinkIndex,
   shown: fn(ConcertPitch) -> Pitch,
 ) -> Text {
+  claim result == notation.words(index.score, start, voice, shown).join(" ")
+
   var text = ""
   for at, event in voice {
+    invariant text == notation.words(index.score, start, voice, shown)[..at].join(" ")
+
     spot = Spot { ..start, event: at }
     if at > 0 { text.add(" ") }
     text.add("{event.length.text()}:")
     if event.is_rest() { text.add("r") }
+    spec before = text
     for head, concert in event.pitches {
+      invariant text == before + notation.heads(index.score, spot, event, shown)[..head].join("+")
+
       if head > 0 { text.add("+") }
       text.add(shown(concert).text())
       if index.tie_starts.has(Head { spot, pitch: head }) { text.add("~") }

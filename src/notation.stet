@@ -1,0 +1,52 @@
+// What the notation for a voice is. The claims about the text of a score or a part use these
+// definitions, and none of them is built into the program.
+import ./bar { Event, Voice }
+import ./links { Head, Spot }
+import ./pitch { ConcertPitch, Pitch }
+import ./rhythm { Length }
+import ./score { Score }
+
+pub spec fn of_pitch(written: Pitch) -> [u8] {
+  written.letter.symbol.bytes
+    + "#".repeat(written.accidental)
+    + "b".repeat(-written.accidental)
+    + signed_decimal(written.octave)
+}
+
+pub spec fn of_length(length: Length) -> [u8] {
+  signed_decimal(length.division) + ".".repeat(length.dots)
+}
+
+spec fn of_head(score: Score, head: Head, written: Pitch) -> [u8] {
+  of_pitch(written) + if score.ties.any(tie => tie.start == head) { "~" } else { "" }
+}
+
+// `shown` gives the pitch to write for each of the score's.
+pub spec fn heads(
+  score: Score,
+  spot: Spot,
+  event: Event,
+  shown: fn(ConcertPitch) -> Pitch,
+) -> [[u8]] {
+  range_list(0, event.pitches.size)
+    .map(at => of_head(score, Head { spot, pitch: at }, shown(event.pitches[at])))
+}
+
+spec fn of_event(score: Score, spot: Spot, event: Event, shown: fn(ConcertPitch) -> Pitch) -> [u8] {
+  of_length(event.length)
+    + ":"
+    + (if event.pitches.size == 0 { "r" } else { heads(score, spot, event, shown).join("+") })
+    + ")".bytes.repeat(score.slurs.count(slur => slur.end == spot))
+    + "(".bytes.repeat(score.slurs.count(slur => slur.start == spot))
+}
+
+// Has a word for each event of the voice that begins at `start`.
+pub spec fn words(
+  score: Score,
+  start: Spot,
+  voice: Voice,
+  shown: fn(ConcertPitch) -> Pitch,
+) -> [[u8]] {
+  range_list(0, voice.size)
+    .map(at => of_event(score, Spot { ..start, event: at }, voice[at], shown))
+}

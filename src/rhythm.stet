@@ -1,5 +1,6 @@
 // Note lengths, meters and tempos. Time is counted in whole ticks, so that tuplets add up exactly.
 import ./notation
+import ./timing
 
 // The ways to divide a whole note: down to 128ths, and by tuplets of 3, 5, 7, 9, 11 and 13.
 const divisions = 128 * 9 * 5 * 7 * 11 * 13
@@ -43,6 +44,8 @@ pub fn Meter.ticks(self) -> Int {
 // Returns how long up to a bar's worth of ticks lasts. It's rounded up to a microsecond, so that
 // rests which add up to exactly enough time aren't found to be short.
 pub fn Tempo.time_for(self, ticks: Int) -> Duration {
+  claim result.micros() == timing.micros(self, ticks)
+
   (ticks * 60_000_000).ceil_div(@beat.ticks() * @per_minute) * 1us
 }
 

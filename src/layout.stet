@@ -1,10 +1,144 @@
 // What a player's part has to say, defined straight from the score. parts.stet is proved to write
 // just this, and none of it is built into the program.
+import ./bar { Signature }
 import ./links { Spot }
-import ./notation
-import ./pitch { written_pitch }
+import ./notation { only_if }
+import ./pitch { written_key, written_pitch }
 import ./rows { Row, has_no_notes }
 import ./score { Score }
+import ./switches { QuickSwitch }
+
+// `width` is that of the column of bar numbers.
+pub spec fn part(
+  score: Score,
+  player: Size,
+  rows: [Row],
+  quicks: [QuickSwitch],
+  width: Size,
+) -> [u8] {
+  if player >= score.header.players.size { return "" }
+  score.header.title.bytes
+    + "\nPart for "
+    + score.header.players[player]
+    + ", at written pitch\n"
+    + rows.flat_map(row => row_text(score, player, row, quicks, width))
+}
+
+pub spec fn row_text(
+  score: Score,
+  player: Size,
+  row: Row,
+  quicks: [QuickSwitch],
+  width: Size,
+) -> [u8] {
+  if row.end > score.bars.size or player >= score.header.players.size { return "" }
+  margin = " ".bytes.repeat(width + 3)
+  quick = quicks.first_where(each => each.last_bar + 1 == row.start)
+  words_above(score, player, row.start, quick, margin)
+    + numbered(label(score, row), music(score, player, row), width)
+}
+
+pub spec fn words_above(
+  score: Score,
+  player: Size,
+  at: Size,
+  quick: QuickSwitch?,
+  margin: [u8],
+) -> [u8] {
+  require at < score.bars.size and player < score.header.players.size
+
+  stated = directions(score, player, at)
+  cut_line(score, at, margin)
+    + (if stated.size > 0 { "\n" + margin + stated.join(", ") + "\n" } else { "" })
+    + if quick is some(found) { margin + quick_line(score, found) } else { "" }
+}
+
+spec fn cut_line(score: Score, at: Size, margin: [u8]) -> [u8] {
+  require at < score.bars.size
+
+  if at == 0 or score.bars[at].number == score.bars[at - 1].number + 1 { return "" }
+  "\n"
+    + margin
+    + "CUT from the end of bar "
+    + signed_decimal(score.bars[at - 1].number)
+    + " to bar "
+    + signed_decimal(score.bars[at].number)
+    + "\n"
+}
+
+pub spec fn quick_line(score: Score, quick: QuickSwitch) -> [u8] {
+  "QUICK: " + warning(score, quick) + "\n"
+}
+
+pub spec fn warning(score: Score, quick: QuickSwitch) -> [u8] {
+  if max(quick.last_bar, quick.next_bar) >= score.bars.size
+      or quick.player >= score.header.players.size {
+    return ""
+  }
+
+  last = score.bars[quick.last_bar]
+  next = score.bars[quick.next_bar]
+  from = score.header.instruments[last.staves[quick.player].instrument]
+  to = score.header.instruments[next.staves[quick.player].instrument]
+  tenths = quick.time.ms() / 100
+  ("only " + signed_decimal(tenths / 10) + "." + signed_decimal(tenths % 10) + "s")
+    + (" between " + from.name.bytes + " in bar " + signed_decimal(last.number))
+    + (" and " + to.name.bytes + " in bar " + signed_decimal(next.number))
+    + (", which needs " + signed_decimal(to.seconds_to_switch) + "s")
+}
+
+// The instrument that the part has told the player to hold by the bar at position `at`.
+pub spec fn in_hand(score: Score, player: Size, at: Int) -> Size {
+  require 0 <= at <= score.bars.size and player < score.header.players.size
+  decreases score.bars.size - at
+  claim result < score.header.instruments.size
+
+  if at == score.bars.size {
+    last = score.bars.find_last_where(bar => not has_no_notes(bar, player)) else 0
+    return score.bars[last].staves[player].instrument
+  }
+
+  if has_no_notes(score.bars[at], player) { return in_hand(score, player, at + 1) }
+  score.bars[at].staves[player].instrument
+}
+
+pub spec fn signature(score: Score, player: Size, at: Size) -> Signature {
+  require at < score.bars.size and player < score.header.players.size
+
+  concert = score.bars[at].signature
+  sounds = score.header.instruments[in_hand(score, player, at)].sounds
+  Signature { ..concert, key: written_key(concert.key, sounds) }
+}
+
+pub spec fn directions(score: Score, player: Size, at: Size) -> [[u8]] {
+  require at < score.bars.size and player < score.header.players.size
+
+  held = in_hand(score, player, at)
+  name = score.header.instruments[held].name.bytes
+  before = if at > 0 { signature(score, player, at - 1) } else { none }
+  (if score.bars[at].mark is some(mark) { ["[" + mark.bytes + "]"] } else { [] })
+    + only_if(at == 0, "on " + name)
+    + only_if(at > 0 and held != in_hand(score, player, at - 1), "switch to " + name)
+    + notation.changes(before, signature(score, player, at))
+}
+
+pub spec fn label(score: Score, row: Row) -> [u8] {
+  require row.end <= score.bars.size
+
+  first = signed_decimal(score.bars[row.start].number)
+  if row.end == row.start + 1 {
+    first
+  } else {
+    first + "-" + signed_decimal(score.bars[row.end - 1].number)
+  }
+}
+
+// Only the first of a row's lines has its bar numbers.
+pub spec fn numbered(numbers: [u8], lines: [[u8]], width: Size) -> [u8] {
+  range_list(0, lines.size).flat_map(
+    at => (if at == 0 { numbers } else { "" }).pad_start(width, ' ') + " | " + lines[at] + "\n"
+  )
+}
 
 pub spec fn voice_line(score: Score, start: Spot) -> [u8] {
   require start.bar < score.bars.size and start.player < score.header.players.size

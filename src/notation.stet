@@ -1,6 +1,6 @@
-// What the notation for a voice is. The claims about the text of a score or a part use these
+// What the notation is. The claims about the text of a score or a part use these
 // definitions, and none of them is built into the program.
-import ./bar { Event, Voice }
+import ./bar { Event, Signature, Voice }
 import ./links { Head, Spot }
 import ./pitch { ConcertPitch, Pitch }
 import ./rhythm { Length }
@@ -49,4 +49,27 @@ pub spec fn words(
 ) -> [[u8]] {
   range_list(0, voice.size)
     .map(at => of_event(score, Spot { ..start, event: at }, voice[at], shown))
+}
+
+spec fn of_key(key: Int) -> [u8] {
+  if key == 0 {
+    "0"
+  } else if key < 0 {
+    signed_decimal(-key) + "b"
+  } else {
+    signed_decimal(key) + "#"
+  }
+}
+
+pub spec fn only_if(condition: Bool, word: [u8]) -> [[u8]] {
+  if condition { [word] } else { [] }
+}
+
+// Has each part of `now` that isn't in force already.
+pub spec fn changes(before: Signature?, now: Signature) -> [[u8]] {
+  meter = signed_decimal(now.meter.beats) + "/" + signed_decimal(now.meter.unit)
+  tempo = of_length(now.tempo.beat) + "=" + signed_decimal(now.tempo.per_minute)
+  only_if(before?.meter != now.meter, "meter " + meter)
+    + only_if(before?.key != now.key, "key " + of_key(now.key))
+    + only_if(before?.tempo != now.tempo, "tempo " + tempo)
 }

@@ -5,11 +5,22 @@ import ./layout
 import ./pitch { written_key, written_pitch }
 import ./rows { Row, rows_for }
 import ./score { Score }
-import ./switches { quick_switches }
+import ./switches { QuickSwitch, quick_switches }
 import ./writer { LinkIndex, signature_changes, voice_text }
 
 pub fn part_text(score: Score, player: Size, index: LinkIndex) -> Text {
   proved require index.score == score
+
+  // The text is just what layout.stet describes, for some width of the column of bar numbers.
+  claim any columns: Size {
+    result == layout.part(
+      score,
+      player,
+      rows_for(score.bars, player),
+      quick_switches(score, player),
+      columns,
+    )
+  }
 
   rows = rows_for(score.bars, player)
   held = instruments_to_hold(score, player)
@@ -17,44 +28,93 @@ pub fn part_text(score: Score, player: Size, index: LinkIndex) -> Text {
   width = rows.map(row => label(score, row).size).max() else panic("a score has a bar")
   margin = " ".repeat(width + 3)
   var text = "{score.header.title}\nPart for {score.header.players[player]}, at written pitch\n"
-  for row in rows {
-    bar = score.bars[row.start]
-    if score.bars.get(row.start - 1) is some(before) and not bar.directly_follows(before) {
-      text.add("\n{margin}CUT from the end of bar {before.number} to bar {bar.number}\n")
-    }
+  spec heading = text
+  spec quicks = quick_switches(score, player)
+  for done, row in rows {
+    invariant text
+      == heading
+        + rows[..done].flat_map(each => layout.row_text(score, player, each, quicks, width))
 
-    stated = directions(score, held, row.start)
-    if not stated.is_empty() { text.add("\n{margin}{stated.join(", ")}\n") }
-    if warnings.get(row.start) is some(quick) { text.add("{margin}QUICK: {quick.text(score)}\n") }
-    for at, line in music_lines(score, player, row, index) {
-      text.add("{(if at == 0 { label(score, row) } else { "" }).pad_start(width)} | {line}\n")
-    }
+    spec before = text
+    prove warnings.get(row.start) == quicks.first_where(each => each.last_bar + 1 == row.start)
+    add_words_above(edit text, score, held, row.start, warnings.get(row.start), margin)
+    add_music(edit text, label(score, row), music_lines(score, player, row, index), width)
+    prove text == before + layout.row_text(score, player, row, quicks, width)
   }
 
+  prove text == layout.part(score, player, rows, quicks, width)
   text
+}
+
+fn add_words_above(
+  edit text: Text,
+  score: Score,
+  held: Held,
+  at: Size,
+  warning: QuickSwitch?,
+  margin: Str,
+) {
+  proved require held.is_for(score)
+  claim text == old text + layout.words_above(score, held.player, at, warning, margin)
+
+  bar = score.bars[at]
+  if score.bars.get(at - 1) is some(before) and not bar.directly_follows(before) {
+    text.add("\n{margin}CUT from the end of bar {before.number} to bar {bar.number}\n")
+  }
+
+  stated = directions(score, held, at)
+  if not stated.is_empty() { text.add("\n{margin}{stated.join(", ")}\n") }
+  if warning is some(quick) { text.add("{margin}QUICK: {quick.text(score)}\n") }
+}
+
+fn add_music(edit text: Text, numbers: Str, lines: [Text], width: Size) {
+  claim text == old text + layout.numbered(numbers, lines, width)
+
+  for at, line in lines {
+    text.add("{(if at == 0 { numbers } else { "" }).pad_start(width)} | {line}\n")
+  }
+}
+
+// An instrument for each of a player's bars.
+type Held { player: Size, instruments: List<Size> }
+
+spec fn Held.is_for(self, score: Score) -> Bool {
+  @player < score.header.players.size
+    and @instruments.size == score.bars.size
+    and every at, instrument in @instruments { instrument == layout.in_hand(score, @player, at) }
 }
 
 // Returns an instrument for each bar. In a rest that's the one that's played next, so the player
 // hears of a switch as early as possible, and never of one whose notes have all been cut.
-fn instruments_to_hold(score: Score, player: Size) -> List<Size> {
+fn instruments_to_hold(score: Score, player: Size) -> Held {
+  claim result.player == player and result.is_for(score)
+
   last_played = score.bars.last_where(bar => not bar.staves[player].is_silent()) else score.bars[0]
   var next = last_played.staves[player].instrument, held = List<Size>()
-  for bar in reverse score.bars {
+  for at, bar in reverse score.bars {
+    invariant next == layout.in_hand(score, player, at) and held.size == score.bars.size - at
+    invariant every back, instrument in held {
+      instrument == layout.in_hand(score, player, score.bars.size - 1 - back)
+    }
+
     if not bar.staves[player].is_silent() { next = bar.staves[player].instrument }
     held.push(next)
   }
 
-  held.reversed()
+  Held { player, instruments: held.reversed() }
 }
 
 // Lists what's written above the bar at position `at`.
-fn directions(score: Score, held: [Size], at: Size) -> List<Text> {
+fn directions(score: Score, held: Held, at: Size) -> List<Text> {
+  proved require held.is_for(score)
+  claim result == layout.directions(score, held.player, at)
+
   var stated = List<Text>()
   if score.bars[at].mark is some(mark) { stated.push("[{mark}]") }
-  name = score.header.instruments[held[at]].name
+  name = score.header.instruments[held.instruments[at]].name
   if at == 0 {
     stated.push("on {name}")
-  } else if held[at] != held[at - 1] {
+  } else if held.instruments[at] != held.instruments[at - 1] {
     stated.push("switch to {name}")
   }
 
@@ -62,12 +122,20 @@ fn directions(score: Score, held: [Size], at: Size) -> List<Text> {
   stated + signature_changes(before, written_signature(score, held, at))
 }
 
-fn written_signature(score: Score, held: [Size], at: Size) -> Signature {
+fn written_signature(score: Score, held: Held, at: Size) -> Signature {
+  proved require held.is_for(score)
+  claim result == layout.signature(score, held.player, at)
+
   concert = score.bars[at].signature
-  Signature { ..concert, key: written_key(concert.key, score.header.instruments[held[at]].sounds) }
+  Signature {
+    ..concert,
+    key: written_key(concert.key, score.header.instruments[held.instruments[at]].sounds),
+  }
 }
 
 fn label(score: Score, row: Row) -> Text {
+  claim result == layout.label(score, row)
+
   first = score.bars[row.start].number
   last = score.bars[row.end - 1].number
   if first == last { "{first}" } else { "{first}-{last}" }

@@ -1,5 +1,6 @@
 // Finds the places where a player has too little time to switch instruments.
 import ./bar { Staff, Voice }
+import ./layout
 import ./rhythm { Tempo }
 import ./rows { has_no_notes }
 import ./score { Score }
@@ -119,6 +120,8 @@ fn closing_rest(voice: Voice) -> Int {
 
 // The time is rounded down, so that it never reads as if it were enough.
 pub fn QuickSwitch.text(self, score: Score) -> Text {
+  claim result == layout.warning(score, self)
+
   from = score.instrument(@last_bar, @player)
   to = score.instrument(@next_bar, @player)
   tenths = @time.ms() / 100

@@ -70,6 +70,8 @@ pub fn voice_text(
 
 // Lists what has to be stated to get from `before` to `now`, such as "key 2#".
 pub fn signature_changes(before: Signature?, now: Signature) -> List<Text> {
+  claim result == notation.changes(before, now)
+
   var changes = List<Text>()
   if before?.meter != now.meter { changes.push("meter {now.meter.text()}") }
   if before?.key != now.key { changes.push("key {pitch.key_text(now.key)}") }

@@ -26,7 +26,14 @@ pub type ConcertPitch = Pitch where 0 <= it.octave <= 9
 pub const middle_c: ConcertPitch = Pitch { letter: :c, accidental: 0, octave: 4 }
 
 // Counts from C0. Two spellings of one sound, such as G#4 and Ab4, give the same number.
-pub fn Pitch.semitones(self) -> Int { 12 * @octave + @letter.semitones + @accidental }
+pub fn Pitch.semitones(self) -> Int {
+  // The other claims rest on this number. These fix it: a fifth is 7 semitones, and an octave's
+  // letters run up from C.
+  claim (result - 7 * @fifths()) % 12 == 0
+  claim 0 <= result - @accidental - 12 * @octave < 12
+
+  12 * @octave + @letter.semitones + @accidental
+}
 
 fn Pitch.fifths(self) -> Int { @letter.fifths + 7 * @accidental }
 
@@ -36,6 +43,10 @@ pub fn written_key(concert: Key, sounds: ConcertPitch) -> Key {
   // A key's major scale starts 7 semitones higher for each sharp, so this says that the written
   // key, played on the instrument, sounds as the concert key.
   claim (7 * result + sounds.semitones() - 7 * concert) % 12 == 0
+
+  // It's only respelled if it has to be.
+  claim if -6 <= concert - sounds.fifths() <= 6 { result == concert - sounds.fifths() }
+  claim if sounds.fifths() == 0 { result == concert } else { -6 <= result <= 6 }
 
   if sounds.fifths() == 0 { return concert }
   respelled(concert - sounds.fifths(), -6, 6)
@@ -47,6 +58,9 @@ pub fn written_pitch(concert: ConcertPitch, key: Key, sounds: ConcertPitch) -> P
   claim result.semitones() + (sounds.semitones() - middle_c.semitones()) == concert.semitones()
   claim if sounds == middle_c { result == concert }
 
+  // A note that needs no accidental in the concert key needs none in the written one.
+  claim if concert.is_in(key) { result.is_in(written_key(key, sounds)) }
+
   // The line of fifths runs from F double flat to B double sharp.
   fifths = respelled(concert.fifths() + written_key(key, sounds) - key, -15, 19)
   letter = letter_at((fifths + 1).floor_mod(7))
@@ -54,6 +68,8 @@ pub fn written_pitch(concert: ConcertPitch, key: Key, sounds: ConcertPitch) -> P
   semitones = concert.semitones() + middle_c.semitones() - sounds.semitones()
   Pitch { letter, accidental, octave: (semitones - letter.semitones - accidental) / 12 }
 }
+
+spec fn Pitch.is_in(self, key: Int) -> Bool { key - 1 <= @fifths() <= key + 5 }
 
 table letter_at(fifths_above_f: Int) -> Letter {
   0    => :f

@@ -51,6 +51,42 @@ pub fn cut(score: Score, passages: [Passage]) -> Outcome {
     == (passages.all(passage => has_bar(score, passage.first) and has_bar(score, passage.last))
       and score.bars.any(bar => not is_cut(passages, bar.number)))
 
+  // A tie or a slur that keeps both of its ends is never lost.
+  claim if succeeds {
+    every tie in score.ties {
+      if survives(score, passages, tie.start.spot) and survives(score, passages, tie.end.spot) {
+        any kept in result.score.ties {
+          is_same_head(score.bars, tie.start, result.score.bars, kept.start)
+            and is_same_head(score.bars, tie.end, result.score.bars, kept.end)
+        }
+      }
+    }
+  }
+
+  claim if succeeds {
+    every slur in score.slurs {
+      if survives(score, passages, slur.start) and survives(score, passages, slur.end) {
+        any kept in result.score.slurs {
+          is_same_spot(score.bars, slur.start, result.score.bars, kept.start)
+            and is_same_spot(score.bars, slur.end, result.score.bars, kept.end)
+        }
+      }
+    }
+  }
+
+  // No tie is invented, so a note that was released is still released, and one that was struck is
+  // still struck.
+  claim if succeeds {
+    every kept in result.score.ties {
+      (any tie in score.ties {
+        is_same_head(score.bars, tie.start, result.score.bars, kept.start)
+      })
+        and any tie in score.ties {
+          is_same_head(score.bars, tie.end, result.score.bars, kept.end)
+        }
+    }
+  }
+
   for passage in passages {
     if not has_bar(score, passage.first) { fail CutError.no_such_bar(passage.first) }
     if not has_bar(score, passage.last) { fail CutError.no_such_bar(passage.last) }
@@ -63,6 +99,22 @@ pub fn cut(score: Score, passages: [Passage]) -> Outcome {
   ties = repaired_ties(score, left, edit repairs)
   slurs = repaired_slurs(score, left, edit repairs)
   Outcome { score: Score(score.header, take left.bars, ties, slurs), repairs }
+}
+
+spec fn survives(score: Score, passages: [Passage], spot: Spot) -> Bool {
+  score.bars.get(spot.bar) is some(bar) and not is_cut(passages, bar.number)
+}
+
+// A cut changes a bar's position, so this goes by its number.
+spec fn is_same_spot(old_bars: [Bar], was: Spot, new_bars: [Bar], now: Spot) -> Bool {
+  was.bar < old_bars.size
+    and now.bar < new_bars.size
+    and old_bars[was.bar].number == new_bars[now.bar].number
+    and now == Spot { ..was, bar: now.bar }
+}
+
+spec fn is_same_head(old_bars: [Bar], was: Head, new_bars: [Bar], now: Head) -> Bool {
+  is_same_spot(old_bars, was.spot, new_bars, now.spot) and was.pitch == now.pitch
 }
 
 fn has_bar(score: Score, number: BarNumber) -> Bool { score.bars.any(bar => bar.number == number) }
@@ -94,8 +146,25 @@ spec fn Survivors.are_from(self, score: Score) -> Bool {
     }
 }
 
+// These say what a head of the new score did in the old one.
+spec fn Survivors.began_tie(self, score: Score, head: Head) -> Bool {
+  require @kept_before.size == score.bars.size + 1
+
+  any tie in score.ties { @keeps(tie.start.spot) and head == @moved_head(tie.start) }
+}
+
+spec fn Survivors.ended_tie(self, score: Score, head: Head) -> Bool {
+  require @kept_before.size == score.bars.size + 1
+
+  any tie in score.ties { @keeps(tie.end.spot) and head == @moved_head(tie.end) }
+}
+
 fn survivors(score: Score, passages: [Passage]) -> Survivors {
   claim result.are_from(score)
+  claim every at, bar in score.bars {
+    (result.kept_before[at] < result.kept_before[at + 1]) == not is_cut(passages, bar.number)
+  }
+
   claim result.bars == score.bars.filter(bar => not is_cut(passages, bar.number))
   claim every at in 1..result.bars.size { result.bars[at - 1].number < result.bars[at].number }
 
@@ -115,9 +184,20 @@ fn survivors(score: Score, passages: [Passage]) -> Survivors {
 fn repaired_ties(score: Score, left: Survivors, edit repairs: List<Repair>) -> List<Tie> {
   proved require left.are_from(score)
   claim every tie in result { tie.fits(left.bars) }
+  claim every tie in score.ties {
+    if left.keeps(tie.start.spot) and left.keeps(tie.end.spot) {
+      result.has(Tie { start: left.moved_head(tie.start), end: left.moved_head(tie.end) })
+    }
+  }
+
+  claim every tie in result {
+    left.began_tie(score, tie.start) and left.ended_tie(score, tie.end)
+  }
 
   var loose_ends = Set<Head>()
   for tie in score.ties {
+    invariant every end in loose_ends { left.ended_tie(score, end) }
+
     if not left.keeps(tie.start.spot) and left.keeps(tie.end.spot) {
       loose_ends.add(left.moved_head(tie.end))
     }
@@ -125,6 +205,10 @@ fn repaired_ties(score: Score, left: Survivors, edit repairs: List<Repair>) -> L
 
   var ties = List<Tie>(), joined_ends = Set<Head>()
   for tie in score.ties {
+    invariant every kept in ties {
+      left.began_tie(score, kept.start) and left.ended_tie(score, kept.end)
+    }
+
     if not left.keeps(tie.start.spot) { continue }
     start = left.moved_head(tie.start)
     if left.keeps(tie.end.spot) {
@@ -149,6 +233,11 @@ fn repaired_ties(score: Score, left: Survivors, edit repairs: List<Repair>) -> L
 fn repaired_slurs(score: Score, left: Survivors, edit repairs: List<Repair>) -> List<Slur> {
   proved require left.are_from(score)
   claim every slur in result { slur.fits(left.bars) }
+  claim every slur in score.slurs {
+    if left.keeps(slur.start) and left.keeps(slur.end) {
+      result.has(Slur { start: left.moved(slur.start), end: left.moved(slur.end) })
+    }
+  }
 
   var slurs = List<Slur>()
   for slur in score.slurs {

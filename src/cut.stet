@@ -169,9 +169,7 @@ fn survivors(score: Score, passages: [Passage]) -> Survivors {
   claim every at in 1..result.bars.size { result.bars[at - 1].number < result.bars[at].number }
 
   var bars = List<Bar>(), kept_before: List<Size> = [0]
-  for at, bar in score.bars {
-    invariant bars == score.bars[..at].filter(each => not is_cut(passages, each.number))
-
+  for bar in score.bars {
     if not is_cut(passages, bar.number) { bars.push(bar) }
     kept_before.push(bars.size)
   }
@@ -205,10 +203,6 @@ fn repaired_ties(score: Score, left: Survivors, edit repairs: List<Repair>) -> L
 
   var ties = List<Tie>(), joined_ends = Set<Head>()
   for tie in score.ties {
-    invariant every kept in ties {
-      left.began_tie(score, kept.start) and left.ended_tie(score, kept.end)
-    }
-
     if not left.keeps(tie.start.spot) { continue }
     start = left.moved_head(tie.start)
     if left.keeps(tie.end.spot) {

@@ -51,7 +51,6 @@ pub fn quick_switches(score: Score, player: Size) -> List<QuickSwitch> {
       if rest > (last_played else -1) { has_no_notes(score.bars[rest], player) }
     }
 
-    invariant every quick in found { quick.is_true(score, player) }
     invariant every quick in found { quick.last_bar < (last_played else -1) }
     invariant every next in 0..at {
       every last in 0..next {

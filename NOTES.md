@@ -23,6 +23,8 @@
   voice, on the same pitch and instrument. Any other tie that loses an end is dropped.
 - A tie may join two spellings of one pitch, such as G#4 and Ab4, but never crosses a switch.
 - A slur keeps those of its notes that survive, and is dropped if fewer than two do.
+- The cut's report calls a change restated if a bar has to state it now and didn't before. It lists
+  a shortened slur where it now starts, or where it now ends if only that has moved.
 - Both ends of a range have to be bars that the score still has. Ranges may overlap.
 - Bar numbers have to rise, and may start at 0. A gap in them is shown in the parts as a cut. A cut
   at the very start or end isn't marked.

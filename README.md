@@ -53,20 +53,47 @@ src/score_file.stet gives its layout.
 
 ## What's proved, and what's tested
 Proved, for every score and every cut:
-- Every voice fills its bar exactly, and a tie never joins different pitches. A file is checked
-  for both as it's read.
+- Every voice fills its bar exactly, and a tie never joins different pitches. Notation and binary
+  files are checked for both at run time as they're read, and a cut is proved to keep both.
 - A cut removes just the bars that it names. The others keep their numbers, marks, notes, key,
   meter, tempo and instruments. It's refused only if it names a missing bar or would leave none.
-- A transposed note, and a transposed key, sound at concert pitch on the given instrument.
-- The rows of a part count every bar once. A group of silent bars hides no note, and breaks at
-  every rehearsal mark, cut, and change of meter, key or tempo.
+- A cut keeps every tie and slur whose two ends survive. It never ties from a note that wasn't tied
+  onward before, or into one that was struck.
+- A part has every voice of each bar that the player plays. Each note sounds at the score's pitch
+  on the instrument that the part last named, and has its own length, ties and slurs. So a written
+  tie never joins different pitches either.
+- A written key sounds as the concert key, and a note of the bar's key is spelled as a note of the
+  written key.
+- A part states each rehearsal mark, each gap in the bar numbers, and each change of meter, written
+  key or tempo, at its bar.
+- A part counts every bar once. A group of silent bars hides no note, and breaks at every rehearsal
+  mark, cut, and change of meter, key or tempo.
+- A switch is found to be too quick exactly when the silence around it is shorter than the new
+  instrument needs, with each bar's share rounded up to a microsecond. Each one has its QUICK line
+  in the part, right after the last bar on the old instrument.
 - A score reads back from its binary form unchanged.
 
-Only tested, with examples and on generated scores:
-- Which ties and slurs are kept, joined, shortened or dropped, against a simple model.
-- The text of a part: that it uses the right instrument, and states each change.
-- The warnings about switches, against a simple model.
-- Reading and writing the notation, and refusing a damaged file.
+Where the proofs stop:
+- A part's text is proved to be what src/layout.stet and src/notation.stet define, byte for byte,
+  apart from the width of its margin. src/timing.stet defines the time for a switch, and
+  src/promises.stet has what must never happen to a player. That the text reads back as the right
+  music is only tested.
+- They start from a score and a list of passages, and end at text or bytes in memory. They don't
+  cover the command line, or what src/main.stet saves and prints. The compiler does check that it
+  only writes files by calls that refuse to replace one.
+- They're about runs that finish, and don't rule out a panic or running out of memory.
 
-Only tested with examples: how transposed notes are spelled, the cut's report, and that no file is
-overwritten or left half written, even by a crash or by two runs at once.
+Only tested, with examples and on generated scores:
+- That a tie is joined across a cut whenever it can be, and what becomes of a slur that loses an
+  end, against a simple model.
+- The cut's report, against a simple model.
+- How a transposed note from outside the key is spelled.
+- That each player's file holds their own part, and each warning reaches standard error.
+- Reading the notation, and that `show` writes a score that reads back the same.
+
+The generated scores have up to 16 bars, three players and three voices each, any pitch, key and
+transposition, chords, triplets, nested and touching slurs, and gaps in the bar numbers. Their parts
+and warnings are also checked against models, before a cut and after one or two.
+
+Only tested with examples: that a part's columns line up, that a damaged file is refused, and that
+no file is overwritten or left half written, even by a crash or by two runs at once.

@@ -1,5 +1,6 @@
 // What a player's part has to say, defined straight from the score. parts.stet is proved to write
-// just this, and none of it is built into the program.
+// just this, and none of it is built into the program. A definition gives "" for a player or a bar
+// that the score doesn't have, only so that it has a value for every input.
 import ./bar { Signature }
 import ./links { Spot }
 import ./notation { only_if }

@@ -1,7 +1,7 @@
 // Writes one player's part, at written pitch.
 import ./bar { Signature }
-import ./links { Spot }
 import ./layout
+import ./links { Spot }
 import ./pitch { written_key, written_pitch }
 import ./rows { Row, rows_for }
 import ./score { Score }

@@ -5,7 +5,7 @@ import ./notation
 import ./pitch { ConcertPitch, Pitch }
 import ./score { Score }
 
-// A score's ties and slurs, looked up by note.
+// A score's ties and slurs, looked up by note. `score` says whose they are, and isn't stored.
 pub type LinkIndex {
   pub readonly score: ProofOnly<Score>,
   tie_starts: Set<Head>,

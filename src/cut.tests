@@ -38,6 +38,29 @@ test without_bar_2 {
   "2:B3 | 4:C4( 4:D4) | 2:E4"          => "2:B3 | 2:E4"
 }
 
+test "each of two notes in unison needs its own tie out of the cut" {
+  expect without_bar_2("2:D4~+D4~ | 2:D4~+D4 | 2:D4+D4")
+    == "2:D4~+D4 | 2:D4+D4, tie_joined, tie_out_dropped"
+  expect without_bar_2("2:D4~+D4~ | 2:D4~+D4~ | 2:D4+D4")
+    == "2:D4~+D4~ | 2:D4+D4, tie_joined, tie_joined"
+}
+
+test "each tie that a unison loses is reported" {
+  expect without_bar_2("2:D4~+D4 | 2:D4~+D4~ | 2:D4+D4")
+    == "2:D4~+D4 | 2:D4+D4, tie_joined, tie_in_dropped"
+  expect without_bar_2("2:D4 | 2:G#4~+Ab4~ | 2:G#4+Ab4")
+    == "2:D4 | 2:G#4+Ab4, tie_in_dropped, tie_in_dropped"
+}
+
+// The notation's ties end on the first note of a unison, but a binary score's may end on either.
+test "a tie is joined to whichever note of a unison was tied out of the cut" {
+  typed = score_of(flute("2:D4~ | 2:D4~ | 2:D4+D4"))
+  var ties = typed.ties
+  ties[1].end.pitch = 1
+  original = try Score.checked(typed.header, typed.bars, ties, typed.slurs)
+  expect cut(original, [bars(2, 2)]).score.ties.map(tie => tie.end.pitch) == [1]
+}
+
 test "a tie is only joined to one in its own voice" {
   music = "2:C4\nreed: 2:C4~ | 2:C4~\nreed: 2:C4 | 2:C4\nreed: 2:C4"
   expect without_bar_2(music) == "2:C4 | 2:C4 | 2:C4 | 2:C4, tie_out_dropped, tie_in_dropped"

@@ -87,6 +87,14 @@ pub fn cut(score: Score, passages: [Passage]) -> Outcome {
     }
   }
 
+  // Nor does a note gain a tie, so no more of a unison's notes are held than before.
+  claim if succeeds {
+    every kept in result.score.ties {
+      result.score.ties.count(tie => tie.end == kept.end)
+        <= score.ties.count(tie => is_same_head(score.bars, tie.end, result.score.bars, kept.end))
+    }
+  }
+
   for passage in passages {
     if not has_bar(score, passage.first) { fail CutError.no_such_bar(passage.first) }
     if not has_bar(score, passage.last) { fail CutError.no_such_bar(passage.last) }

@@ -1,5 +1,5 @@
 import ./drafts { Draft, DraftBar, Place, Recipe }
-import ./previews { model_cut, random_passages, tied_over }
+import ./previews { model_cut, random_passages, remove_one, tied_over }
 import ./samples { lantern_text, score_of }
 
 fn report_of(original: Score, passages: [Passage]) -> Text {
@@ -91,10 +91,9 @@ fn tie_news(
   }
 
   if old_at == 0 { return news }
-  was_held = Set.of(tied_over(draft.bars[old_at - 1], player, voice).map(head => head.tone.sound()))
-  for sound in was_held {
-    if at == 0
-        or tied_over(after.bars[at - 1], player, voice).all(head => head.tone.sound() != sound) {
+  var still_held = if at == 0 { List<Int>() } else { tied_over(after.bars[at - 1], player, voice) }
+  for sound in tied_over(draft.bars[old_at - 1], player, voice) {
+    if not remove_one(edit still_held, sound) {
       news.push("tie out of the cut is dropped, so the note starts afresh")
     }
   }

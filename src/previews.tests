@@ -1,7 +1,7 @@
 // Generated cuts, and models of what they do to a draft and of the warnings that it should get.
 import random
 import ./cut { Passage }
-import ./drafts { Draft, DraftBar, NoteHead, Recipe }
+import ./drafts { Draft, DraftBar, Recipe }
 import ./score { Score }
 
 // Returns up to four, in any order. They may overlap, or span a gap in the bar numbers.
@@ -20,10 +20,16 @@ fn survives(number: u32, passages: [Passage]) -> Bool {
   passages.all(passage => number < passage.first or passage.last < number)
 }
 
-// Returns the heads of a voice that are tied over the line at the end of the bar.
-pub fn tied_over(bar: DraftBar, player: Int, voice: Int) -> List<NoteHead> {
+// Returns the sound of each of a voice's heads that's tied over the line at the end of the bar.
+pub fn tied_over(bar: DraftBar, player: Int, voice: Int) -> List<Int> {
   notes = bar.staves[player].voices.get(voice) else return []
-  notes[notes.size - 1].heads.filter(head => head.is_tied)
+  notes[notes.size - 1].heads.filter(head => head.is_tied).map(head => head.tone.sound())
+}
+
+// Returns false if there's none.
+pub fn remove_one(edit sounds: List<Int>, sound: Int) -> Bool {
+  _ = sounds.remove(sounds.find(sound) else return false)
+  true
 }
 
 // A draft's slurs need no repair, since each note says which ones it's under.
@@ -35,14 +41,15 @@ pub fn model_cut(draft: Draft, passages: [Passage]) -> Draft {
     var kept = bar
     for player, edit staff in kept.staves {
       for voice, edit notes in staff.voices {
-        for edit head in notes[notes.size - 1].heads {
-          sound = head.tone.sound()
-          head.is_tied = head.is_tied
-            and skipped is some(count)
+        var awaited = List<Int>()
+        if skipped is some(count)
             and draft.bars[at + count + 1].staves[player].instrument
-              == bar.staves[player].instrument
-            and tied_over(draft.bars[at + count], player, voice)
-              .any(out => out.tone.sound() == sound)
+              == bar.staves[player].instrument {
+          awaited = tied_over(draft.bars[at + count], player, voice)
+        }
+
+        for edit head in notes[notes.size - 1].heads {
+          head.is_tied = head.is_tied and remove_one(edit awaited, head.tone.sound())
         }
       }
     }

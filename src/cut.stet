@@ -91,7 +91,7 @@ pub fn cut(score: Score, passages: [Passage]) -> Outcome {
   claim if succeeds {
     every kept in result.score.ties {
       result.score.ties.count(tie => tie.end == kept.end)
-        <= score.ties.count(tie => is_same_head(score.bars, tie.end, result.score.bars, kept.end))
+        <= ties_into(score.bars, score.ties, result.score.bars, kept.end)
     }
   }
 
@@ -123,6 +123,11 @@ spec fn is_same_spot(old_bars: [Bar], was: Spot, new_bars: [Bar], now: Spot) -> 
 
 spec fn is_same_head(old_bars: [Bar], was: Head, new_bars: [Bar], now: Head) -> Bool {
   is_same_spot(old_bars, was.spot, new_bars, now.spot) and was.pitch == now.pitch
+}
+
+// Counts those of the old score's `ties` that end on a head of the new one.
+spec fn ties_into(old_bars: [Bar], ties: [Tie], new_bars: [Bar], now: Head) -> Int {
+  ties.count(tie => is_same_head(old_bars, tie.end, new_bars, now))
 }
 
 fn has_bar(score: Score, number: BarNumber) -> Bool { score.bars.any(bar => bar.number == number) }
@@ -167,6 +172,15 @@ spec fn Survivors.ended_tie(self, score: Score, head: Head) -> Bool {
   any tie in score.ties { @keeps(tie.end.spot) and head == @moved_head(tie.end) }
 }
 
+// Counts those of `ties` that ended on a head of the new score, and whose starts are left too.
+spec fn Survivors.whole_ties_into(self, score: Score, ties: [Tie], head: Head) -> Int {
+  ties.count(tie => {
+    is_same_head(score.bars, tie.end, @bars, head)
+      and tie.start.spot.bar + 1 < @kept_before.size
+      and @keeps(tie.start.spot)
+  })
+}
+
 fn survivors(score: Score, passages: [Passage]) -> Survivors {
   claim result.are_from(score)
   claim every at, bar in score.bars {
@@ -186,7 +200,8 @@ fn survivors(score: Score, passages: [Passage]) -> Survivors {
 }
 
 // A note that was tied into the cut is tied to the note after the cut, if that one was tied out of
-// it and has the same pitch. Any other tie that has lost an end is dropped.
+// it and has the same pitch. Each tie out of the cut is joined to at most one. Any other tie that
+// has lost an end is dropped.
 fn repaired_ties(score: Score, left: Survivors, edit repairs: List<Repair>) -> List<Tie> {
   proved require left.are_from(score)
   claim every tie in result { tie.fits(left.bars) }
@@ -200,32 +215,49 @@ fn repaired_ties(score: Score, left: Survivors, edit repairs: List<Repair>) -> L
     left.began_tie(score, tie.start) and left.ended_tie(score, tie.end)
   }
 
-  var loose_ends = Set<Head>()
-  for tie in score.ties {
-    invariant every end in loose_ends { left.ended_tie(score, end) }
+  claim every head: Head {
+    result.count(tie => tie.end == head) <= ties_into(score.bars, score.ties, left.bars, head)
+  }
+
+  // How many ties out of the cut are still waiting at each head. A unison can have several.
+  var loose_ends = Map<Head, Int>()
+  for at, tie in score.ties {
+    invariant every head: Head {
+      (loose_ends.get(head) else 0) + left.whole_ties_into(score, score.ties[..at], head)
+        <= ties_into(score.bars, score.ties[..at], left.bars, head)
+    }
 
     if not left.keeps(tie.start.spot) and left.keeps(tie.end.spot) {
-      loose_ends.add(left.moved_head(tie.end))
+      loose_ends.increment(left.moved_head(tie.end))
     }
   }
 
-  var ties = List<Tie>(), joined_ends = Set<Head>()
-  for tie in score.ties {
+  var ties = List<Tie>()
+  for at, tie in score.ties {
+    invariant every head: Head { (loose_ends.get(head) else 0) >= 0 }
+    invariant every head: Head {
+      ties.count(each => each.end == head)
+          + (loose_ends.get(head) else 0)
+          + left.whole_ties_into(score, score.ties[at..], head)
+        <= ties_into(score.bars, score.ties, left.bars, head)
+    }
+
     if not left.keeps(tie.start.spot) { continue }
     start = left.moved_head(tie.start)
     if left.keeps(tie.end.spot) {
       ties.push(Tie { start, end: left.moved_head(tie.end) })
-    } else if links.tie_from(left.bars, start) is some(joined) and loose_ends.has(joined.end) {
+    } else if links.tie_from(left.bars, start, end => (loose_ends.get(end) else 0) > 0)
+        is some(joined) {
       ties.push(joined)
-      joined_ends.add(joined.end)
+      loose_ends[joined.end] -= 1
       repairs.push(Repair { spot: start.spot, mend: :tie_joined })
     } else {
       repairs.push(Repair { spot: start.spot, mend: :tie_out_dropped })
     }
   }
 
-  for end in loose_ends.difference(joined_ends) {
-    repairs.push(Repair { spot: end.spot, mend: :tie_in_dropped })
+  for end, count in loose_ends {
+    repairs.grow_by(count, Repair { spot: end.spot, mend: :tie_in_dropped })
   }
 
   ties

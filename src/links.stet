@@ -45,15 +45,18 @@ pub fn Tie.fits(self, bars: [Bar]) -> Bool {
     and instrument_at(bars, @start.spot) == instrument_at(bars, @end.spot)
 }
 
-// Returns the tie from `start` to the next event of its voice, if they can be tied.
-pub fn tie_from(bars: [Bar], start: Head) -> Tie? {
+// Returns a tie from `start` to the next event of its voice, if they can be tied. A unison has more
+// than one head that it could end on, so it takes the first that `may_end_on` allows.
+pub fn tie_from(bars: [Bar], start: Head, may_end_on: fn(Head) -> Bool) -> Tie? {
   require pitch_at(bars, start) is not none
-  claim if result is some(tie) { tie.start == start and tie.fits(bars) }
+  claim if result is some(tie) {
+    tie.start == start and tie.fits(bars) and may_end_on(tie.end)
+  }
 
   spot = start.spot.next(bars)
   for pitch in 0..(try event_at(bars, spot)).pitches.size {
     tie = Tie { start, end: Head { spot, pitch } }
-    if tie.fits(bars) { return tie }
+    if tie.fits(bars) and may_end_on(tie.end) { return tie }
   }
 
   none

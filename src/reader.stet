@@ -37,7 +37,7 @@ pub fn read_score(text: Str) -> Score {
   }
 
   ties = reader.pending.tie_starts.map(((start, line)) => {
-    links.tie_from(reader.bars, start) else fail Mistake {
+    links.tie_from(reader.bars, start, _ => true) else fail Mistake {
       line,
       message: "a tie needs the same pitch next, in its voice and on its instrument",
     }

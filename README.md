@@ -79,8 +79,8 @@ Where the proofs stop:
   src/promises.stet has what must never happen to a player. That the text reads back as the right
   music is only tested.
 - They start from a score and a list of passages, and end at text or bytes in memory. They don't
-  cover the command line, or what src/main.stet saves and prints. The compiler does check that it
-  only writes files by calls that refuse to replace one.
+  cover the command line, or what src/main.stet saves and prints. It is proved to write files only
+  by calls that refuse to replace one.
 - They're about runs that finish, and don't rule out a panic or running out of memory.
 
 Only tested, with examples and on generated scores:

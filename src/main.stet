@@ -21,6 +21,9 @@ claim never uses files except [
   file_trees.TreeWriter.add_file,
 ]
 
+// One of those would replace a whole folder if it were asked to.
+claim before file_trees.save_tree_with(_, options, _) { not options.replace_target }
+
 // Cuts bars from a musical score, and extracts the players' parts.
 type Command =
   | pack(text: cli.File, Output)  // make a binary score from text notation

@@ -6,6 +6,17 @@
 - **How much time is "too little"?** The spec gives no figure, so the score says how many seconds
   each instrument takes to pick up.
 - **What kind of file is a part?** The spec doesn't say. It's plain text, not engraved music.
+- **Should a tie be joined if the note wasn't held all through the cut?** It is, so a note that was
+  tied into the cut and released there joins a later one of the same pitch that was tied out of it.
+  The alternative is to drop both ties, so that the second note is struck.
+- **Should a part mark a cut at its very start or end?** It doesn't, so a player whose last bars
+  were cut sees a part that just ends sooner. Marking it needs the score to record its cuts.
+- **Should `parts` accept an empty folder?** It swaps in a new one, so that the parts appear all at
+  once. A shared folder can lose its group and that group's right to write, and a terminal that was
+  in the old folder shows no files. The alternative is to insist on a new name.
+- **Will other programs write binary scores?** The format lets two slurs of one voice overlap with
+  neither inside the other. `pack` and `cut` never make those, but `show` and the parts would write
+  them as nested, without warning. The alternative is to refuse such a file.
 
 ## Rules that must always hold
 1. Every voice fills its bar exactly.
@@ -21,10 +32,14 @@
 ## Other rules
 - A tie is joined across a cut only if a note was tied into the cut and another out of it, in the same
   voice, on the same pitch and instrument. Any other tie that loses an end is dropped.
+- If a chord has one pitch twice, each tie out of a cut is joined to at most one tie into it, and
+  the notes that come first in the chord get them.
 - A tie may join two spellings of one pitch, such as G#4 and Ab4, but never crosses a switch.
-- A slur keeps those of its notes that survive, and is dropped if fewer than two do.
+- A slur keeps those of its notes that survive, and is dropped if fewer than two do. Two nested
+  slurs that are left with the same notes are both kept.
 - The cut's report calls a change restated if a bar has to state it now and didn't before. It lists
   a shortened slur where it now starts, or where it now ends if only that has moved.
+- `cut` saves the score before it prints its report, so the score is there even if printing fails.
 - Both ends of a range have to be bars that the score still has. Ranges may overlap.
 - Bar numbers have to rise, and may start at 0. A gap in them is shown in the parts as a cut. A cut
   at the very start or end isn't marked.

@@ -27,9 +27,10 @@ that the cut took with it, groups silent bars, and warns of switches that are to
           meter 3/4, key 4#
       8 | 4:E4( 4.:G#4 8:B4)
 
-Nothing is overwritten, so `-o` has to name a new file, or a new or empty folder. Warnings go to
-standard error. The exit code is 0 even if there are some, 1 if the score or the cut is wrong, and
-2 for a wrong command line, or a file that can't be read or written.
+Nothing is overwritten, so `-o` has to name a new file, or a new or empty folder. An empty folder
+is swapped for a new one, so it can't be `.` or a link. Warnings go to standard error. The exit code
+is 0 even if there are some, 1 if the score or the cut is wrong, and 2 for a wrong command line, or
+a file that can't be read or written.
 
 ## The notation
 A score is at concert pitch. examples/lantern.txt is a whole one.
@@ -58,10 +59,10 @@ Proved, for every score and every cut:
 - A cut removes just the bars that it names. The others keep their numbers, marks, notes, key,
   meter, tempo and instruments. It's refused only if it names a missing bar or would leave none.
 - A cut keeps every tie and slur whose two ends survive. It never ties from a note that wasn't tied
-  onward before, or into one that was struck.
+  onward before, or into one that was struck, and no note has more ties into it than before.
 - A part has every voice of each bar that the player plays. Each note sounds at the score's pitch
-  on the instrument that the part last named, and has its own length, ties and slurs. So a written
-  tie never joins different pitches either.
+  on the instrument that the part last named, and has its own length, its ties, and a sign for each
+  slur that starts or ends on it. So a written tie never joins different pitches either.
 - A written key sounds as the concert key, and a note of the bar's key is spelled as a note of the
   written key.
 - A part states each rehearsal mark, each gap in the bar numbers, and each change of meter, written

@@ -37,3 +37,10 @@ test "a file with a good checksum is refused if its music is wrong" {
   expect decode(forged((edit loose) => loose.slurs[0].end.bar = 99)) fails :invalid
   expect decode(forged((edit loose) => loose.header.players[0] = "horn")) fails :invalid
 }
+
+// This was packed by the last version that had no markings, mutes or cues.
+const old_lantern: [u8] = embed "../test/lantern-before-markings.pit"
+
+test "a score that an earlier version saved still opens" {
+  expect decode(old_lantern) == score_of(lantern_text())
+}

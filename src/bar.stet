@@ -5,6 +5,7 @@ import ./rhythm { Length, Meter, Tempo }
 
 pub type BarNumber = u32
 pub type Mark = Text where not it.is_empty() and is_printable(it) and not it.has(' ')
+pub type Words = Text where not it.is_empty() and is_printable(it) and not it.has('"')
 
 // A note, a chord, or a rest if there are no pitches.
 pub data Event { length: Length, pitches: List<ConcertPitch> }
@@ -21,6 +22,7 @@ pub data Signature { meter: Meter, key: Key, tempo: Tempo }
 pub type Bar {
   pub readonly number: BarNumber,
   pub readonly mark: Mark?,
+  pub readonly cue: Words? = none,
   pub readonly signature: Signature,
   pub readonly staves: List<Staff>,  // one for each of the score's players
 }
@@ -41,6 +43,7 @@ pub fn Bar.new(
   take mark: Mark?,
   signature: Signature,
   take staves: List<Staff>,
+  take cue: Words? = none,
 ) -> Bar {
   for player, staff in staves {
     for voice, events in staff.voices {
@@ -49,7 +52,7 @@ pub fn Bar.new(
     }
   }
 
-  Bar { number, mark, signature, staves }
+  Bar { number, mark, cue, signature, staves }
 }
 
 // This is false if bars have been cut between the two.
@@ -66,6 +69,8 @@ pub fn Staff.is_silent(self) -> Bool {
 }
 
 pub fn parse_bar_number(text: Str) -> BarNumber? { BarNumber.of(try text.parse_digits(10)) }
+
+pub fn cue_text(cue: Words) -> Text { "cue \"{cue}\"" }
 
 pub fn is_printable(text: Str) -> Bool {
   for char in text.chars {

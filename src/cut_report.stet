@@ -1,5 +1,5 @@
 // Tells the copyist what a cut has changed, besides taking out its bars.
-import ./bar { Bar, BarNumber }
+import ./bar { Bar, BarNumber, cue_text }
 import ./cut { Outcome, Passage, is_cut }
 import ./score { Score }
 import ./writer { signature_changes }
@@ -10,6 +10,7 @@ pub fn cut_report(original: Score, passages: [Passage], outcome: Outcome) -> Tex
   for at, bar in original.bars {
     if is_cut(passages, bar.number) {
       if bar.mark is some(mark) { entries.push((bar.number, "rehearsal mark {mark} is cut")) }
+      if bar.cue is some(cue) { entries.push((bar.number, "{cue_text(cue)} is cut")) }
       continue
     }
 

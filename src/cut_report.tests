@@ -61,6 +61,15 @@ test "each of two passages is compared with the bar that's left before it" {
     """
 }
 
+test "a cue that's cut is reported after its bar's rehearsal mark" {
+  expect report_for(13, 13, `bar 13 cue "Door slams" mark D`) == """
+    cut 1 of 13 bars
+    bar 13: rehearsal mark D is cut
+    bar 13: cue "Door slams" is cut
+
+    """
+}
+
 // Lists what a bar has to state if it follows `before`, or else opens the score.
 fn statements(draft: Draft, before: (read DraftBar)?, bar: DraftBar) -> List<Text> {
   var stated = bar.signature()
@@ -119,6 +128,7 @@ fn model_entries(draft: Draft, after: Draft) -> List<Text> {
   for old_at, bar in draft.bars {
     at = after.bars.find_where(kept => kept.number == bar.number) else {
       if bar.mark is some(mark) { lines.push("bar {bar.number}: rehearsal mark {mark} is cut") }
+      if bar.cue is some(cue) { lines.push("bar {bar.number}: cue \"{cue}\" is cut") }
       continue
     }
 

@@ -59,6 +59,7 @@ pub data DraftStaff { instrument: DraftInstrument, voices: List<List<Note>> }
 pub data DraftBar {
   number: u32,
   mark: Text?,
+  cue: Text?,
   time: Time,
   key: Int,
   pace: Pace,
@@ -104,6 +105,11 @@ fn random_tone(edit rng: Rng) -> Tone {
   Tone { letter: rng.below(7), sharps: rng.below(5) - 2, octave: rng.below(10) }
 }
 
+// Some of these look like other notation.
+fn random_words(edit rng: Rng) -> Text {
+  one_of(edit rng, ["dry", "Go, now", " two  spaces ", "# 4:C4~", "mark", "più p"])
+}
+
 fn random_instrument(edit rng: Rng, name: Str) -> DraftInstrument {
   usual = ["C4", "C4", "C5", "Bb3", "A3", "F3", "Eb2"].map(tone_of)
   sounds = if rng.chance(0.75) { one_of(edit rng, usual) } else { random_tone(edit rng) }
@@ -136,6 +142,7 @@ fn random_bar(
   DraftBar {
     number,
     mark: if rng.chance(0.15) { "M{number}" } else { none },
+    cue: if rng.chance(0.1) { random_words(edit rng) } else { none },
     time,
     key: kept_or_one_of(edit rng, before?.key, List.filled_by(15, at => at - 7)),
     pace: kept_or_one_of(edit rng, before?.pace, Pace.all),
@@ -242,6 +249,7 @@ pub fn Draft.text(self) -> Text {
   for name in @players { text.add("player {name} on {@instruments[0].name}\n") }
   for bar in @bars {
     text.add("bar {bar.number} {bar.signature().join(" ")}")
+    if bar.cue is some(cue) { text.add(" cue \"{cue}\"") }
     text.add(if bar.mark is some(mark) { " mark {mark}\n" } else { "\n" })
     for player, staff in bar.staves {
       text.add("switch {@players[player]} to {staff.instrument.name}\n")

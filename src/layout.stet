@@ -121,6 +121,7 @@ pub spec fn directions(score: Score, player: Size, at: Size) -> [[u8]] {
     + only_if(at == 0, "on " + name)
     + only_if(at > 0 and held != in_hand(score, player, at - 1), "switch to " + name)
     + notation.changes(before, signature(score, player, at))
+    + if score.bars[at].cue is some(cue) { ["cue \"" + cue.bytes + "\""] } else { [] }
 }
 
 pub spec fn label(score: Score, row: Row) -> [u8] {

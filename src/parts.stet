@@ -1,5 +1,5 @@
 // Writes one player's part, at written pitch.
-import ./bar { Signature }
+import ./bar { Signature, cue_text }
 import ./layout
 import ./links { Spot }
 import ./pitch { written_key, written_pitch }
@@ -119,7 +119,9 @@ fn directions(score: Score, held: Held, at: Size) -> List<Text> {
   }
 
   before = if at > 0 { written_signature(score, held, at - 1) } else { none }
-  stated + signature_changes(before, written_signature(score, held, at))
+  stated += signature_changes(before, written_signature(score, held, at))
+  if score.bars[at].cue is some(cue) { stated.push(cue_text(cue)) }
+  stated
 }
 
 fn written_signature(score: Score, held: Held, at: Size) -> Signature {

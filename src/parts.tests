@@ -130,6 +130,26 @@ test "a switch between neighboring bars is marked, even across a cut" {
     """
 }
 
+test "a cue comes last in its heading, and breaks a group of silent bars" {
+  music = """
+    bar 1 meter 2/4 key 0 tempo 4=60
+    bar 2
+    bar 3 cue "Door slams"
+    bar 4
+    bar 5 cue "Lights" mark B meter 3/4
+    """
+  expect reed_part(music) == """
+          on clarinet, meter 2/4, key 2#, tempo 4=60
+    1-2 | rest 2 bars
+
+          cue "Door slams"
+    3-4 | rest 2 bars
+
+          [B], meter 3/4, cue "Lights"
+      5 | rest 1 bar
+    """
+}
+
 // A row as it's printed: the lines of words above it, its bar numbers and its lines of music.
 data PrintedRow { above: List<Text>, label: Text, music: List<Text> }
 
@@ -192,6 +212,7 @@ fn lines_above(draft: Draft, player: Int, at: Int) -> List<Text> {
   }
 
   if bar.mark is some(mark) { stated.insert(0, "[{mark}]") }
+  if bar.cue is some(cue) { stated.push("cue \"{cue}\"") }
   if not stated.is_empty() { lines.push(stated.join(", ")) }
   for warning in model_warnings(draft, player) {
     if warning.last_bar == at - 1 { lines.push("QUICK: {warning.text}") }

@@ -1,5 +1,5 @@
 // Reads a score from the text notation that README.md describes.
-import ./bar { Bar, BarNumber, Event, Mark, Signature, Staff, parse_bar_number }
+import ./bar { Bar, BarNumber, Event, Mark, Signature, Staff, Words, parse_bar_number }
 import ./links { Head, Slur, Spot, Tie }
 import ./pitch
 import ./rhythm
@@ -56,10 +56,28 @@ fn significant_lines(text: Str) -> List<Line> {
   for at, line in text.lines() {
     trimmed = line.trim()
     if trimmed.is_empty() or trimmed.starts_with("#") { continue }
-    lines.push(Line { number: at + 1, text: trimmed, words: trimmed.words().list() })
+    lines.push(Line { number: at + 1, text: trimmed, words: split_words(trimmed) })
   }
 
   lines
+}
+
+const blanks = ascii_set(" \t\n\r\u{c}")
+
+// Text in double quotes is one word, whatever spaces it has. But a rehearsal mark may begin with a
+// quote and never close it, so that ends at the next space as usual.
+fn split_words(line: Str) -> List<Str> {
+  if not line.has('"') { return line.words().list() }
+  var words = List<Str>(), rest = line
+  while not rest.is_empty() {
+    is_quoted = rest.starts_with("\"") and words.last() != "mark"
+    quoted = if is_quoted { 1 + rest[1..].find_or_end('"') } else { 0 }
+    end = quoted + (rest[quoted..].bytes.find_in(blanks) else rest.size - quoted)
+    words.push(rest[..end])
+    rest = rest[end..].trim_start()
+  }
+
+  words
 }
 
 fn read_header(first: Line, rest: [Line]) -> Reader {
@@ -108,6 +126,15 @@ fn read_name(line: Line, word: Str) -> Name {
   Name.of(word) else fail line.mistake("{word} isn't a name: use a to z, digits and hyphens")
 }
 
+fn read_words(line: Line, quoted: Str) -> Words {
+  parse_words(quoted)
+    else fail line.mistake("words need printable text in double quotes, with none inside")
+}
+
+fn parse_words(quoted: Str) -> Words? {
+  Words.of(try (try quoted.strip_prefix("\"")).strip_suffix("\""))
+}
+
 fn read_pitch(line: Line, word: Str) -> pitch.ConcertPitch {
   pitch.parse_pitch(word) else fail line.mistake("{word} isn't a pitch like F#4")
 }
@@ -123,7 +150,7 @@ fn find_player(header: Header, line: Line, name: Str) -> Size {
 }
 
 fn Reader.read_bar(edit self, heading: Line, body: [Line]) {
-  (number, mark, signature) = read_heading(heading, @bars.last())
+  (number, mark, cue, signature) = read_heading(heading, @bars.last())
   var staves = @in_hand.map(instrument => Staff { instrument, voices: [] })
   var voice_lines = Map<(Size, Size), Size>()
   for line in body {
@@ -151,7 +178,7 @@ fn Reader.read_bar(edit self, heading: Line, body: [Line]) {
     staves[player].voices.push(events)
   }
 
-  bar = Bar.new(number, mark, signature, staves) catch misfit {
+  bar = Bar.new(number, mark, signature, staves, cue) catch misfit {
     line = voice_lines.get((misfit.player, misfit.voice)) else panic("every voice has a line")
     length = rhythm.fraction_text(misfit.ticks)
     fail Mistake {
@@ -163,7 +190,7 @@ fn Reader.read_bar(edit self, heading: Line, body: [Line]) {
   @bars.push(bar)
 }
 
-fn read_heading(line: Line, previous: (read Bar)?) -> (BarNumber, Mark?, Signature) {
+fn read_heading(line: Line, previous: (read Bar)?) -> (BarNumber, Mark?, Words?, Signature) {
   number =
     parse_bar_number(line.words.get(1) else "") else fail line.mistake("expected a bar number")
   if previous is some(bar) and number <= bar.number {
@@ -171,6 +198,7 @@ fn read_heading(line: Line, previous: (read Bar)?) -> (BarNumber, Mark?, Signatu
   }
 
   var mark: Mark? = none
+  var cue: Words? = none
   var meter = previous?.signature.meter
   var key = previous?.signature.key
   var tempo = previous?.signature.tempo
@@ -187,12 +215,15 @@ fn read_heading(line: Line, previous: (read Bar)?) -> (BarNumber, Mark?, Signatu
         key = pitch.parse_key(word) else fail line.mistake("{word} isn't a key like 2#, 3b or 0")
       ["tempo", word] =>
         tempo = rhythm.parse_tempo(word) else fail line.mistake("{word} isn't a tempo like 4=120")
-      else => fail line.mistake("expected mark, meter, key or tempo, each with a value")
+      ["cue", word] => cue = read_words(line, word)
+      else => fail line.mistake(
+        "expected mark, meter, key or tempo, each with a value, or a cue with its words"
+      )
     }
   }
 
   match (meter, key, tempo) {
-    (some(m), some(k), some(t)) => (number, mark, Signature { meter: m, key: k, tempo: t })
+    (some(m), some(k), some(t)) => (number, mark, cue, Signature { meter: m, key: k, tempo: t })
     else => fail line.mistake("the first bar needs a meter, a key and a tempo")
   }
 }

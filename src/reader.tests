@@ -80,9 +80,29 @@ test mistake_in_music {
   "bar"                                 => "6: expected a bar number"
   "bar 1"                               => "6: bar 1 can't come after bar 1"
   "bar 2 key 0 key 1#"                  => "6: key is given twice"
-  "bar 2 key"                           => "6: expected mark, meter, key or tempo, each with a value"
+  "bar 2 key"                           => "6: expected mark, meter, key or tempo, each with a value, or a cue with its words"
   "bar 2 key D"                         => "6: D isn't a key like 2#, 3b or 0"
   "bar 2 meter 4/5"                     => "6: 4/5 isn't a meter like 6/8"
   "bar 2 tempo 90"                      => "6: 90 isn't a tempo like 4=120"
   "bar 2 mark \u{7}"                    => "6: the mark has a control character"
+}
+
+const bad_words = "6: words need printable text in double quotes, with none inside"
+
+test "a cue needs proper words, and a bar has only one" {
+  words = each("Go", `""`, `"`, `"Go on`, `"a"b"`, `"a""b"`, `"Go"on`, "\"a\tb\"")
+  expect mistake_in_music("bar 2 cue {words}") == bad_words
+  expect mistake_in_music(`bar 2 cue "a" cue "b"`) == "6: cue is given twice"
+}
+
+test "a cue keeps its spaces, and a quote in a title or a mark doesn't begin words" {
+  read = read_score("""
+    title "Twelve  inch
+    bar 1 mark "A meter 2/4 cue " key 1#  é " key 0 tempo 4=60
+    bar 2 mark cue cue "mark" key 2#
+    """)
+  expect read.header.title == `"Twelve  inch`
+  expect read.bars.map(each => each.mark) == [`"A`, "cue"]
+  expect read.bars.map(each => each.cue) == [" key 1#  é ", "mark"]
+  expect read.bars.map(each => each.signature.key) == [0, 2]
 }

@@ -10,12 +10,13 @@ pub fn rows_for(bars: [Bar], player: Size) -> List<Row> {
   // Every bar is counted once, in order.
   claim covers(result, bars.size)
 
-  // A group never hides a note, a rehearsal mark, a change of meter, key or tempo, or a cut.
+  // A group never hides a note, a rehearsal mark, a cue, a change of meter, key or tempo, or a cut.
   claim every row in result {
     every at in row.start + 1..row.end {
       has_no_notes(bars[at - 1], player)
         and has_no_notes(bars[at], player)
         and bars[at].mark is none
+        and bars[at].cue is none
         and bars[at].signature == bars[at - 1].signature
         and bars[at].number == bars[at - 1].number + 1
     }
@@ -45,6 +46,7 @@ fn continues_rest(before: Bar, bar: Bar, player: Size) -> Bool {
   before.staves[player].is_silent()
     and bar.staves[player].is_silent()
     and bar.mark is none
+    and bar.cue is none
     and bar.signature == before.signature
     and bar.directly_follows(before)
 }

@@ -22,6 +22,7 @@ test row_sizes {
   "bar 3 meter 4/4"                  => [4]
   "bar 3\nreed: 1:r\nreed: 2:r 2:C4" => [2, 1, 1]
   "bar 3 mark B"                     => [2, 2]
+  `bar 3 cue "Go"`                   => [2, 2]
   "bar 3 meter 2/2"                  => [2, 2]  // The bars are as long, but are counted differently.
   "bar 3 key 1#"                     => [2, 2]
   "bar 3 tempo 4=61"                 => [2, 2]

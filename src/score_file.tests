@@ -18,7 +18,7 @@ test "a file with a byte changed or its end missing is refused" (position: u16, 
 }
 
 // These have the fields of Bar and Score but none of their claims, as another program's might.
-data LooseBar { number: u32, mark: Text?, signature: Signature, staves: List<Staff> }
+data LooseBar { number: u32, mark: Text?, cue: Text?, signature: Signature, staves: List<Staff> }
 data LooseScore { header: Header, bars: List<LooseBar>, ties: List<Tie>, slurs: List<Slur> }
 LooseScore is Bytes
 
@@ -36,6 +36,7 @@ test "a file with a good checksum is refused if its music is wrong" {
   expect decode(forged((edit loose) => loose.ties[0].end.pitch = 1)) fails :invalid
   expect decode(forged((edit loose) => loose.slurs[0].end.bar = 99)) fails :invalid
   expect decode(forged((edit loose) => loose.header.players[0] = "horn")) fails :invalid
+  expect decode(forged((edit loose) => loose.bars[0].cue = "\u{1b}")) fails :invalid
 }
 
 // This was packed by the last version that had no markings, mutes or cues.

@@ -1,5 +1,5 @@
 // Writes music in the text notation that the reader takes.
-import ./bar { Bar, Signature, Voice }
+import ./bar { Bar, Signature, Voice, cue_text }
 import ./links { Head, Spot }
 import ./notation
 import ./pitch { ConcertPitch, Pitch }
@@ -114,5 +114,7 @@ pub fn score_text(score: Score) -> Text {
 fn heading(before: Signature?, bar: Bar) -> Text {
   var words: List<Text> = ["bar {bar.number}"]
   if bar.mark is some(mark) { words.push("mark {mark}") }
-  (words + signature_changes(before, bar.signature)).join(" ")
+  words += signature_changes(before, bar.signature)
+  if bar.cue is some(cue) { words.push(cue_text(cue)) }
+  words.join(" ")
 }

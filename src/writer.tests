@@ -22,3 +22,8 @@ test "a score reads back as it's written" (recipe: Recipe) {
   original = recipe.draft().score()
   expect score_of(score_text(original)) == original
 }
+
+test "a cue comes last in its heading" {
+  text = score_text(score_of(lantern_text() + `bar 13 cue "Door slams" key 0 mark D`))
+  expect text.ends_with("\nbar 13 mark D key 0 cue \"Door slams\"\n")
+}

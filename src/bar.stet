@@ -2,17 +2,22 @@
 import bytes { Bytes }
 import ./pitch { ConcertPitch, Key }
 import ./rhythm { Length, Meter, Tempo }
+import ./score { Name }
 
 pub type BarNumber = u32
 pub type Mark = Text where not it.is_empty() and is_printable(it) and not it.has(' ')
 pub type Words = Text where not it.is_empty() and is_printable(it) and not it.has('"')
+pub type Mute = Name where it != "off"
 
 // A note, a chord, or a rest if there are no pitches.
 pub data Event { length: Length, pitches: List<ConcertPitch> }
 pub type Voice = List<Event>
 
 // What one player has in one bar. `instrument` is an index into the score's instruments.
-pub data Staff { instrument: Size, voices: List<Voice> }
+pub data Staff { instrument: Size, mute: Mute? = none, voices: List<Voice> }
+
+// What a player has in their hands.
+pub data Setup { instrument: Size, mute: Mute? = none }
 
 pub data Signature { meter: Meter, key: Key, tempo: Tempo }
 
@@ -66,6 +71,21 @@ pub fn Staff.is_silent(self) -> Bool {
   }
 
   @voices.all(voice => voice.all(event => event.is_rest()))
+}
+
+pub fn Staff.setup(self) -> Setup { Setup { instrument: @instrument, mute: @mute } }
+
+// Whether the mute has to be stated. Players begin with none, and a switch takes it off.
+pub fn Setup.states_mute(self, before: Setup?) -> Bool {
+  if before is some(held) and held.instrument == @instrument {
+    @mute != held.mute
+  } else {
+    @mute is not none
+  }
+}
+
+pub fn Setup.mute_text(self) -> Text {
+  if @mute is some(mute) { "{mute} mute" } else { "mute off" }
 }
 
 pub fn parse_bar_number(text: Str) -> BarNumber? { BarNumber.of(try text.parse_digits(10)) }

@@ -1,6 +1,6 @@
 import ./drafts { Recipe }
 import ./previews { model_cut, random_passages }
-import ./samples { lantern_text, score_of }
+import ./samples { band_text, lantern_text, music_of, score_of }
 import ./writer
 
 fn bars(first: BarNumber, last: BarNumber) -> Passage { Passage { first, last } }
@@ -64,6 +64,19 @@ test "a tie is joined to whichever note of a unison was tied out of the cut" {
 test "a tie is only joined to one in its own voice" {
   music = "2:C4\nreed: 2:C4~ | 2:C4~\nreed: 2:C4 | 2:C4\nreed: 2:C4"
   expect without_bar_2(music) == "2:C4 | 2:C4 | 2:C4 | 2:C4, tie_out_dropped, tie_in_dropped"
+}
+
+fn band_without_bar_2(music: Str) -> Text {
+  outcome = cut(score_of(band_text(music)), [bars(2, 2)])
+  music_of(outcome.score) + outcome.repairs.map(repair => ", {repair.mend.name}").join("")
+}
+
+test "a tie isn't joined across a change of mute" {
+  expect band_without_bar_2("tpt: 2:C4~; bar 2; tpt: 2:C4; bar 3; mute tpt cup; tpt: 2:C4")
+    == "tpt: 2:C4; bar 3; mute tpt cup; tpt: 2:C4, tie_out_dropped"
+  music = "tpt: 2:C4~; bar 2; tpt: 2:C4; bar 3; mute tpt cup; tpt: 2:C4~; bar 4; tpt: 2:C4"
+  expect music_of(cut(score_of(band_text(music)), [bars(2, 3)]).score)
+    == "tpt: 2:C4; bar 4; mute tpt cup; tpt: 2:C4"
 }
 
 test "passages may touch, overlap or come in any order" {

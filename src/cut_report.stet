@@ -51,5 +51,13 @@ fn lost_changes(original: Score, before: Size?, after: Size) -> List<Text> {
     }
   }
 
+  for player, staff in bar.staves {
+    setup = staff.setup()
+    if setup.states_mute(before.map(at => original.bars[at].staves[player].setup()))
+        and not setup.states_mute(last_cut.staves[player].setup()) {
+      lost.push("{setup.mute_text()} for {original.header.players[player]}")
+    }
+  }
+
   lost
 }

@@ -1,6 +1,6 @@
 import ./drafts { Draft, DraftBar, Place, Recipe }
 import ./previews { model_cut, random_passages, remove_one, tied_over }
-import ./samples { lantern_text, score_of }
+import ./samples { band_text, lantern_text, score_of }
 
 fn report_of(original: Score, passages: [Passage]) -> Text {
   cut_report(original, passages, cut.cut(original, passages))
@@ -68,6 +68,26 @@ test "a cue that's cut is reported after its bar's rehearsal mark" {
     bar 13: cue "Door slams" is cut
 
     """
+}
+
+// Returns the report's entries, with semicolons between them.
+fn band_report(music: Str, first: BarNumber = 2, last: BarNumber = 2) -> Text {
+  report_of(score_of(band_text(music)), [Passage { first, last }]).lines()[1..].join("; ")
+}
+
+test "mutes are restated after all of the switches" {
+  expect band_report("bar 2; mute tpt cup; switch vln to flugel; mute vln hat; bar 3")
+    == "bar 3: restated the switch to flugel for vln; bar 3: restated cup mute for tpt; "
+      + "bar 3: restated hat mute for vln"
+}
+
+test "a mute is restated if its bar needs the line now, and didn't before" {
+  expect band_report("mute tpt cup; bar 2; switch tpt to flugel; bar 3; switch tpt to trumpet")
+    == "bar 3: restated mute off for tpt"
+  expect band_report("mute tpt cup; bar 2; switch tpt to flugel; bar 3")
+    == "bar 3: restated the switch to flugel for tpt"
+  expect band_report("bar 2; mute tpt cup; bar 3; mute tpt hat") == ""
+  expect band_report("mute tpt cup; bar 2", 1, 1).ends_with("; bar 2: restated cup mute for tpt")
 }
 
 // Lists what a bar has to state if it follows `before`, or else opens the score.

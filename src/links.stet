@@ -35,14 +35,24 @@ pub fn Spot.next(self, bars: [Bar]) -> Spot {
   }
 }
 
-// A tie holds one sound into the very next event of its voice, on the same instrument. The two
-// ends may be spelled differently, as across a change of key.
+// A tie holds one sound into the very next event of its voice, on the same instrument and with
+// the same mute. The two ends may be spelled differently, as across a change of key.
 pub fn Tie.fits(self, bars: [Bar]) -> Bool {
   first = pitch_at(bars, @start) else return false
   second = pitch_at(bars, @end) else return false
   first.semitones() == second.semitones()
     and @end.spot == @start.spot.next(bars)
     and instrument_at(bars, @start.spot) == instrument_at(bars, @end.spot)
+    and not changes_tone(bars, @start.spot)
+}
+
+// Whether the mute changes between the event at `spot` and the next of its voice.
+pub fn changes_tone(bars: [Bar], spot: Spot) -> Bool {
+  require event_at(bars, spot) is not none
+
+  next = spot.next(bars)
+  if not is_note_at(bars, next) { return false }
+  bars[spot.bar].staves[spot.player].mute != bars[next.bar].staves[spot.player].mute
 }
 
 // Returns a tie from `start` to the next event of its voice, if they can be tied. A unison has more

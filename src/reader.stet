@@ -1,5 +1,5 @@
 // Reads a score from the text notation that README.md describes.
-import ./bar { Bar, BarNumber, Event, Mark, Signature, Staff, Words, parse_bar_number }
+import ./bar { Bar, BarNumber, Event, Mark, Mute, Setup, Signature, Staff, Words, parse_bar_number }
 import ./links { Head, Slur, Spot, Tie }
 import ./pitch
 import ./rhythm
@@ -19,7 +19,7 @@ type Pending {
 
 type Reader {
   header: Header,
-  in_hand: List<Size>,  // each player's instrument
+  in_hand: List<Setup>,  // for each player
   bars: List<Bar> = [],
   slurs: List<Slur> = [],
   pending: Pending = Pending {},
@@ -39,7 +39,11 @@ pub fn read_score(text: Str) -> Score {
   ties = reader.pending.tie_starts.map(((start, line)) => {
     links.tie_from(reader.bars, start, _ => true) else fail Mistake {
       line,
-      message: "a tie needs the same pitch next, in its voice and on its instrument",
+      message: if links.changes_tone(reader.bars, start.spot) {
+        "a tie can't cross a change of mute"
+      } else {
+        "a tie needs the same pitch next, in its voice and on its instrument"
+      },
     }
   })
 
@@ -84,10 +88,10 @@ fn read_header(first: Line, rest: [Line]) -> Reader {
   ["title", _, ..] = first.words else fail first.mistake("expected a title, as in: title Overture")
   title = Title.of(first.text.trim_prefix("title").trim())
     else fail first.mistake("the title has a control character")
-  var header = Header { title, instruments: [], players: [] }, in_hand = List<Size>()
+  var header = Header { title, instruments: [], players: [] }, in_hand = List<Setup>()
   for line in rest {
     match line.words {
-      ["instrument", name, "sounds", sounds, "needs", seconds] => {
+      ["instrument", name, "sounds", sounds, "needs", seconds, ..] => {
         if header.instruments.any(other => other.name == name) {
           fail line.mistake("there's already an instrument named {name}")
         }
@@ -100,7 +104,7 @@ fn read_header(first: Line, rest: [Line]) -> Reader {
         }
 
         header.players.push(read_name(line, name))
-        in_hand.push(find_instrument(header, line, instrument))
+        in_hand.push(Setup { instrument: find_instrument(header, line, instrument) })
       }
       else => fail line.mistake(
         "expected `instrument NAME sounds PITCH needs 5s`, `player NAME on INSTRUMENT` or a bar"
@@ -115,9 +119,19 @@ fn read_instrument(line: Line, name: Str, sounds: Str, seconds: Str) -> Instrume
   Instrument {
     name: read_name(line, name),
     sounds: read_pitch(line, sounds),
-    seconds_to_switch: parse_seconds(seconds)
-      else fail line.mistake("{seconds} isn't a time like 5s"),
+    seconds_to_switch: read_seconds(line, seconds),
+    seconds_to_mute: match line.words[6..] {
+      [] => none
+      ["mute", time] => read_seconds(line, time)
+      else => fail line.mistake(
+        "expected `instrument NAME sounds PITCH needs 5s`, and at most `mute 2s` after it"
+      )
+    },
   }
+}
+
+fn read_seconds(line: Line, word: Str) -> u16 {
+  parse_seconds(word) else fail line.mistake("{word} isn't a time like 5s")
 }
 
 fn parse_seconds(text: Str) -> u16? { u16.of(try (try text.strip_suffix("s")).parse_digits(10)) }
@@ -151,8 +165,9 @@ fn find_player(header: Header, line: Line, name: Str) -> Size {
 
 fn Reader.read_bar(edit self, heading: Line, body: [Line]) {
   (number, mark, cue, signature) = read_heading(heading, @bars.last())
-  var staves = @in_hand.map(instrument => Staff { instrument, voices: [] })
-  var voice_lines = Map<(Size, Size), Size>()
+  var staves =
+    @in_hand.map(held => Staff { instrument: held.instrument, mute: held.mute, voices: [] })
+  var voice_lines = Map<(Size, Size), Size>(), has_mute_line = Set<Size>()
   for line in body {
     if line.words is ["switch", name, "to", instrument] {
       player = find_player(@header, line, name)
@@ -160,8 +175,28 @@ fn Reader.read_bar(edit self, heading: Line, body: [Line]) {
         fail line.mistake("a switch has to come before the player's notes in its bar")
       }
 
-      @in_hand[player] = find_instrument(@header, line, instrument)
-      staves[player].instrument = @in_hand[player]
+      if has_mute_line.has(player) {
+        fail line.mistake("a switch has to come before the player's mute in its bar")
+      }
+
+      next = find_instrument(@header, line, instrument)
+      if next != staves[player].instrument {
+        staves[player] = Staff { instrument: next, voices: [] }
+      }
+
+      continue
+    }
+
+    if line.words[0] == "mute" {
+      [_, name, mute] =
+        line.words else fail line.mistake("expected `mute PLAYER NAME` or `mute PLAYER off`")
+      player = find_player(@header, line, name)
+      if not staves[player].voices.is_empty() {
+        fail line.mistake("a mute has to come before the player's notes in its bar")
+      }
+
+      staves[player].mute = read_mute(line, mute, @header.instruments[staves[player].instrument])
+      has_mute_line.add(player)
       continue
     }
 
@@ -178,6 +213,7 @@ fn Reader.read_bar(edit self, heading: Line, body: [Line]) {
     staves[player].voices.push(events)
   }
 
+  @in_hand = staves.map(staff => staff.setup())
   bar = Bar.new(number, mark, signature, staves, cue) catch misfit {
     line = voice_lines.get((misfit.player, misfit.voice)) else panic("every voice has a line")
     length = rhythm.fraction_text(misfit.ticks)
@@ -188,6 +224,12 @@ fn Reader.read_bar(edit self, heading: Line, body: [Line]) {
   }
 
   @bars.push(bar)
+}
+
+fn read_mute(line: Line, word: Str, instrument: Instrument) -> Mute? {
+  if word == "off" { return none }
+  if instrument.seconds_to_mute is none { fail line.mistake("{instrument.name} takes no mutes") }
+  read_name(line, word)
 }
 
 fn read_heading(line: Line, previous: (read Bar)?) -> (BarNumber, Mark?, Words?, Signature) {

@@ -1,3 +1,5 @@
+import ./samples { band_text }
+
 const header = """
   title Test
   instrument flute sounds C4 needs 3s
@@ -52,13 +54,15 @@ test mistake_in {
 }
 
 test mistake_in_header {
-  "player reed on flute"                => "5: there's already a player named reed"
-  "player ../x on flute"                => "5: ../x isn't a name: use a to z, digits and hyphens"
-  "player brass on tuba"                => "5: there's no instrument named tuba"
-  "instrument flute sounds C4 needs 1s" => "5: there's already an instrument named flute"
-  "instrument horn sounds F needs 1s"   => "5: F isn't a pitch like F#4"
-  "instrument horn sounds F3 needs 1"   => "5: 1 isn't a time like 5s"
-  "reed: 2:r"                           => "5: expected `instrument NAME sounds PITCH needs 5s`, `player NAME on INSTRUMENT` or a bar"
+  "player reed on flute"                      => "5: there's already a player named reed"
+  "player ../x on flute"                      => "5: ../x isn't a name: use a to z, digits and hyphens"
+  "player brass on tuba"                      => "5: there's no instrument named tuba"
+  "instrument flute sounds C4 needs 1s"       => "5: there's already an instrument named flute"
+  "instrument horn sounds F needs 1s"         => "5: F isn't a pitch like F#4"
+  "instrument horn sounds F3 needs 1"         => "5: 1 isn't a time like 5s"
+  "instrument horn sounds F3 needs 1s mute 2" => "5: 2 isn't a time like 5s"
+  "instrument horn sounds F3 needs 1s mute"   => "5: expected `instrument NAME sounds PITCH needs 5s`, and at most `mute 2s` after it"
+  "reed: 2:r"                                 => "5: expected `instrument NAME sounds PITCH needs 5s`, `player NAME on INSTRUMENT` or a bar"
 }
 
 const bad_tie = "6: a tie needs the same pitch next, in its voice and on its instrument"
@@ -105,4 +109,21 @@ test "a cue keeps its spaces, and a quote in a title or a mark doesn't begin wor
   expect read.bars.map(each => each.mark) == [`"A`, "cue"]
   expect read.bars.map(each => each.cue) == [" key 1#  é ", "mark"]
   expect read.bars.map(each => each.signature.key) == [0, 2]
+}
+
+// The music begins on line 10.
+fn mistake_in_band(music: Str) -> Text { mistake_in(band_text(music)) }
+
+test mistake_in_band {
+  "mute vln cup"                                 => "10: violin takes no mutes"
+  "switch tpt to violin; mute tpt cup"           => "11: violin takes no mutes"
+  "switch vln to trumpet; mute vln cup"          => "none"
+  "mute tpt Cup"                                 => "10: Cup isn't a name: use a to z, digits and hyphens"
+  "mute tuba cup"                                => "10: there's no player named tuba"
+  "mute tpt"                                     => "10: expected `mute PLAYER NAME` or `mute PLAYER off`"
+  "tpt: 2:r; mute tpt cup"                       => "11: a mute has to come before the player's notes in its bar"
+  "mute tpt off; switch tpt to flugel"           => "11: a switch has to come before the player's mute in its bar"
+  "vln: 2:r; mute tpt cup; switch flg to violin" => "none"
+  "tpt: 2:C4~; bar 2; mute tpt cup; tpt: 2:C4"   => "10: a tie can't cross a change of mute"
+  "mute tpt cup; tpt: 2:C4~; bar 2; mute tpt cup; tpt: 2:C4" => "none"
 }

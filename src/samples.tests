@@ -1,10 +1,36 @@
 // Scores for the tests that are written by hand. drafts.tests has the generated ones.
 import ./reader
 import ./score { Score }
+import ./writer
 
 const lantern_bytes: [u8] = embed "../examples/lantern.txt"
 
 pub fn lantern_text() -> Text { lantern_bytes.utf8_lossy() }
+
+// Two players who have mutes, and a third who has none. Semicolons separate the lines of `music`,
+// which begins in bar 1, and each bar lasts 2s.
+pub fn band_text(music: Str) -> Text {
+  """
+    title Band
+    instrument trumpet sounds C4 needs 1s mute 3s
+    instrument flugel sounds C4 needs 2s mute 5s
+    instrument violin sounds C4 needs 0s
+    player tpt on trumpet
+    player flg on flugel
+    player vln on violin
+
+    bar 1 meter 2/4 key 0 tempo 4=60
+    {music.replace("; ", "\n")}
+    """
+}
+
+// Returns what `show` prints after the first bar's heading, with semicolons between the lines.
+pub fn music_of(music: Score) -> Text {
+  lines = writer.score_text(music).lines().map(line => "{line.trim()}").filter(line => line != "")
+  lines[
+    (lines.find_where(line => line.starts_with("bar ")) else panic("a score has a bar")) + 1..
+  ].join("; ")
+}
 
 pub fn score_of(text: Str) -> Score {
   reader.read_score(text) catch mistake { panic("line {mistake.line}: {mistake.message}") }

@@ -11,8 +11,9 @@ pub type Title = Text where not it.is_blank() and is_printable(it)
 
 pub data Instrument {
   name: Name,
-  sounds: ConcertPitch,    // what its written C4 sounds as
-  seconds_to_switch: u16,  // how long a player needs to change to it
+  sounds: ConcertPitch,          // what its written C4 sounds as
+  seconds_to_switch: u16,        // how long a player needs to change to it
+  seconds_to_mute: u16? = none,  // and to change its mute, if it takes mutes
 }
 
 pub data Header { title: Title, instruments: List<Instrument>, players: List<Name> }
@@ -71,7 +72,10 @@ fn Header.has_distinct_names(self) -> Bool {
 }
 
 fn Header.matches(self, bar: Bar) -> Bool {
-  bar.staves.size == @players.size and bar.staves.all(staff => staff.instrument < @instruments.size)
+  bar.staves.size == @players.size and bar.staves.all(staff => {
+    staff.instrument < @instruments.size
+      and (staff.mute is none or @instruments[staff.instrument].seconds_to_mute is not none)
+  })
 }
 
 // This spells the rule out apart from `Tie.fits`, so that a slip there can't hide a wrong tie.

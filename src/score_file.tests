@@ -36,6 +36,7 @@ test "a file with a good checksum is refused if its music is wrong" {
   expect decode(forged((edit loose) => loose.ties[0].end.pitch = 1)) fails :invalid
   expect decode(forged((edit loose) => loose.slurs[0].end.bar = 99)) fails :invalid
   expect decode(forged((edit loose) => loose.header.players[0] = "horn")) fails :invalid
+  expect decode(forged((edit loose) => loose.bars[0].staves[0].mute = "cup")) fails :invalid
   expect decode(forged((edit loose) => loose.bars[0].cue = "\u{1b}")) fails :invalid
 }
 

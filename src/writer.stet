@@ -84,7 +84,9 @@ pub fn score_text(score: Score) -> Text {
   header = score.header
   var text = "title {header.title}\n"
   for each in header.instruments {
-    text.add("instrument {each.name} sounds {each.sounds.text()} needs {each.seconds_to_switch}s\n")
+    text.add("instrument {each.name} sounds {each.sounds.text()} needs {each.seconds_to_switch}s")
+    if each.seconds_to_mute is some(seconds) { text.add(" mute {seconds}s") }
+    text.add("\n")
   }
 
   for player, name in header.players {
@@ -99,6 +101,10 @@ pub fn score_text(score: Score) -> Text {
       name = header.players[player]
       if previous is some(before) and before.staves[player].instrument != staff.instrument {
         text.add("  switch {name} to {score.instrument(at, player).name}\n")
+      }
+
+      if staff.setup().states_mute(previous.map(before => before.staves[player].setup())) {
+        text.add("  mute {name} {staff.mute else "off"}\n")
       }
 
       for voice, events in staff.voices {

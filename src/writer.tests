@@ -1,5 +1,5 @@
 import ./drafts { Recipe }
-import ./samples { lantern_text, score_of }
+import ./samples { band_text, lantern_text, music_of, score_of }
 
 test "the example is written as it was typed" {
   expect score_text(score_of(lantern_text())) == lantern_text()
@@ -26,4 +26,24 @@ test "a score reads back as it's written" (recipe: Recipe) {
 test "a cue comes last in its heading" {
   text = score_text(score_of(lantern_text() + `bar 13 cue "Door slams" key 0 mark D`))
   expect text.ends_with("\nbar 13 mark D key 0 cue \"Door slams\"\n")
+}
+
+fn shown(music: Str) -> Text { music_of(score_of(band_text(music))) }
+
+test "a mute is only written where it's needed" {
+  expect shown("mute tpt off; mute vln off; bar 2; mute tpt cup; bar 3; mute tpt cup")
+    == "bar 2; mute tpt cup; bar 3"
+  expect shown("mute tpt cup; bar 2; mute tpt wa-2; bar 3; bar 4; mute tpt off")
+    == "mute tpt cup; bar 2; mute tpt wa-2; bar 3; bar 4; mute tpt off"
+  expect shown("mute tpt cup; mute tpt harmon") == "mute tpt harmon"
+}
+
+test "only a switch to another instrument takes the mute off" {
+  expect shown("mute tpt cup; bar 2; switch tpt to trumpet; bar 3; mute tpt off")
+    == "mute tpt cup; bar 2; bar 3; mute tpt off"
+  expect shown(
+    "mute tpt cup; bar 2; switch tpt to flugel; bar 3; switch tpt to trumpet; mute tpt off"
+  ) == "mute tpt cup; bar 2; switch tpt to flugel; bar 3; switch tpt to trumpet"
+  expect shown("mute tpt cup; bar 2; switch tpt to flugel; mute tpt cup")
+    == "mute tpt cup; bar 2; switch tpt to flugel; mute tpt cup"
 }

@@ -98,6 +98,13 @@ fn statements(draft: Draft, before: (read DraftBar)?, bar: DraftBar) -> List<Tex
     if staff.instrument != (before else draft.bars[0]).staves[player].instrument {
       stated.push("the switch to {staff.instrument.name} for {draft.players[player]}")
     }
+
+    held = before.map(other => other.staves[player])
+    if staff.mute != (if held?.instrument == staff.instrument { held?.mute } else { none }) {
+      stated.push(
+        "{staff.mute.map(mute => "{mute} mute") else "mute off"} for {draft.players[player]}"
+      )
+    }
   }
 
   stated

@@ -53,8 +53,12 @@ pub table Pace | symbol: Str | steps_per_minute: Int {
   uneven       | "2=97"      | 1164
 }
 
-pub data DraftInstrument { name: Text, sounds: Tone, seconds: Int }
-pub data DraftStaff { instrument: DraftInstrument, voices: List<List<Note>> }
+pub data DraftInstrument { name: Text, sounds: Tone, seconds: Int, mute_seconds: Int? }
+pub data DraftStaff { instrument: DraftInstrument, mute: Text?, voices: List<List<Note>> }
+
+pub fn DraftStaff.has_same_setup(self, other: DraftStaff) -> Bool {
+  @instrument == other.instrument and @mute == other.mute
+}
 
 pub data DraftBar {
   number: u32,
@@ -113,7 +117,8 @@ fn random_words(edit rng: Rng) -> Text {
 fn random_instrument(edit rng: Rng, name: Str) -> DraftInstrument {
   usual = ["C4", "C4", "C5", "Bb3", "A3", "F3", "Eb2"].map(tone_of)
   sounds = if rng.chance(0.75) { one_of(edit rng, usual) } else { random_tone(edit rng) }
-  DraftInstrument { name, sounds, seconds: rng.below(9) }
+  mute_seconds = if rng.chance(0.6) { rng.below(9) } else { none }
+  DraftInstrument { name, sounds, seconds: rng.below(9), mute_seconds }
 }
 
 fn random_bar(
@@ -136,7 +141,11 @@ fn random_bar(
     }
 
     held = before.map(bar => bar.staves[player].instrument)
-    staves.push(DraftStaff { instrument: kept_or_one_of(edit rng, held, instruments), voices })
+    instrument = kept_or_one_of(edit rng, held, instruments)
+    var mute = before?.staves[player].mute
+    if rng.chance(0.3) { mute = one_of<Text?>(edit rng, [none, "cup", "hat"]) }
+    if instrument.mute_seconds is none { mute = none }
+    staves.push(DraftStaff { instrument, mute, voices })
   }
 
   DraftBar {
@@ -177,7 +186,7 @@ fn add_ties(edit rng: Rng, edit bars: List<DraftBar>, player: Int, voice: Int) {
     staff = bars[at].staves[player]
     var notes = copy staff.voices.get(voice) else continue
     count = notes.size
-    if at + 1 < bars.size and bars[at + 1].staves[player].instrument == staff.instrument {
+    if at + 1 < bars.size and bars[at + 1].staves[player].has_same_setup(staff) {
       if bars[at + 1].staves[player].voices.get(voice) is some(more) { notes.push(more[0]) }
     }
 
@@ -239,11 +248,12 @@ pub fn DraftBar.signature(self) -> List<Text> {
   ["meter {@time.symbol}", "key {key_name(@key)}", "tempo {@pace.symbol}"]
 }
 
-// Each bar states its whole signature and its instruments.
+// Each bar states its whole signature, its instruments and their mutes.
 pub fn Draft.text(self) -> Text {
   var text = "title Draft\n"
   for each in @instruments {
-    text.add("instrument {each.name} sounds {each.sounds.text()} needs {each.seconds}s\n")
+    text.add("instrument {each.name} sounds {each.sounds.text()} needs {each.seconds}s")
+    text.add(if each.mute_seconds is some(seconds) { " mute {seconds}s\n" } else { "\n" })
   }
 
   for name in @players { text.add("player {name} on {@instruments[0].name}\n") }
@@ -253,6 +263,7 @@ pub fn Draft.text(self) -> Text {
     text.add(if bar.mark is some(mark) { " mark {mark}\n" } else { "\n" })
     for player, staff in bar.staves {
       text.add("switch {@players[player]} to {staff.instrument.name}\n")
+      text.add("mute {@players[player]} {staff.mute else "off"}\n")
       for voice, notes in staff.voices {
         text.add("{@players[player]}:")
         for event, note in notes {

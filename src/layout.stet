@@ -1,13 +1,14 @@
 // What a player's part has to say, defined straight from the score. parts.stet is proved to write
 // just this, and none of it is built into the program. A definition gives "" for a player or a bar
 // that the score doesn't have, only so that it has a value for every input.
-import ./bar { Signature }
+import ./bar { Setup, Signature, Staff }
 import ./links { Spot }
 import ./notation { only_if }
 import ./pitch { written_key, written_pitch }
 import ./rows { Row, has_no_notes }
 import ./score { Score }
 import ./switches { QuickSwitch }
+import ./timing
 
 // `width` is that of the column of bar numbers.
 pub spec fn part(
@@ -79,35 +80,43 @@ pub spec fn warning(score: Score, quick: QuickSwitch) -> [u8] {
 
   last = score.bars[quick.last_bar]
   next = score.bars[quick.next_bar]
-  from = score.header.instruments[last.staves[quick.player].instrument]
-  to = score.header.instruments[next.staves[quick.player].instrument]
+  from = last.staves[quick.player]
+  to = next.staves[quick.player]
   tenths = quick.time.ms() / 100
   ("only " + signed_decimal(tenths / 10) + "." + signed_decimal(tenths % 10) + "s")
-    + (" between " + from.name.bytes + " in bar " + signed_decimal(last.number))
-    + (" and " + to.name.bytes + " in bar " + signed_decimal(next.number))
-    + (", which needs " + signed_decimal(to.seconds_to_switch) + "s")
+    + (" between " + played_on(score, from) + " in bar " + signed_decimal(last.number))
+    + (" and " + played_on(score, to) + " in bar " + signed_decimal(next.number))
+    + (", which needs " + signed_decimal(timing.seconds_needed(score, from, to)) + "s")
 }
 
-// The instrument that the part has told the player to hold by the bar at position `at`.
-pub spec fn in_hand(score: Score, player: Size, at: Int) -> Size {
+spec fn played_on(score: Score, staff: Staff) -> [u8] {
+  require staff.instrument < score.header.instruments.size
+
+  score.header.instruments[staff.instrument].name.bytes
+    + if staff.mute is some(mute) { " with " + mute.bytes + " mute" } else { "" }
+}
+
+// The instrument and mute that the part has told the player to hold by the bar at position `at`.
+pub spec fn in_hand(score: Score, player: Size, at: Int) -> Setup {
   require 0 <= at <= score.bars.size and player < score.header.players.size
   decreases score.bars.size - at
-  claim result < score.header.instruments.size
+  claim result.instrument < score.header.instruments.size
 
   if at == score.bars.size {
-    last = score.bars.find_last_where(bar => not has_no_notes(bar, player)) else 0
-    return score.bars[last].staves[player].instrument
+    last = score.bars.find_last_where(bar => not has_no_notes(bar, player))
+      else return Setup { instrument: score.bars[0].staves[player].instrument, mute: none }
+    return score.bars[last].staves[player].setup()
   }
 
   if has_no_notes(score.bars[at], player) { return in_hand(score, player, at + 1) }
-  score.bars[at].staves[player].instrument
+  score.bars[at].staves[player].setup()
 }
 
 pub spec fn signature(score: Score, player: Size, at: Size) -> Signature {
   require at < score.bars.size and player < score.header.players.size
 
   concert = score.bars[at].signature
-  sounds = score.header.instruments[in_hand(score, player, at)].sounds
+  sounds = score.header.instruments[in_hand(score, player, at).instrument].sounds
   Signature { ..concert, key: written_key(concert.key, sounds) }
 }
 
@@ -115,11 +124,17 @@ pub spec fn directions(score: Score, player: Size, at: Size) -> [[u8]] {
   require at < score.bars.size and player < score.header.players.size
 
   held = in_hand(score, player, at)
-  name = score.header.instruments[held].name.bytes
+  name = score.header.instruments[held.instrument].name.bytes
+  is_picked_up = at == 0 or held.instrument != in_hand(score, player, at - 1).instrument
+  mute_before = if is_picked_up { none } else { in_hand(score, player, at - 1).mute }
   before = if at > 0 { signature(score, player, at - 1) } else { none }
   (if score.bars[at].mark is some(mark) { ["[" + mark.bytes + "]"] } else { [] })
     + only_if(at == 0, "on " + name)
-    + only_if(at > 0 and held != in_hand(score, player, at - 1), "switch to " + name)
+    + only_if(at > 0 and is_picked_up, "switch to " + name)
+    + only_if(
+      held.mute != mute_before,
+      if held.mute is some(mute) { mute.bytes + " mute" } else { "mute off" },
+    )
     + notation.changes(before, signature(score, player, at))
     + if score.bars[at].cue is some(cue) { ["cue \"" + cue.bytes + "\""] } else { [] }
 }

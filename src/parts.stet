@@ -1,5 +1,5 @@
 // Writes one player's part, at written pitch.
-import ./bar { Signature, cue_text }
+import ./bar { Setup, Signature, cue_text }
 import ./layout
 import ./links { Spot }
 import ./pitch { written_key, written_pitch }
@@ -23,7 +23,7 @@ pub fn part_text(score: Score, player: Size, index: LinkIndex) -> Text {
   }
 
   rows = rows_for(score.bars, player)
-  held = instruments_to_hold(score, player)
+  held = setups_to_hold(score, player)
   warnings = Map.of(quick_switches(score, player), quick => (quick.last_bar + 1, quick))
   width = rows.map(row => label(score, row).size).max() else panic("a score has a bar")
   margin = " ".repeat(width + 3)
@@ -75,33 +75,35 @@ fn add_music(edit text: Text, numbers: Str, lines: [Text], width: Size) {
   }
 }
 
-// An instrument for each of a player's bars.
-type Held { player: Size, instruments: List<Size> }
+// An instrument and a mute for each of a player's bars.
+type Held { player: Size, setups: List<Setup> }
 
 spec fn Held.is_for(self, score: Score) -> Bool {
   @player < score.header.players.size
-    and @instruments.size == score.bars.size
-    and every at, instrument in @instruments { instrument == layout.in_hand(score, @player, at) }
+    and @setups.size == score.bars.size
+    and every at, setup in @setups { setup == layout.in_hand(score, @player, at) }
 }
 
-// Returns an instrument for each bar. In a rest that's the one that's played next, so the player
-// hears of a switch as early as possible, and never of one whose notes have all been cut.
-fn instruments_to_hold(score: Score, player: Size) -> Held {
+// Returns a setup for each bar. In a rest that's the one that's played next, so the player hears
+// of a change as early as possible, and never of one whose notes have all been cut.
+fn setups_to_hold(score: Score, player: Size) -> Held {
   claim result.player == player and result.is_for(score)
 
-  last_played = score.bars.last_where(bar => not bar.staves[player].is_silent()) else score.bars[0]
-  var next = last_played.staves[player].instrument, held = List<Size>()
+  last_played = score.bars.last_where(bar => not bar.staves[player].is_silent())
+  var next = last_played.map(bar => bar.staves[player].setup())
+    else Setup { instrument: score.bars[0].staves[player].instrument }
+  var held = List<Setup>()
   for at, bar in reverse score.bars {
     invariant next == layout.in_hand(score, player, at) and held.size == score.bars.size - at
-    invariant every back, instrument in held {
-      instrument == layout.in_hand(score, player, score.bars.size - 1 - back)
+    invariant every back, setup in held {
+      setup == layout.in_hand(score, player, score.bars.size - 1 - back)
     }
 
-    if not bar.staves[player].is_silent() { next = bar.staves[player].instrument }
+    if not bar.staves[player].is_silent() { next = bar.staves[player].setup() }
     held.push(next)
   }
 
-  Held { player, instruments: held.reversed() }
+  Held { player, setups: held.reversed() }
 }
 
 // Lists what's written above the bar at position `at`.
@@ -111,13 +113,15 @@ fn directions(score: Score, held: Held, at: Size) -> List<Text> {
 
   var stated = List<Text>()
   if score.bars[at].mark is some(mark) { stated.push("[{mark}]") }
-  name = score.header.instruments[held.instruments[at]].name
+  setup = held.setups[at]
+  name = score.header.instruments[setup.instrument].name
   if at == 0 {
     stated.push("on {name}")
-  } else if held.instruments[at] != held.instruments[at - 1] {
+  } else if setup.instrument != held.setups[at - 1].instrument {
     stated.push("switch to {name}")
   }
 
+  if setup.states_mute(held.setups.get(at - 1)) { stated.push(setup.mute_text()) }
   before = if at > 0 { written_signature(score, held, at - 1) } else { none }
   stated += signature_changes(before, written_signature(score, held, at))
   if score.bars[at].cue is some(cue) { stated.push(cue_text(cue)) }
@@ -131,7 +135,7 @@ fn written_signature(score: Score, held: Held, at: Size) -> Signature {
   concert = score.bars[at].signature
   Signature {
     ..concert,
-    key: written_key(concert.key, score.header.instruments[held.instruments[at]].sounds),
+    key: written_key(concert.key, score.header.instruments[held.setups[at].instrument].sounds),
   }
 }
 

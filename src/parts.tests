@@ -1,7 +1,7 @@
 import ./cut { Passage }
-import ./drafts { Draft, DraftBar, DraftInstrument, Recipe, Tone, tone_of }
+import ./drafts { Draft, DraftBar, DraftInstrument, DraftStaff, Recipe, Tone, tone_of }
 import ./previews { model_warnings, versions }
-import ./samples { lantern_text, score_of }
+import ./samples { band_text, lantern_text, score_of }
 
 fn part_of(music: Score, player: Size) -> Text { part_text(music, player, LinkIndex(music)) }
 
@@ -150,6 +150,44 @@ test "a cue comes last in its heading, and breaks a group of silent bars" {
     """
 }
 
+// Returns the trumpeter's part, without its heading.
+fn trumpet_part(music: Str) -> Text {
+  part_of(score_of(band_text(music)), 0).lines()[3..].join("\n")
+}
+
+test "a change of mute is announced right after the last note, and only if it's played" {
+  music = "mute tpt cup; tpt: 2:C4; bar 2; mute tpt hat; bar 3; mute tpt off; tpt: 2:C4; "
+    + "bar 4; switch tpt to flugel; mute tpt cup; tpt: 2:C4; "
+    + "bar 5; switch tpt to trumpet; tpt: 4:r 4:C4; bar 6; mute tpt cup"
+  expect trumpet_part(music) == """
+        on trumpet, cup mute, meter 2/4, key 0, tempo 4=60
+    1 | 2:C4
+
+        mute off
+        QUICK: only 2.0s between trumpet with cup mute in bar 1 and trumpet in bar 3, which needs 3s
+    2 | rest 1 bar
+    3 | 2:C4
+
+        switch to flugel, cup mute
+        QUICK: only 0.0s between trumpet in bar 3 and flugel with cup mute in bar 4, which needs 2s
+    4 | 2:C4
+
+        switch to trumpet
+    5 | 4:r 4:C4
+    6 | rest 1 bar
+    """
+}
+
+test "a player who never plays isn't told of a mute" {
+  expect not trumpet_part("mute tpt cup; bar 2").contains("mute")
+}
+
+test "a mute that came off with a switch that's never played is announced" {
+  music =
+    "mute tpt cup; tpt: 2:C4; bar 2; switch tpt to flugel; bar 3; switch tpt to trumpet; tpt: 2:C4"
+  expect trumpet_part(music).contains("1 | 2:C4\n\n    mute off\n    QUICK: ")
+}
+
 // A row as it's printed: the lines of words above it, its bar numbers and its lines of music.
 data PrintedRow { above: List<Text>, label: Text, music: List<Text> }
 
@@ -185,30 +223,34 @@ fn key_for(instrument: DraftInstrument, concert: Int) -> Int {
   key
 }
 
-fn in_hand(draft: Draft, player: Int, at: Int) -> DraftInstrument {
+fn in_hand(draft: Draft, player: Int, at: Int) -> DraftStaff {
   bar = draft.bars[at..].first_where(each => plays(each, player))
     else draft.bars.last_where(each => plays(each, player))
-    else draft.bars[0]
-  bar.staves[player].instrument
+    else return DraftStaff { ..draft.bars[0].staves[player], mute: none }
+  bar.staves[player]
 }
 
 // Lists all that the player has to know in the bar at position `at`.
 fn in_force(draft: Draft, player: Int, at: Int) -> List<Text> {
-  instrument = in_hand(draft, player, at)
+  DraftStaff { instrument, mute, .. } = in_hand(draft, player, at)
   written = DraftBar { ..draft.bars[at], key: key_for(instrument, draft.bars[at].key) }
-  ["switch to {instrument.name}"] + written.signature()
+  ["switch to {instrument.name}", mute.map(name => "{name} mute") else "mute off"]
+    + written.signature()
 }
 
 fn lines_above(draft: Draft, player: Int, at: Int) -> List<Text> {
   bar = draft.bars[at]
   var lines = List<Text>(), stated = in_force(draft, player, at)
   if draft.bars.get(at - 1) is some(before) {
-    stated.retain(each => not in_force(draft, player, at - 1).has(each))
+    var known = in_force(draft, player, at - 1)
+    if known[0] != stated[0] { known[1] = "mute off" }
+    stated.retain(each => not known.has(each))
     if bar.number - before.number > 1 {
       lines.push("CUT from the end of bar {before.number} to bar {bar.number}")
     }
   } else {
     stated[0] = stated[0].replace("switch to", "on")
+    stated.retain(each => each != "mute off")
   }
 
   if bar.mark is some(mark) { stated.insert(0, "[{mark}]") }

@@ -1,7 +1,7 @@
 // Generated cuts, and models of what they do to a draft and of the warnings that it should get.
 import random
 import ./cut { Passage }
-import ./drafts { Draft, DraftBar, Recipe }
+import ./drafts { Draft, DraftBar, DraftStaff, Recipe }
 import ./score { Score }
 
 // Returns up to four, in any order. They may overlap, or span a gap in the bar numbers.
@@ -43,8 +43,7 @@ pub fn model_cut(draft: Draft, passages: [Passage]) -> Draft {
       for voice, edit notes in staff.voices {
         var awaited = List<Int>()
         if skipped is some(count)
-            and draft.bars[at + count + 1].staves[player].instrument
-              == bar.staves[player].instrument {
+            and draft.bars[at + count + 1].staves[player].has_same_setup(bar.staves[player]) {
           awaited = tied_over(draft.bars[at + count], player, voice)
         }
 
@@ -95,6 +94,10 @@ fn timeline(draft: Draft, player: Int) -> List<Step> {
   steps
 }
 
+fn DraftStaff.name(self) -> Text {
+  @instrument.name + (@mute.map(mute => " with {mute} mute") else "")
+}
+
 pub data Warning { last_bar: Int, next_bar: Int, time: Duration, text: Text }
 
 pub fn model_warnings(draft: Draft, player: Int) -> List<Warning> {
@@ -109,12 +112,19 @@ pub fn model_warnings(draft: Draft, player: Int) -> List<Warning> {
 
     before = draft.bars[steps[last].bar]
     after = draft.bars[step.bar]
-    from = before.staves[player].instrument
-    to = after.staves[player].instrument
-    if from == to or micros >= to.seconds * 1_000_000 { continue }
+    from = before.staves[player]
+    to = after.staves[player]
+    if from.has_same_setup(to) { continue }
+    seconds = if from.instrument != to.instrument {
+      to.instrument.seconds
+    } else {
+      to.instrument.mute_seconds else panic("{to.instrument.name} takes no mutes")
+    }
+
+    if micros >= seconds * 1_000_000 { continue }
     text = "only {micros / 1_000_000}.{micros / 100_000 % 10}s"
-      + " between {from.name} in bar {before.number} and {to.name} in bar {after.number},"
-      + " which needs {to.seconds}s"
+      + " between {from.name()} in bar {before.number} and {to.name()} in bar {after.number},"
+      + " which needs {seconds}s"
     warnings.push(Warning {
       last_bar: steps[last].bar,
       next_bar: step.bar,

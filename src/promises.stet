@@ -7,11 +7,12 @@ import ./rows { Row, has_no_notes, rows_for }
 import ./score { Score }
 import ./switches { QuickSwitch, quick_switches }
 
-// Nobody plays a bar on the wrong instrument.
+// Nobody plays a bar on the wrong instrument, or with the wrong mute.
 pub proof fn the_named_instrument_is_the_one_to_play(score: Score, player: Size, at: Size) {
   require at < score.bars.size and player < score.header.players.size
   require not has_no_notes(score.bars[at], player)
-  claim layout.in_hand(score, player, at) == score.bars[at].staves[player].instrument
+  claim layout.in_hand(score, player, at).instrument == score.bars[at].staves[player].instrument
+  claim layout.in_hand(score, player, at).mute == score.bars[at].staves[player].mute
 }
 
 // Directions are only printed above a row's first bar, so none may fall due in a later one.
@@ -41,6 +42,6 @@ pub proof fn a_written_tie_joins_one_pitch(score: Score, tie: Tie) {
 spec fn written(score: Score, head: Head) -> Pitch {
   spot = head.spot
   event = score.bars[spot.bar].staves[spot.player].voices[spot.voice][spot.event]
-  instrument = score.header.instruments[layout.in_hand(score, spot.player, spot.bar)]
+  instrument = score.header.instruments[layout.in_hand(score, spot.player, spot.bar).instrument]
   written_pitch(event.pitches[head.pitch], score.bars[spot.bar].signature.key, instrument.sounds)
 }

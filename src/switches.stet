@@ -1,4 +1,4 @@
-// Finds the places where a player has too little time to switch instruments.
+// Finds the places where a player has too little time to switch instruments or change a mute.
 import ./bar { Staff, Voice }
 import ./layout
 import ./rhythm { Tempo }
@@ -8,7 +8,7 @@ import ./timing
 
 pub data QuickSwitch {
   player: Size,
-  last_bar: Size,  // the position of the bar with the last note on the old instrument
+  last_bar: Size,  // the position of the bar with the last note on the old instrument or mute
   next_bar: Size,  // and of the one with the first note on the new
   time: Duration,  // from the end of that last note to the start of the first
 }
@@ -72,10 +72,10 @@ pub fn quick_switches(score: Score, player: Size) -> List<QuickSwitch> {
       continue
     }
 
-    if last_played is some(last)
-        and score.bars[last].staves[player].instrument != staff.instrument {
+    if last_played is some(last) and score.bars[last].staves[player].setup() != staff.setup() {
       time = silence + time_before_notes(tempo, staff)
-      if time < Duration.from_seconds(score.instrument(at, player).seconds_to_switch) {
+      if time
+          < Duration.from_seconds(seconds_needed(score, score.bars[last].staves[player], staff)) {
         found.push(QuickSwitch { player, last_bar: last, next_bar: at, time })
       }
     }
@@ -85,6 +85,15 @@ pub fn quick_switches(score: Score, player: Size) -> List<QuickSwitch> {
   }
 
   found
+}
+
+fn seconds_needed(score: Score, from: Staff, to: Staff) -> u16 {
+  claim result == timing.seconds_needed(score, from, to)
+
+  instrument = score.header.instruments[to.instrument]
+  if from.instrument != to.instrument { return instrument.seconds_to_switch }
+  if from.mute == to.mute { return 0 }
+  instrument.seconds_to_mute else panic("only an instrument that takes mutes has one")
 }
 
 fn time_before_notes(tempo: Tempo, staff: Staff) -> Duration {
@@ -121,9 +130,15 @@ fn closing_rest(voice: Voice) -> Int {
 pub fn QuickSwitch.text(self, score: Score) -> Text {
   claim result == layout.warning(score, self)
 
-  from = score.instrument(@last_bar, @player)
-  to = score.instrument(@next_bar, @player)
+  from = score.bars[@last_bar].staves[@player]
+  to = score.bars[@next_bar].staves[@player]
   tenths = @time.ms() / 100
-  "only {tenths / 10}.{tenths % 10}s between {from.name} in bar {score.bars[@last_bar].number}"
-    + " and {to.name} in bar {score.bars[@next_bar].number}, which needs {to.seconds_to_switch}s"
+  "only {tenths / 10}.{tenths % 10}s between {played_on(score, from)} in bar {score.bars[@last_bar].number}"
+    + " and {played_on(score, to)} in bar {score.bars[@next_bar].number}"
+    + ", which needs {seconds_needed(score, from, to)}s"
+}
+
+fn played_on(score: Score, staff: Staff) -> Text {
+  name = score.header.instruments[staff.instrument].name
+  if staff.mute is some(mute) { "{name} with {mute} mute" } else { name }
 }

@@ -1,6 +1,6 @@
 import ./drafts { Recipe }
 import ./previews { Warning, model_warnings, versions }
-import ./samples { score_of }
+import ./samples { band_text, score_of }
 
 // Returns the time for each switch that's too quick. Semicolons separate the lines of `music`.
 fn times_in(music: Str) -> List<Duration> {
@@ -24,6 +24,19 @@ test times_in {
   "reed: 1:C4; bar 2 meter 4/4 tempo 4=180; bar 3; bar 4; bar 5; oboe; reed: 1:C4" => []  // thirds
   "bar 2 tempo 4=240; oboe; reed: 1:C4"                                     => []  // Nothing was played before.
   "reed: 1:C4; bar 2 tempo 4=999; oboe; bar 3; switch reed to flute; reed: 1:C4" => []
+}
+
+// The trumpet takes 3s to mute. The flugel takes 2s to pick up, and 5s to mute.
+fn trumpet_times(music: Str) -> List<Duration> {
+  quick_switches(score_of(band_text("tpt: 2:C4; bar 2; {music}")), 0).map(quick => quick.time)
+}
+
+test trumpet_times {
+  "mute tpt cup; bar 3; tpt: 8:r 4.:C4"                         => [2.5s]
+  "mute tpt cup; bar 3; tpt: 4:r 4:C4"                          => []  // exactly enough
+  "mute tpt cup; tpt: 2:C4; bar 3; mute tpt hat; tpt: 4:r 4:C4" => [0s, 1s]
+  "mute tpt cup; bar 3; mute tpt off; tpt: 2:C4"                => []  // It's never played.
+  "bar 3; switch tpt to flugel; mute tpt cup; tpt: 2:C4"        => []
 }
 
 test "the longest bar at the slowest tempo can be timed" {

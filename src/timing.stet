@@ -1,5 +1,5 @@
-// What it means to have too little time for a switch. switches.stet is proved against these
-// definitions, and none of them is built into the program. Times are in microseconds.
+// What it means to have too little time for a switch or a change of mute. switches.stet is proved
+// against these definitions, and none of them is built into the program. Times are in microseconds.
 import ./bar { Bar, Event, Staff }
 import ./rhythm { Tempo }
 import ./rows { has_no_notes }
@@ -73,18 +73,26 @@ pub spec fn between_notes(score: Score, player: Size, last: Int, next: Int) -> I
     + before_notes(score.bars[next].signature.tempo, score.bars[next].staves[player])
 }
 
-// The player plays at `last`, and not again until `next`, on an instrument that they can't pick
-// up in time.
+// A switch needs only its own time, whatever mutes there are. Only an instrument that takes mutes
+// can have two staves with different ones.
+pub spec fn seconds_needed(score: Score, from: Staff, to: Staff) -> Int {
+  require to.instrument < score.header.instruments.size
+
+  instrument = score.header.instruments[to.instrument]
+  if from.instrument != to.instrument { return instrument.seconds_to_switch }
+  if from.mute != to.mute and instrument.seconds_to_mute is some(seconds) { seconds } else { 0 }
+}
+
+// The player plays at `last`, and not again until `next`, on an instrument or with a mute that they
+// can't change to in time.
 pub spec fn is_rushed(score: Score, player: Size, last: Int, next: Int) -> Bool {
   if not (0 <= last < next < score.bars.size and player < score.header.players.size) {
     return false
   }
 
-  instrument = score.bars[next].staves[player].instrument
+  seconds = seconds_needed(score, score.bars[last].staves[player], score.bars[next].staves[player])
   not has_no_notes(score.bars[last], player)
     and not has_no_notes(score.bars[next], player)
     and (every at in last + 1..next { has_no_notes(score.bars[at], player) })
-    and score.bars[last].staves[player].instrument != instrument
-    and between_notes(score, player, last, next)
-      < 1_000_000 * score.header.instruments[instrument].seconds_to_switch
+    and between_notes(score, player, last, next) < 1_000_000 * seconds
 }

@@ -1,5 +1,6 @@
 // One bar of the whole orchestra's music.
 import bytes { Bytes }
+import ./markings { Markings }
 import ./pitch { ConcertPitch, Key }
 import ./rhythm { Length, Meter, Tempo }
 import ./score { Name }
@@ -10,7 +11,9 @@ pub type Words = Text where not it.is_empty() and is_printable(it) and not it.ha
 pub type Mute = Name where it != "off"
 
 // A note, a chord, or a rest if there are no pitches.
-pub data Event { length: Length, pitches: List<ConcertPitch> }
+pub data Event { length: Length, pitches: List<ConcertPitch>, markings: Markings = Markings {} }
+  where not pitches.is_empty() or markings.is_empty()
+
 pub type Voice = List<Event>
 
 // What one player has in one bar. `instrument` is an index into the score's instruments.

@@ -2,6 +2,7 @@
 // definitions, and none of them is built into the program.
 import ./bar { Event, Signature, Voice }
 import ./links { Head, Spot }
+import ./markings { Markings }
 import ./pitch { ConcertPitch, Pitch }
 import ./rhythm { Length }
 import ./score { Score }
@@ -15,6 +16,13 @@ pub spec fn of_pitch(written: Pitch) -> [u8] {
 
 pub spec fn of_length(length: Length) -> [u8] {
   signed_decimal(length.division) + ".".repeat(length.dots)
+}
+
+pub spec fn of_markings(written: Markings) -> [u8] {
+  (if written.dynamic is some(dynamic) { dynamic.name.bytes + " " } else { "" })
+    + (if written.hairpin is some(hairpin) { hairpin.sign.bytes + " " } else { "" })
+    + (if written.technique is some(technique) { technique.name.bytes + " " } else { "" })
+    + if written.words is some(text) { "\"" + text.bytes + "\" " } else { "" }
 }
 
 spec fn of_head(score: Score, head: Head, written: Pitch) -> [u8] {
@@ -33,14 +41,15 @@ pub spec fn heads(
 }
 
 spec fn of_event(score: Score, spot: Spot, event: Event, shown: fn(ConcertPitch) -> Pitch) -> [u8] {
-  of_length(event.length)
+  of_markings(event.markings)
+    + of_length(event.length)
     + ":"
     + (if event.pitches.size == 0 { "r" } else { heads(score, spot, event, shown).join("+") })
     + ")".bytes.repeat(score.slurs.count(slur => slur.end == spot))
     + "(".bytes.repeat(score.slurs.count(slur => slur.start == spot))
 }
 
-// Has a word for each event of the voice that begins at `start`.
+// Has the text of each event of the voice that begins at `start`.
 pub spec fn words(
   score: Score,
   start: Spot,

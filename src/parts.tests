@@ -87,6 +87,11 @@ test "each voice is transposed, and has its own ties and slurs" {
     """
 }
 
+test "a part has each note's markings" {
+  music = "bar 1 meter 2/4 key 0 tempo 4=60\nreed: \"solo\" < p 4:C5 f 4:D5"
+  expect reed_part(music).ends_with(`1 | p < "solo" 4:D5 f 4:E5`)
+}
+
 test "notes follow the key of their own bar when it's respelled" {
   music = """
     bar 1 meter 2/4 key 4# tempo 4=60

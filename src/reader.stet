@@ -1,6 +1,7 @@
 // Reads a score from the text notation that README.md describes.
 import ./bar { Bar, BarNumber, Event, Mark, Mute, Setup, Signature, Staff, Words, parse_bar_number }
 import ./links { Head, Slur, Spot, Tie }
+import ./markings { Dynamic, Hairpin, Markings, Technique }
 import ./pitch
 import ./rhythm
 import ./score { Header, Instrument, Name, Score, Title }
@@ -205,12 +206,7 @@ fn Reader.read_bar(edit self, heading: Line, body: [Line]) {
     player = find_player(@header, line, name)
     voice = staves[player].voices.size
     voice_lines[(player, voice)] = line.number
-    var events = List<Event>()
-    for event, word in line.words[1..] {
-      events.push(@read_event(line, word, Spot { bar: @bars.size, player, voice, event }))
-    }
-
-    staves[player].voices.push(events)
+    staves[player].voices.push(@read_voice(line, player, voice))
   }
 
   @in_hand = staves.map(staff => staff.setup())
@@ -270,8 +266,48 @@ fn read_heading(line: Line, previous: (read Bar)?) -> (BarNumber, Mark?, Words?,
   }
 }
 
+fn Reader.read_voice(edit self, line: Line, player: Size, voice: Size) -> List<Event> {
+  var events = List<Event>(), written = Markings {}
+  for word in line.words[1..] {
+    if read_marking(line, word, edit written) { continue }
+    spot = Spot { bar: @bars.size, player, voice, event: events.size }
+    events.push(@read_event(line, word, spot, replace(edit written, Markings {})))
+  }
+
+  if not written.is_empty() { fail line.mistake("a marking needs a note after it") }
+  events
+}
+
+// Returns false if the word isn't a marking.
+fn read_marking(line: Line, word: Str, edit written: Markings) -> Bool {
+  if word[0].is_digit() { return false }
+  if Dynamic.from_name(word) is some(dynamic) {
+    if written.dynamic is not none { fail line.mistake("a note can only have one dynamic") }
+    written.dynamic = dynamic
+  } else if Hairpin.all.first_where(each => each.sign == word) is some(hairpin) {
+    if written.hairpin is not none { fail line.mistake("a note can only have one hairpin") }
+    written.hairpin = hairpin
+  } else if Technique.from_name(word) is some(technique) {
+    if written.technique is not none { fail line.mistake("a note can only have one pizz or arco") }
+    written.technique = technique
+  } else if word.starts_with("\"") {
+    if written.words is not none { fail line.mistake("a note can only have one set of words") }
+    written.words = read_words(line, word)
+  } else {
+    return false
+  }
+
+  true
+}
+
 // Reads a word such as 4:r, 8.:F#5( or 2:C4~+E4.
-fn Reader.read_event(edit self, line: Line, word: Str, spot: Spot) -> Event {
+fn Reader.read_event(
+  edit self,
+  line: Line,
+  word: Str,
+  spot: Spot,
+  take written: Markings,
+) -> Event {
   (length_text, some(rest)) = word.cut(':') else fail line.mistake("{word} isn't a note like 4:C5")
   length = rhythm.parse_length(length_text)
     else fail line.mistake("{length_text} isn't a length like 4 or 8.")
@@ -279,6 +315,7 @@ fn Reader.read_event(edit self, line: Line, word: Str, spot: Spot) -> Event {
   chord = without_starts.trim_end_chars(")")
   if chord == "r" {
     if chord != rest { fail line.mistake("a slur can't start or end on a rest") }
+    if not written.is_empty() { fail line.mistake("a marking can't stand before a rest") }
     return Event { length, pitches: [] }
   }
 
@@ -296,7 +333,7 @@ fn Reader.read_event(edit self, line: Line, word: Str, spot: Spot) -> Event {
     pitches.push(read_pitch(line, head.trim_suffix("~")))
   }
 
-  Event { length, pitches }
+  Event { length, pitches, markings: written }
 }
 
 fn Reader.end_slur(edit self, line: Line, end: Spot) {

@@ -81,6 +81,15 @@ test mistake_in_music {
   "reed: 2:C4)("                        => "6: a slur ends, but none has begun"
   "reed: 4:C4( 4:r)"                    => "6: a slur can't start or end on a rest"
   "reed: 2:C4\nswitch reed to clarinet" => "7: a switch has to come before the player's notes in its bar"
+  "reed: pp 4:r 4:C5"                   => "6: a marking can't stand before a rest"
+  `reed: "tacet" 2:r`                   => "6: a marking can't stand before a rest"
+  "reed: 2:C4 <\nbar 2\nreed: 2:C4"     => "6: a marking needs a note after it"
+  "reed: p < p 2:C4"                    => "6: a note can only have one dynamic"
+  "reed: < > 2:C4"                      => "6: a note can only have one hairpin"
+  "reed: pizz arco 2:C4"                => "6: a note can only have one pizz or arco"
+  `reed: "a" f "b" 2:C4`                => "6: a note can only have one set of words"
+  "reed: ffff 2:C4"                     => "6: ffff isn't a note like 4:C5"
+  "reed: crescendo 2:C4"                => "6: crescendo isn't a note like 4:C5"
   "bar"                                 => "6: expected a bar number"
   "bar 1"                               => "6: bar 1 can't come after bar 1"
   "bar 2 key 0 key 1#"                  => "6: key is given twice"
@@ -93,9 +102,11 @@ test mistake_in_music {
 
 const bad_words = "6: words need printable text in double quotes, with none inside"
 
-test "a cue needs proper words, and a bar has only one" {
-  words = each("Go", `""`, `"`, `"Go on`, `"a"b"`, `"a""b"`, `"Go"on`, "\"a\tb\"")
+test "a cue or a note needs proper words, and a bar has only one cue" {
+  words = each(`""`, `"`, `"Go on`, `"a"b"`, `"a""b"`, `"Go"on`, "\"a\tb\"")
   expect mistake_in_music("bar 2 cue {words}") == bad_words
+  expect mistake_in_music("reed: {words} 2:C4") == bad_words
+  expect mistake_in_music("bar 2 cue Go") == bad_words
   expect mistake_in_music(`bar 2 cue "a" cue "b"`) == "6: cue is given twice"
 }
 

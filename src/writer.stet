@@ -50,7 +50,7 @@ pub fn voice_text(
 
     spot = Spot { ..start, event: at }
     if at > 0 { text.add(" ") }
-    text.add("{event.length.text()}:")
+    text.add("{event.markings.prefix()}{event.length.text()}:")
     if event.is_rest() { text.add("r") }
     spec before = text
     for head, concert in event.pitches {

@@ -47,3 +47,10 @@ test "only a switch to another instrument takes the mute off" {
   expect shown("mute tpt cup; bar 2; switch tpt to flugel; mute tpt cup")
     == "mute tpt cup; bar 2; switch tpt to flugel; mute tpt cup"
 }
+
+test "markings are read in any order, kept even if redundant, and written in one order" {
+  expect shown(`vln: "very  dry" pizz < p 4:C5~( p pizz 4:C5); vln: 4:r arco > 4:C4+E4`)
+    == `vln: p < pizz "very  dry" 4:C5~( p pizz 4:C5); vln: 4:r > arco 4:C4+E4`
+  dynamic = each("ppp", "pp", "p", "mp", "mf", "f", "ff", "fff")
+  expect shown("vln: \"4:r\" {dynamic} 2:C4") == "vln: {dynamic} \"4:r\" 2:C4"
+}

@@ -63,6 +63,40 @@ pub fn Bar.new(
   Bar { number, mark, cue, signature, staves }
 }
 
+// Returns this bar with other staves, which may only differ in their markings.
+pub fn Bar.remarked(self, take staves: List<Staff>) -> Bar {
+  proved require staves.size == @staves.size
+    and every player, staff in staves { staff.only_adds_to(@staves[player]) }
+
+  // `..self` would copy the old staves too.
+  Bar { number: @number, mark: @mark, cue: @cue, signature: @signature, staves }
+}
+
+// The two are the same, except that this one's notes may have gained markings.
+pub spec fn Bar.only_adds_to(self, was: Bar) -> Bool {
+  @number == was.number
+    and @mark == was.mark
+    and @cue == was.cue
+    and @signature == was.signature
+    and @staves.size == was.staves.size
+    and every player, staff in @staves { staff.only_adds_to(was.staves[player]) }
+}
+
+pub spec fn Staff.only_adds_to(self, was: Staff) -> Bool {
+  @instrument == was.instrument
+    and @mute == was.mute
+    and @voices.size == was.voices.size
+    and every voice, events in @voices { voice_only_adds_to(events, was.voices[voice]) }
+}
+
+pub spec fn voice_only_adds_to(now: [Event], was: [Event]) -> Bool {
+  now.size == was.size and every at, event in now {
+    event.length == was[at].length
+      and event.pitches == was[at].pitches
+      and event.markings.only_adds_to(was[at].markings)
+  }
+}
+
 // This is false if bars have been cut between the two.
 pub fn Bar.directly_follows(self, before: Bar) -> Bool { Int(before.number) + 1 == @number }
 

@@ -1,6 +1,10 @@
-// Takes bars out of a score, and repairs the ties and slurs that led into or out of them.
+// Takes bars out of a score, restates the markings that went with them, and repairs the ties and
+// slurs that led into or out of them.
 import ./bar { Bar, BarNumber, parse_bar_number }
+import ./in_force { InForce }
+import ./lasting
 import ./links { Head, Slur, Spot, Tie }
+import ./restate { restated_bar }
 import ./score { Score }
 
 // The bars with these numbers and all those between.
@@ -38,12 +42,23 @@ pub fn is_cut(passages: [Passage], number: BarNumber) -> Bool {
 }
 
 pub fn cut(score: Score, passages: [Passage]) -> Outcome {
-  // Just the named bars go, and nothing about the others changes.
+  // Just the named bars go, and nothing about the others changes, except that notes gain markings.
   claim if succeeds {
     result.score.header == score.header
-      and result.score.bars == score.bars.filter(bar => {
+      and only_add_to(result.score.bars, score.bars.filter(bar => {
         passages.all(passage => bar.number < passage.first or bar.number > passage.last)
-      })
+      }))
+  }
+
+  // Every note that's left has the dynamic, hairpin, and pizz or arco that it had.
+  claim if succeeds {
+    every was: Spot, now: Spot {
+      if links.is_note_at(score.bars, was)
+          and is_same_spot(score.bars, was, result.score.bars, now) {
+        links.is_note_at(result.score.bars, now)
+          and lasting.manner_at(result.score.bars, now) == lasting.manner_at(score.bars, was)
+      }
+    }
   }
 
   // A cut is only refused if it names a bar that isn't there, or would leave none.
@@ -109,6 +124,10 @@ pub fn cut(score: Score, passages: [Passage]) -> Outcome {
   Outcome { score: Score(score.header, take left.bars, ties, slurs), repairs }
 }
 
+spec fn only_add_to(now: [Bar], was: [Bar]) -> Bool {
+  now.size == was.size and every at, bar in now { bar.only_adds_to(was[at]) }
+}
+
 spec fn survives(score: Score, passages: [Passage], spot: Spot) -> Bool {
   score.bars.get(spot.bar) is some(bar) and not is_cut(passages, bar.number)
 }
@@ -154,7 +173,7 @@ spec fn Survivors.are_from(self, score: Score) -> Bool {
       if @kept_before[at] < @kept_before[at + 1] {
         @kept_before[at + 1] == @kept_before[at] + 1
           and @kept_before[at] < @bars.size
-          and @bars[@kept_before[at]] == score.bars[at]
+          and @bars[@kept_before[at]].only_adds_to(score.bars[at])
       }
     }
 }
@@ -187,16 +206,27 @@ fn survivors(score: Score, passages: [Passage]) -> Survivors {
     (result.kept_before[at] < result.kept_before[at + 1]) == not is_cut(passages, bar.number)
   }
 
-  claim result.bars == score.bars.filter(bar => not is_cut(passages, bar.number))
+  claim only_add_to(result.bars, score.bars.filter(bar => not is_cut(passages, bar.number)))
   claim every at in 1..result.bars.size { result.bars[at - 1].number < result.bars[at].number }
 
   var bars = List<Bar>(), kept_before: List<Size> = [0]
+  var was = List.filled(score.header.players.size, InForce()), now = copy was
   for bar in score.bars {
-    if not is_cut(passages, bar.number) { bars.push(bar) }
+    if not is_cut(passages, bar.number) {
+      kept = restated_bar(bar, was, now)
+      follow(edit now, kept)
+      bars.push(kept)
+    }
+
+    follow(edit was, bar)
     kept_before.push(bars.size)
   }
 
   Survivors { bars, kept_before }
+}
+
+fn follow(edit players: List<InForce>, bar: Bar) {
+  for player, staff in bar.staves { players[player].follow(staff) }
 }
 
 // A note that was tied into the cut is tied to the note after the cut, if that one was tied out of

@@ -79,6 +79,43 @@ test "a tie isn't joined across a change of mute" {
     == "tpt: 2:C4; bar 4; mute tpt cup; tpt: 2:C4"
 }
 
+// Returns what bar 3's note has once bar 2 is cut, given the markings of all three.
+fn restated(first: Str, second: Str, third: Str) -> Text {
+  music =
+    band_without_bar_2("vln: {first} 2:C4; bar 2; vln: {second} 2:C4; bar 3; vln: {third} 2:C4")
+  (music.cut_text("bar 3; vln: ").1 else panic("bar 3 is left")).trim_suffix("2:C4").trim()
+}
+
+test restated {
+  "", "f > pizz", ""      => "f > pizz"
+  "p", `p "dry"`, ""      => ""
+  "p", "p <", ""          => "<"
+  "p <", "p", ""          => "p"    // The dynamic ends the hairpin.
+  "p <", "f <", ""        => "f <"  // And so the hairpin has to start again.
+  "p <", "p <", ""        => ""
+  "p <", ">", ""          => ">"
+  "", "<", ""             => "<"
+  "p <", "p", ">"         => ">"
+  "p", "f", "<"           => "f <"
+  "p", "f <", "p"         => "p"
+  "pizz", "arco", `"dry"` => `arco "dry"`
+  "pizz", "arco", "pizz"  => "pizz"
+}
+
+test "a marking is restated on the first note that needs it, in its voice and on its instrument" {
+  music = "bar 2; vln: pizz 2:C4; vln: f 2:C4; bar 3; switch vln to flugel; vln: 2:C4; vln: 2:r; "
+    + "bar 4; switch vln to violin; vln: 4:r 8:C4 8:C4; vln: 2:C4"
+  expect band_without_bar_2(music)
+    == "bar 3; switch vln to flugel; vln: 2:C4; vln: 2:r; "
+      + "bar 4; switch vln to violin; vln: 4:r pizz 8:C4 8:C4; vln: f 2:C4"
+}
+
+test "a later cut keeps what an earlier one restated, even if it's no longer needed" {
+  music = "vln: f 2:C4; bar 2; vln: p 2:C4; bar 3; vln: f 2:C4; bar 4; vln: 2:C4"
+  once = cut(score_of(band_text(music)), [bars(3, 3)]).score
+  expect music_of(cut(once, [bars(2, 2)]).score) == "vln: f 2:C4; bar 4; vln: f 2:C4"
+}
+
 test "passages may touch, overlap or come in any order" {
   lantern = score_of(lantern_text())
   whole = cut(lantern, [bars(5, 7)])

@@ -6,7 +6,7 @@ import ./writer { signature_changes }
 
 // `outcome` is from cutting `passages` out of `original`.
 pub fn cut_report(original: Score, passages: [Passage], outcome: Outcome) -> Text {
-  var entries = List<(BarNumber, Text)>(), last_kept: Size? = none
+  var entries = List<(BarNumber, Text)>(), last_kept: Size? = none, kept_count = 0
   for at, bar in original.bars {
     if is_cut(passages, bar.number) {
       if bar.mark is some(mark) { entries.push((bar.number, "rehearsal mark {mark} is cut")) }
@@ -20,7 +20,12 @@ pub fn cut_report(original: Score, passages: [Passage], outcome: Outcome) -> Tex
       }
     }
 
+    for gain in gained_markings(original, bar, outcome.score.bars[kept_count]) {
+      entries.push((bar.number, "restated {gain}"))
+    }
+
     last_kept = at
+    kept_count += 1
   }
 
   for repair in outcome.repairs {
@@ -60,4 +65,21 @@ fn lost_changes(original: Score, before: Size?, after: Size) -> List<Text> {
   }
 
   lost
+}
+
+// Has an entry for each note of the bar that gained any, by player, voice and time.
+fn gained_markings(original: Score, was: Bar, now: Bar) -> List<Text> {
+  var gains = List<Text>()
+  for player, staff in now.staves {
+    for voice, events in staff.voices {
+      for at, event in events {
+        gained = event.markings.gained_since(was.staves[player].voices[voice][at].markings)
+        if not gained.is_empty() {
+          gains.push("{gained.prefix()}for {original.header.players[player]}")
+        }
+      }
+    }
+  }
+
+  gains
 }

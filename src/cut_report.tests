@@ -90,6 +90,15 @@ test "a mute is restated if its bar needs the line now, and didn't before" {
   expect band_report("mute tpt cup; bar 2", 1, 1).ends_with("; bar 2: restated cup mute for tpt")
 }
 
+test "markings are restated after mutes and before ties, by player and voice" {
+  music = "bar 2; mute flg cup; vln: f > pizz 2:C4~; vln: p 2:C4; tpt: mf < 2:C4; "
+    + `bar 3; vln: 2:C4; vln: "dry" < 2:C4; tpt: 4:r 4:C4`
+  expect band_report(music)
+    == "bar 3: restated cup mute for flg; bar 3: restated mf < for tpt; "
+      + "bar 3: restated f > pizz for vln; bar 3: restated p for vln; "
+      + "bar 3: vln: tie out of the cut is dropped, so the note starts afresh"
+}
+
 // Lists what a bar has to state if it follows `before`, or else opens the score.
 fn statements(draft: Draft, before: (read DraftBar)?, bar: DraftBar) -> List<Text> {
   var stated = bar.signature()

@@ -79,6 +79,16 @@ test "a tie isn't joined across a change of mute" {
     == "tpt: 2:C4; bar 4; mute tpt cup; tpt: 2:C4"
 }
 
+test "a tie is only joined if both notes are pizz, or both arco" {
+  expect band_without_bar_2("vln: 2:C4~; bar 2; vln: 4:C4 pizz 4:C4~; bar 3; vln: 2:C4")
+    == "vln: 2:C4; bar 3; vln: pizz 2:C4, tie_out_dropped, tie_in_dropped"
+  expect band_without_bar_2("vln: pizz 2:C4~; bar 2; vln: 4:C4 arco 4:C4~; bar 3; vln: arco 2:C4")
+    == "vln: pizz 2:C4; bar 3; vln: arco 2:C4, tie_out_dropped, tie_in_dropped"
+  expect band_without_bar_2(
+    "vln: pizz 2:C4~; bar 2; vln: 4:C4 arco 8:C4 f pizz 8:C4~; bar 3; vln: 2:C4"
+  ) == "vln: pizz 2:C4~; bar 3; vln: f 2:C4, tie_joined"
+}
+
 // Returns what bar 3's note has once bar 2 is cut, given the markings of all three.
 fn restated(first: Str, second: Str, third: Str) -> Text {
   music =

@@ -1,5 +1,6 @@
 // Follows the markings that last beyond their note.
-import ./bar { Staff }
+import ./bar { Bar, Event, Staff }
+import ./links { Spot }
 import ./markings { Dynamic, Hairpin, Markings, Technique }
 
 // How a note is played, whether that's written on it or was written earlier.
@@ -35,4 +36,24 @@ pub fn InForce.follow(edit self, staff: Staff) {
     @levels[voice] = (after.dynamic, after.hairpin)
     @techniques[(voice, staff.instrument)] = after.technique
   }
+}
+
+// This searches back to the last pizz or arco, so asking it of every note would be slow.
+pub fn technique_at(bars: [Bar], spot: Spot) -> Technique {
+  require links.event_at(bars, spot) is not none
+
+  here = bars[spot.bar].staves[spot.player]
+  if last_technique(here.voices[spot.voice][..spot.event + 1]) is some(found) { return found }
+  for at in reverse 0..spot.bar {
+    staff = bars[at].staves.get(spot.player) else continue
+    if staff.instrument != here.instrument { continue }
+    events = staff.voices.get(spot.voice) else continue
+    if last_technique(events) is some(found) { return found }
+  }
+
+  :arco
+}
+
+fn last_technique(events: [Event]) -> Technique? {
+  events.last_where(event => event.markings.technique is not none)?.markings.technique
 }

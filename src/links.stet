@@ -1,5 +1,6 @@
 // Ties and slurs, which are stored apart from the bars and point at their notes.
 import ./bar { Bar, Event }
+import ./in_force { technique_at }
 import ./pitch { ConcertPitch }
 
 // Where an event is. Each field is an index, so `bar` is a bar's position and not its number.
@@ -36,7 +37,7 @@ pub fn Spot.next(self, bars: [Bar]) -> Spot {
 }
 
 // A tie holds one sound into the very next event of its voice, on the same instrument and with
-// the same mute. The two ends may be spelled differently, as across a change of key.
+// the same tone. The two ends may be spelled differently, as across a change of key.
 pub fn Tie.fits(self, bars: [Bar]) -> Bool {
   first = pitch_at(bars, @start) else return false
   second = pitch_at(bars, @end) else return false
@@ -46,13 +47,15 @@ pub fn Tie.fits(self, bars: [Bar]) -> Bool {
     and not changes_tone(bars, @start.spot)
 }
 
-// Whether the mute changes between the event at `spot` and the next of its voice.
+// Whether the note after `spot` in its voice has another mute, or changes between pizz and arco.
 pub fn changes_tone(bars: [Bar], spot: Spot) -> Bool {
   require event_at(bars, spot) is not none
 
   next = spot.next(bars)
-  if not is_note_at(bars, next) { return false }
+  event = event_at(bars, next) else return false
+  if event.is_rest() { return false }
   bars[spot.bar].staves[spot.player].mute != bars[next.bar].staves[spot.player].mute
+    or (event.markings.technique is some(technique) and technique != technique_at(bars, spot))
 }
 
 // Returns a tie from `start` to the next event of its voice, if they can be tied. A unison has more

@@ -41,7 +41,7 @@ pub fn read_score(text: Str) -> Score {
     links.tie_from(reader.bars, start, _ => true) else fail Mistake {
       line,
       message: if links.changes_tone(reader.bars, start.spot) {
-        "a tie can't cross a change of mute"
+        "a tie can't cross a change of mute, or between pizz and arco"
       } else {
         "a tie needs the same pitch next, in its voice and on its instrument"
       },

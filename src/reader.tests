@@ -125,6 +125,8 @@ test "a cue keeps its spaces, and a quote in a title or a mark doesn't begin wor
 // The music begins on line 10.
 fn mistake_in_band(music: Str) -> Text { mistake_in(band_text(music)) }
 
+const tie_changes_tone = "10: a tie can't cross a change of mute, or between pizz and arco"
+
 test mistake_in_band {
   "mute vln cup"                                 => "10: violin takes no mutes"
   "switch tpt to violin; mute tpt cup"           => "11: violin takes no mutes"
@@ -135,6 +137,21 @@ test mistake_in_band {
   "tpt: 2:r; mute tpt cup"                       => "11: a mute has to come before the player's notes in its bar"
   "mute tpt off; switch tpt to flugel"           => "11: a switch has to come before the player's mute in its bar"
   "vln: 2:r; mute tpt cup; switch flg to violin" => "none"
-  "tpt: 2:C4~; bar 2; mute tpt cup; tpt: 2:C4"   => "10: a tie can't cross a change of mute"
+  "tpt: 2:C4~; bar 2; mute tpt cup; tpt: 2:C4"   => tie_changes_tone
   "mute tpt cup; tpt: 2:C4~; bar 2; mute tpt cup; tpt: 2:C4" => "none"
+}
+
+test "a tie can't go between pizz and arco" {
+  expect mistake_in_band(each("vln: 4:C4~ pizz 4:C4", "vln: pizz 2:C4~; bar 2; vln: arco 2:C4"))
+    == tie_changes_tone
+  expect mistake_in_band("vln: 4:C4~ f > arco 4:C4") == "none"
+}
+
+test "a tie goes by the pizz of its own voice and instrument, however long ago" {
+  tied = "vln: 4:C4~ pizz 4:C4"
+  away = "vln: pizz 2:C4; bar 2; switch vln to flugel; "
+  expect mistake_in_band("{away}vln: arco 2:C4; bar 3; switch vln to violin; bar 4; {tied}")
+    == "none"
+  expect mistake_in_band(away + tied).contains("pizz and arco")
+  expect mistake_in_band("vln: pizz 2:C4; bar 2; vln: 2:r; {tied}").contains("pizz and arco")
 }

@@ -46,3 +46,13 @@ const old_lantern: [u8] = embed "../test/lantern-before-markings.pit"
 test "a score that an earlier version saved still opens" {
   expect decode(old_lantern) == score_of(lantern_text())
 }
+
+test "a file is refused if a tie crosses a change between pizz and arco" {
+  held = score_of(lantern_text()).ties[0].end.spot
+  plucked = forged((edit loose) => {
+    loose.bars[held.bar].staves[held.player].voices[held.voice][held.event].markings.technique =
+      :pizz
+  })
+
+  expect decode(plucked) fails :invalid
+}

@@ -176,6 +176,12 @@ fn model_entries(draft: Draft, after: Draft) -> List<Text> {
     for player, staff in bar.staves {
       for voice, notes in staff.voices {
         slurs.extend(notes.flat_map(note => note.slurs.map(id => (Int(player), Int(voice), id))))
+        for event, note in after.bars[at].staves[player].voices[voice] {
+          gained = note.signs.list().filter(sign => not notes[event].signs.list().has(sign))
+          if gained.is_empty() { continue }
+          lines.push("bar {bar.number}: restated {gained.join(" ")} for {draft.players[player]}")
+        }
+
         for news in tie_news(draft, after, old_at, at, player, voice) {
           lines.push("bar {bar.number}: {draft.players[player]}: {news}")
         }

@@ -23,8 +23,25 @@ pub fn tone_of(text: Str) -> Tone {
 
 pub data NoteHead { tone: Tone, is_tied: Bool = false }
 
+// The markings that are written on a note. `words` has its quotes.
+pub data Signs {
+  dynamic: Text? = none,
+  hairpin: Text? = none,
+  technique: Text? = none,
+  words: Text? = none,
+}
+
+pub fn Signs.list(self) -> List<Text> {
+  [@dynamic, @hairpin, @technique, @words].filter_map(sign => sign)
+}
+
 // A note, a chord or a rest. `slurs` has an id for each slur that it's under.
-pub data Note { value: Value, heads: List<NoteHead>, slurs: List<Int> = [] }
+pub data Note {
+  value: Value,
+  heads: List<NoteHead>,
+  slurs: List<Int> = [],
+  signs: Signs = Signs {},
+}
 
 // A step is a 24th of a whole note.
 pub table Value  | symbol: Str | steps: Int {
@@ -168,11 +185,49 @@ fn random_voice(edit rng: Rng, time: Time) -> List<Note> {
       heads.push(NoteHead { tone: random_note_tone(edit rng) })
     }
 
-    notes.push(Note { value, heads })
+    signs = if heads.is_empty() { Signs {} } else { random_signs(edit rng) }
+    notes.push(Note { value, heads, signs })
     steps_left -= value.steps
   }
 
   notes
+}
+
+// Most notes have none, so that markings last, and most dynamics are alike, so that they recur.
+fn random_signs(edit rng: Rng) -> Signs {
+  var signs = Signs {}
+  if rng.chance(0.2) {
+    signs.dynamic = one_of(edit rng, ["p", "p", "f", "f", "mp", "fff"])
+  }
+
+  if rng.chance(0.2) { signs.hairpin = one_of(edit rng, ["<", ">"]) }
+  if rng.chance(0.2) { signs.technique = one_of(edit rng, ["pizz", "arco"]) }
+  if rng.chance(0.1) { signs.words = "\"{random_words(edit rng)}\"" }
+  signs
+}
+
+// Returns the dynamic, hairpin, and pizz or arco that a note is played with, by looking back from
+// it.
+pub fn played_with(bars: [DraftBar], at: Int, player: Int, voice: Int, event: Int) -> Signs {
+  var all = List<Signs>(), on_this_instrument = List<Signs>()
+  for position, bar in bars[..at + 1] {
+    notes = bar.staves[player].voices.get(voice) else continue
+    signs =
+      notes.first_items(if position == at { event + 1 } else { notes.size }).map(note => note.signs)
+    all.extend(signs)
+    if bar.staves[player].instrument == bars[at].staves[player].instrument {
+      on_this_instrument.extend(signs)
+    }
+  }
+
+  Signs {
+    dynamic: all.last_where(signs => signs.dynamic is not none)?.dynamic,
+    hairpin: all.last_where(
+      signs => signs.dynamic is not none or signs.hairpin is not none
+    )?.hairpin,
+    technique: on_this_instrument.last_where(signs => signs.technique is not none)?.technique
+      else "arco",
+  }
 }
 
 // Most notes have one of two sounds, so that neighbors can often be tied.
@@ -191,6 +246,8 @@ fn add_ties(edit rng: Rng, edit bars: List<DraftBar>, player: Int, voice: Int) {
     }
 
     for event in 0..min(count, notes.size - 1) {
+      technique = played_with(bars, at, player, voice, event).technique
+      if (notes[event + 1].signs.technique else technique) != technique { continue }
       for edit head in bars[at].staves[player].voices[voice][event].heads {
         sound = head.tone.sound()
         head.is_tied =
@@ -248,7 +305,7 @@ pub fn DraftBar.signature(self) -> List<Text> {
   ["meter {@time.symbol}", "key {key_name(@key)}", "tempo {@pace.symbol}"]
 }
 
-// Each bar states its whole signature, its instruments and their mutes.
+// Each bar states its whole signature, its instruments and their mutes. Markings come backwards.
 pub fn Draft.text(self) -> Text {
   var text = "title Draft\n"
   for each in @instruments {
@@ -267,6 +324,7 @@ pub fn Draft.text(self) -> Text {
       for voice, notes in staff.voices {
         text.add("{@players[player]}:")
         for event, note in notes {
+          for sign in reverse note.signs.list() { text.add(" {sign}") }
           text.add(" {note.text()}{@slur_signs(bar, player, voice, event)}")
         }
 

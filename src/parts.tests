@@ -1,5 +1,5 @@
 import ./cut { Passage }
-import ./drafts { Draft, DraftBar, DraftInstrument, DraftStaff, Recipe, Tone, tone_of }
+import ./drafts { Draft, DraftBar, DraftInstrument, DraftStaff, Recipe, Signs, Tone, tone_of }
 import ./previews { model_warnings, versions }
 import ./samples { band_text, lantern_text, score_of }
 
@@ -214,6 +214,33 @@ fn printed_rows(part: Str) -> List<PrintedRow> {
   rows
 }
 
+data PrintedNote { signs: Signs, word: Text }
+
+// A note's markings have to be in order, with at most one of each kind.
+fn printed_notes(line: Str) -> List<PrintedNote> {
+  var notes = List<PrintedNote>(), signs = Signs {}, seen = List<Text>(), rest = line
+  while not rest.is_empty() {
+    quoted = if rest.starts_with("\"") { 1 + rest[1..].find_or_end('"') } else { 0 }
+    word = rest[..quoted + rest[quoted..].find_or_end(' ')]
+    rest = rest[word.size..].trim_prefix(" ")
+    if word[0].is_digit() {
+      expect replace(edit seen, []) == signs.list()
+      notes.push(PrintedNote { signs: replace(edit signs, Signs {}), word })
+      continue
+    }
+
+    seen.push(word)
+    match word {
+      "<" | ">" => signs.hairpin = word
+      "pizz" | "arco" => signs.technique = word
+      else => if quoted > 0 { signs.words = word } else { signs.dynamic = word }
+    }
+  }
+
+  expect seen.is_empty()
+  notes
+}
+
 fn plays(bar: DraftBar, player: Int) -> Bool {
   bar.staves[player].voices.any(notes => notes.any(note => not note.heads.is_empty()))
 }
@@ -275,10 +302,11 @@ fn check_notes(draft: Draft, bar: DraftBar, player: Int, lines: [Text]) {
   key = key_for(staff.instrument, bar.key)
   expect lines.size == staff.voices.size
   for voice, notes in staff.voices {
-    words = lines[voice].split(' ').list()
-    expect words.size == notes.size
+    printed = printed_notes(lines[voice])
+    expect printed.size == notes.size
     for event, note in notes {
-      chord = (words[event].cut(':').1 else "").split('+').list()
+      expect printed[event].signs == note.signs
+      chord = (printed[event].word.cut(':').1 else "").split('+').list()
       var as_written = note
       for at, edit head in as_written.heads {
         written = tone_of(chord[at].trim_chars(ascii_set("~()")))
@@ -292,7 +320,7 @@ fn check_notes(draft: Draft, bar: DraftBar, player: Int, lines: [Text]) {
         head.tone = written
       }
 
-      expect words[event] == as_written.text() + draft.slur_signs(bar, player, voice, event)
+      expect printed[event].word == as_written.text() + draft.slur_signs(bar, player, voice, event)
     }
   }
 }

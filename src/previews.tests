@@ -1,7 +1,7 @@
 // Generated cuts, and models of what they do to a draft and of the warnings that it should get.
 import random
 import ./cut { Passage }
-import ./drafts { Draft, DraftBar, DraftStaff, Recipe }
+import ./drafts { Draft, DraftBar, DraftStaff, Recipe, Signs, played_with }
 import ./score { Score }
 
 // Returns up to four, in any order. They may overlap, or span a gap in the bar numbers.
@@ -43,7 +43,10 @@ pub fn model_cut(draft: Draft, passages: [Passage]) -> Draft {
       for voice, edit notes in staff.voices {
         var awaited = List<Int>()
         if skipped is some(count)
-            and draft.bars[at + count + 1].staves[player].has_same_setup(bar.staves[player]) {
+            and draft.bars[at + count + 1].staves[player].has_same_setup(bar.staves[player])
+            and voice < draft.bars[at + count + 1].staves[player].voices.size
+            and played_with(draft.bars, at + count + 1, player, voice, 0).technique
+              == played_with(draft.bars, at, player, voice, notes.size - 1).technique {
           awaited = tied_over(draft.bars[at + count], player, voice)
         }
 
@@ -54,9 +57,33 @@ pub fn model_cut(draft: Draft, passages: [Passage]) -> Draft {
     }
 
     bars.push(kept)
+    restate_last_bar(edit bars, draft.bars[..at + 1])
   }
 
   Draft { ..draft, bars }
+}
+
+// Tries each set of markings that a note could gain, smallest first, until it's played as it was.
+fn restate_last_bar(edit bars: List<DraftBar>, original: [DraftBar]) {
+  at = bars.size - 1
+  for player, staff in original[original.size - 1].staves {
+    for voice, notes in staff.voices {
+      for event, note in notes {
+        if note.heads.is_empty() { continue }
+        wanted = played_with(original, original.size - 1, player, voice, event)
+        for kinds in ["", "d", "h", "t", "dh", "dt", "ht", "dht"] {
+          var signs = note.signs
+          if kinds.has('d') { signs.dynamic = wanted.dynamic }
+          if kinds.has('h') { signs.hairpin = wanted.hairpin }
+          if kinds.has('t') { signs.technique = wanted.technique }
+          bars[at].staves[player].voices[voice][event].signs = signs
+          if played_with(bars, at, player, voice, event) == wanted { break }
+        }
+
+        expect played_with(bars, at, player, voice, event) == wanted
+      }
+    }
+  }
 }
 
 // The program's score, and the model of it.

@@ -106,6 +106,7 @@ pub fn Recipe.draft(self) -> Draft {
   }
 
   for player in 0..@players {
+    if @bars > 8 and rng.chance(0.5) { add_long_rest(edit rng, edit bars, player) }
     for voice in 0..most_voices {
       add_ties(edit rng, edit bars, player, voice)
       add_slurs(edit rng, edit bars, player, voice)
@@ -234,6 +235,13 @@ pub fn played_with(bars: [DraftBar], at: Int, player: Int, voice: Int, event: In
 fn random_note_tone(edit rng: Rng) -> Tone {
   if rng.chance(0.25) { return random_tone(edit rng) }
   tone_of(["C4", "C4", "B#3", "G#4", "Ab4"][rng.below(5)])
+}
+
+// This is about as long as brings a reminder.
+fn add_long_rest(edit rng: Rng, edit bars: List<DraftBar>, player: Int) {
+  count = 7 + rng.below(3)
+  start = rng.below(bars.size - count + 1)
+  for edit bar in bars[start..start + count] { bar.staves[player].voices.clear() }
 }
 
 fn add_ties(edit rng: Rng, edit bars: List<DraftBar>, player: Int, voice: Int) {

@@ -1,8 +1,11 @@
 // What a player's part has to say, defined straight from the score. parts.stet is proved to write
 // just this, and none of it is built into the program. A definition gives "" for a player or a bar
 // that the score doesn't have, only so that it has a value for every input.
-import ./bar { Setup, Signature, Staff }
+import ./bar { Event, Setup, Signature, Staff }
+import ./in_force { Manner }
+import ./lasting
 import ./links { Spot }
+import ./markings { Markings }
 import ./notation { only_if }
 import ./pitch { written_key, written_pitch }
 import ./rows { Row, has_no_notes }
@@ -157,6 +160,51 @@ pub spec fn numbered(numbers: [u8], lines: [[u8]], width: Size) -> [u8] {
   )
 }
 
+// Whether the voice's next note, from the bar at position `at` on, is its first since a switch was
+// announced or the player had eight silent bars. The top of the part counts too, which shows
+// nothing, since all that's in force on a voice's first note is written on it.
+pub spec fn is_reminder_due(score: Score, player: Size, at: Int, voice: Size) -> Bool {
+  require 0 <= at < score.bars.size and player < score.header.players.size
+  decreases at
+
+  at == 0
+    or in_hand(score, player, at).instrument != in_hand(score, player, at - 1).instrument
+    or (at >= 8 and every rest in at - 8..at { has_no_notes(score.bars[rest], player) })
+    or (not plays_voice(score.bars[at - 1].staves[player], voice)
+      and is_reminder_due(score, player, at - 1, voice))
+}
+
+pub spec fn plays_voice(staff: Staff, voice: Size) -> Bool {
+  voice < staff.voices.size and any event in staff.voices[voice] { event.pitches.size > 0 }
+}
+
+// The first note also shows the dynamic, hairpin and any pizz that it's played with.
+pub spec fn with_reminder(events: [Event], before: Manner) -> [Event] {
+  first = events.find_where(event => event.pitches.size > 0) else return events
+  own = events[first].markings
+  manner = lasting.after_markings(before, own)
+  shown = Markings {
+    dynamic: manner.dynamic,
+    hairpin: manner.hairpin,
+    technique: if manner.technique == :pizz { :pizz } else { own.technique },
+    words: own.words,
+  }
+
+  events[..first] + [Event { ..events[first], markings: shown }] + events[first + 1..]
+}
+
+pub spec fn printed_voice(score: Score, player: Size, at: Size, voice: Size) -> [Event] {
+  require at < score.bars.size and player < score.header.players.size
+  require voice < score.bars[at].staves[player].voices.size
+
+  staff = score.bars[at].staves[player]
+  if not is_reminder_due(score, player, at, voice) { return staff.voices[voice] }
+  with_reminder(
+    staff.voices[voice],
+    lasting.after_bars(score.bars[..at], player, voice, staff.instrument),
+  )
+}
+
 pub spec fn voice_line(score: Score, start: Spot) -> [u8] {
   require start.bar < score.bars.size and start.player < score.header.players.size
   require start.voice < score.bars[start.bar].staves[start.player].voices.size
@@ -164,7 +212,7 @@ pub spec fn voice_line(score: Score, start: Spot) -> [u8] {
   bar = score.bars[start.bar]
   staff = bar.staves[start.player]
   sounds = score.header.instruments[staff.instrument].sounds
-  events = staff.voices[start.voice]
+  events = printed_voice(score, start.player, start.bar, start.voice)
   notation
     .words(score, start, events, concert => written_pitch(concert, bar.signature.key, sounds))
     .join(" ")

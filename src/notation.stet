@@ -1,6 +1,6 @@
 // What the notation is. The claims about the text of a score or a part use these
 // definitions, and none of them is built into the program.
-import ./bar { Event, Signature, Voice }
+import ./bar { Event, Signature }
 import ./links { Head, Spot }
 import ./markings { Markings }
 import ./pitch { ConcertPitch, Pitch }
@@ -53,7 +53,7 @@ spec fn of_event(score: Score, spot: Spot, event: Event, shown: fn(ConcertPitch)
 pub spec fn words(
   score: Score,
   start: Spot,
-  voice: Voice,
+  voice: [Event],
   shown: fn(ConcertPitch) -> Pitch,
 ) -> [[u8]] {
   range_list(0, voice.size)

@@ -3,6 +3,7 @@ import ./bar { Setup, Signature, cue_text }
 import ./layout
 import ./links { Spot }
 import ./pitch { written_key, written_pitch }
+import ./reminders { Reminded, reminded_voices }
 import ./rows { Row, rows_for }
 import ./score { Score }
 import ./switches { QuickSwitch, quick_switches }
@@ -24,6 +25,7 @@ pub fn part_text(score: Score, player: Size, index: LinkIndex) -> Text {
 
   rows = rows_for(score.bars, player)
   held = setups_to_hold(score, player)
+  reminded = reminded_voices(score, player, held.setups)
   warnings = Map.of(quick_switches(score, player), quick => (quick.last_bar + 1, quick))
   width = rows.map(row => label(score, row).size).max() else panic("a score has a bar")
   margin = " ".repeat(width + 3)
@@ -38,7 +40,7 @@ pub fn part_text(score: Score, player: Size, index: LinkIndex) -> Text {
     spec before = text
     prove warnings.get(row.start) == quicks.first_where(each => each.last_bar + 1 == row.start)
     add_words_above(edit text, score, held, row.start, warnings.get(row.start), margin)
-    add_music(edit text, label(score, row), music_lines(score, player, row, index), width)
+    add_music(edit text, label(score, row), music_lines(score, player, row, index, reminded), width)
     prove text == before + layout.row_text(score, player, row, quicks, width)
   }
 
@@ -148,7 +150,13 @@ fn label(score: Score, row: Row) -> Text {
 }
 
 // Returns a line for each voice, or just one for a rest.
-fn music_lines(score: Score, player: Size, row: Row, index: LinkIndex) -> List<Text> {
+fn music_lines(
+  score: Score,
+  player: Size,
+  row: Row,
+  index: LinkIndex,
+  reminded: Reminded,
+) -> List<Text> {
   proved require index.score == score
   claim result == layout.music(score, player, row)
 
@@ -159,16 +167,16 @@ fn music_lines(score: Score, player: Size, row: Row, index: LinkIndex) -> List<T
   }
 
   List.filled_by(staff.voices.size, voice => {
-    voice_line(score, Spot { bar: row.start, player, voice, event: 0 }, index)
+    voice_line(score, Spot { bar: row.start, player, voice, event: 0 }, index, reminded)
   })
 }
 
-fn voice_line(score: Score, start: Spot, index: LinkIndex) -> Text {
+fn voice_line(score: Score, start: Spot, index: LinkIndex, reminded: Reminded) -> Text {
   proved require index.score == score
   claim result == layout.voice_line(score, start)
 
   bar = score.bars[start.bar]
   sounds = score.instrument(start.bar, start.player).sounds
-  events = bar.staves[start.player].voices[start.voice]
+  events = reminded.get((start.bar, start.voice)) else bar.staves[start.player].voices[start.voice]
   voice_text(events, start, index, concert => written_pitch(concert, bar.signature.key, sounds))
 }

@@ -1,5 +1,7 @@
 import ./cut { Passage }
-import ./drafts { Draft, DraftBar, DraftInstrument, DraftStaff, Recipe, Signs, Tone, tone_of }
+import ./drafts {
+  Draft, DraftBar, DraftInstrument, DraftStaff, Recipe, Signs, Tone, played_with, tone_of,
+}
 import ./previews { model_warnings, versions }
 import ./samples { band_text, lantern_text, score_of }
 
@@ -193,6 +195,31 @@ test "a mute that came off with a switch that's never played is announced" {
   expect trumpet_part(music).contains("1 | 2:C4\n\n    mute off\n    QUICK: ")
 }
 
+// Returns the trumpeter's lines of notes, with semicolons between them.
+fn trumpet_notes(music: Str) -> Text {
+  rows = printed_rows(part_of(score_of(band_text(music)), 0))
+  rows.flat_map(row => row.music).filter(line => not line.starts_with("rest")).join("; ")
+}
+
+test "each voice's first note after a switch has a reminder, however much later" {
+  music = "tpt: p < pizz 2:C4; tpt: f pizz 2:C4; bar 2; switch tpt to flugel; tpt: 4:r 8:C4 8:C4; tpt: 2:r; "
+    + `bar 3; tpt: 2:C4; tpt: > "dry" 2:C4; bar 4; switch tpt to trumpet; tpt: p 2:C4; tpt: arco 2:C4`
+  expect trumpet_notes(music)
+    == "p < pizz 2:C4; f pizz 2:C4; 4:r p < 8:C4 8:C4; 2:r; "
+      + `2:C4; f > "dry" 2:C4; p pizz 2:C4; f > arco 2:C4`
+}
+
+test "a change of mute, or a switch that's never played, brings no reminder" {
+  between = each("mute tpt cup; bar 3", "switch tpt to flugel; bar 3; switch tpt to trumpet")
+  expect trumpet_notes("tpt: p 2:C4; bar 2; {between}; tpt: 2:C4") == "p 2:C4; 2:C4"
+}
+
+test "eight silent bars bring a reminder, in however many groups, and cut bars don't count" {
+  seven = "tpt: mf > pizz 2:C4; bar 2; bar 3; tpt: 2:r; bar 4 mark A; bar 5; bar 6; bar 20; bar 21"
+  expect trumpet_notes("{seven}; bar 23; tpt: 2:C4") == "mf > pizz 2:C4; 2:C4"
+  expect trumpet_notes("{seven}; bar 22; bar 23; tpt: 2:C4") == "mf > pizz 2:C4; mf > pizz 2:C4"
+}
+
 // A row as it's printed: the lines of words above it, its bar numbers and its lines of music.
 data PrintedRow { above: List<Text>, label: Text, music: List<Text> }
 
@@ -295,8 +322,36 @@ fn lines_above(draft: Draft, player: Int, at: Int) -> List<Text> {
   lines
 }
 
+// Looks back to the voice's last note, for a switch or eight silent bars since then.
+fn gets_reminder(draft: Draft, player: Int, at: Int, voice: Int, event: Int) -> Bool {
+  notes = draft.bars[at].staves[player].voices[voice]
+  if notes.find_where(note => not note.heads.is_empty()) != event { return false }
+  last = draft.bars[..at].find_last_where(bar => {
+    bar.staves[player].voices.get(voice) is some(earlier)
+      and earlier.any(note => not note.heads.is_empty())
+  }) else return false
+
+  since = draft.bars[last..at + 1]
+  since.any(
+    bar => plays(bar, player)
+      and bar.staves[player].instrument != since[0].staves[player].instrument
+  ) or since.split_where(bar => plays(bar, player)).any(rest => rest.size >= 8)
+}
+
+fn signs_to_print(draft: Draft, player: Int, at: Int, voice: Int, event: Int) -> Signs {
+  own = draft.bars[at].staves[player].voices[voice][event].signs
+  if not gets_reminder(draft, player, at, voice, event) { return own }
+  heard = played_with(draft.bars, at, player, voice, event)
+  Signs {
+    ..heard,
+    technique: if heard.technique == "pizz" { "pizz" } else { own.technique },
+    words: own.words,
+  }
+}
+
 // Plays each written note on the instrument, and compares what's heard with the draft.
-fn check_notes(draft: Draft, bar: DraftBar, player: Int, lines: [Text]) {
+fn check_notes(draft: Draft, position: Int, player: Int, lines: [Text]) {
+  bar = draft.bars[position]
   staff = bar.staves[player]
   interval = staff.instrument.sounds.sound() - tone_of("C4").sound()
   key = key_for(staff.instrument, bar.key)
@@ -305,7 +360,7 @@ fn check_notes(draft: Draft, bar: DraftBar, player: Int, lines: [Text]) {
     printed = printed_notes(lines[voice])
     expect printed.size == notes.size
     for event, note in notes {
-      expect printed[event].signs == note.signs
+      expect printed[event].signs == signs_to_print(draft, player, position, voice, event)
       chord = (printed[event].word.cut(':').1 else "").split('+').list()
       var as_written = note
       for at, edit head in as_written.heads {
@@ -334,7 +389,7 @@ fn check_part(draft: Draft, player: Int, part: Str) {
     expect row.above == lines_above(draft, player, start)
     var count = 1
     if plays(first, player) {
-      check_notes(draft, first, player, row.music)
+      check_notes(draft, start, player, row.music)
     } else {
       while draft.bars.get(start + count) is some(next)
           and not plays(next, player)

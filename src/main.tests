@@ -102,6 +102,161 @@ test "a switch that a cut has rushed is warned of, and marked in the part" with 
   })
 }
 
+const rooftop: [u8] = embed "../examples/rooftop.txt"
+
+test "a cut restates mutes and markings, and warns of a mute that it has rushed" with scenarios {
+  with_tool(() => {
+    write_file("rooftop.txt", rooftop)
+    expect run_command("pack rooftop.txt -o monday.pit") == CommandResult {}
+    problem =
+      "only 0.5s between trumpet with cup mute in bar 1 and trumpet in bar 4, which needs 2s\n"
+    report = """
+      cut 2 of 5 bars
+      bar 2: rehearsal mark B is cut
+      bar 2: cue "Goodnight, Anna" is cut
+      bar 4: restated mute off for tpt
+      bar 4: restated ff for tpt
+      bar 4: restated f > pizz for vln
+
+      """
+    expect run_command("cut monday.pit 2-3 -o tuesday.pit")
+      == CommandResult { stdout: report, stderr: "pit: warning: tpt has {problem}" }
+    expect run_command("show tuesday.pit").stdout == """
+      title Rooftop
+      instrument trumpet sounds Bb3 needs 4s mute 2s
+      instrument violin sounds C4 needs 0s
+      player tpt on trumpet
+      player vln on violin
+
+      bar 1 mark A meter 4/4 key 0 tempo 4=120
+        mute tpt cup
+        tpt: p "solo, freely" 2:C5 4:D5 4:r
+        vln: mp < 1:E4
+
+      bar 4 cue "Door slams"
+        mute tpt off
+        tpt: ff 1:E5
+        vln: 2:r f > pizz 2:C5
+
+      bar 5
+        tpt: ff 1:C5
+        vln: p arco 1:C4
+
+      """
+    expect run_command("parts tuesday.pit -o parts").stderr == "pit: warning: tpt has {problem}"
+    expect (try read_file("parts/tpt.txt")).contains(
+      "mute off, cue \"Door slams\"\n    QUICK: {problem}"
+    )
+  })
+}
+
+const doubles = """
+  title Doubles
+  instrument bass sounds C3 needs 0s
+  instrument tuba sounds C4 needs 0s
+  instrument cello sounds C4 needs 0s
+  player low on bass
+  player vc on cello
+
+  bar 1 meter 2/4 key 0 tempo 4=120
+    low: p < 2:C2
+    vc: mf 2:G3~
+    vc: mf < 2:C3
+
+  bar 2
+    low: p pizz 2:D2
+    vc: 4:G3 pizz 4:G3~
+    vc: f < 2:D3
+
+  bar 3
+    switch low to tuba
+    low: 2:G1
+    vc: 2:G3
+
+  bar 4
+    switch low to bass
+    low: 2:E2
+    vc: 2:A3
+    vc: 2:E3
+
+  """
+
+test "a cut restates markings for each voice and instrument" with scenarios {
+  with_tool(() => {
+    write_file("doubles.txt", doubles)
+    expect run_command("pack doubles.txt -o monday.pit") == CommandResult {}
+    report = """
+      cut 1 of 4 bars
+      bar 1: vc: tie into the cut is dropped
+      bar 3: restated p for low
+      bar 3: restated pizz for vc
+      bar 3: vc: tie out of the cut is dropped, so the note starts afresh
+      bar 4: restated pizz for low
+      bar 4: restated f < for vc
+
+      """
+    expect run_command("cut monday.pit 2 -o tuesday.pit") == CommandResult { stdout: report }
+    expect run_command("show tuesday.pit").stdout == """
+      title Doubles
+      instrument bass sounds C3 needs 0s
+      instrument tuba sounds C4 needs 0s
+      instrument cello sounds C4 needs 0s
+      player low on bass
+      player vc on cello
+
+      bar 1 meter 2/4 key 0 tempo 4=120
+        low: p < 2:C2
+        vc: mf 2:G3
+        vc: mf < 2:C3
+
+      bar 3
+        switch low to tuba
+        low: p 2:G1
+        vc: pizz 2:G3
+
+      bar 4
+        switch low to bass
+        low: pizz 2:E2
+        vc: 2:A3
+        vc: f < 2:E3
+
+      """
+  })
+}
+
+test "a tie across a change of mute, or a marking on a rest, is refused with its line"
+    with scenarios {
+  with_tool(() => {
+    write_file(
+      "held.txt",
+      """
+        title Held
+        instrument trumpet sounds Bb3 needs 4s mute 2s
+        player tpt on trumpet
+        bar 1 meter 2/4 key 0 tempo 4=120
+          tpt: 2:C5~
+        bar 2
+          mute tpt cup
+          tpt: 2:C5
+        """,
+    )
+    expect run_command("pack held.txt -o held.pit")
+      == failed(1, "held.txt:5: a tie can't cross a change of mute, or between pizz and arco")
+    write_file(
+      "hush.txt",
+      """
+        title Hush
+        instrument violin sounds C4 needs 0s
+        player vln on violin
+        bar 1 meter 2/4 key 0 tempo 4=120
+          vln: pp 4:r 4:C5
+        """,
+    )
+    expect run_command("pack hush.txt -o hush.pit")
+      == failed(1, "hush.txt:5: a marking can't stand before a rest")
+  })
+}
+
 fn warnings_for(draft: Draft) -> Text {
   var text = ""
   for player, name in draft.players {

@@ -1,10 +1,10 @@
 // Takes bars out of a score, restates the markings that went with them, and repairs the ties and
 // slurs that led into or out of them.
 import ./bar { Bar, BarNumber, parse_bar_number }
-import ./in_force { InForce }
+import ./in_force { InForce, are_after, follow_all }
 import ./lasting
 import ./links { Head, Slur, Spot, Tie }
-import ./restate { restated_bar }
+import ./restate { can_go_on, end_alike, restated_bar }
 import ./score { Score }
 
 // The bars with these numbers and all those between.
@@ -118,6 +118,21 @@ pub fn cut(score: Score, passages: [Passage]) -> Outcome {
   left = survivors(score, passages)
   if left.bars.is_empty() { fail CutError.nothing_left }
 
+  prove every was: Spot, now: Spot {
+    if links.is_note_at(score.bars, was) and is_same_spot(score.bars, was, left.bars, now) {
+      links.is_note_at(left.bars, now)
+        and lasting.manner_at(left.bars, now) == lasting.manner_at(score.bars, was)
+    }
+  } by {
+    if links.is_note_at(score.bars, was) and is_same_spot(score.bars, was, left.bars, now) {
+      prove not is_cut(passages, left.bars[now.bar].number)
+      prove left.keeps(was)
+      prove left.bars[left.moved(was).bar].number == left.bars[now.bar].number
+      prove now == left.moved(was)
+      a_note_is_played_as_it_was(score, left, was)
+    }
+  }
+
   var repairs = List<Repair>()
   ties = repaired_ties(score, left, edit repairs)
   slurs = repaired_slurs(score, left, edit repairs)
@@ -178,6 +193,40 @@ spec fn Survivors.are_from(self, score: Score) -> Bool {
     }
 }
 
+spec fn Survivors.are_played_as_in(self, score: Score) -> Bool {
+  require @kept_before.size == score.bars.size + 1
+
+  every at in 0..score.bars.size {
+    if @kept_before[at] < @kept_before[at + 1] {
+      @kept_before[at] < @bars.size
+        and end_alike(@bars[..@kept_before[at] + 1], score.bars[..at + 1])
+    }
+  }
+}
+
+proof fn a_note_is_played_as_it_was(score: Score, left: Survivors, spot: Spot) {
+  require left.are_from(score) and left.are_played_as_in(score)
+  require links.is_note_at(score.bars, spot) and left.keeps(spot)
+  claim links.is_note_at(left.bars, left.moved(spot))
+  claim lasting.manner_at(left.bars, left.moved(spot)) == lasting.manner_at(score.bars, spot)
+
+  now = left.moved(spot)
+  prove end_alike(left.bars[..now.bar + 1], score.bars[..spot.bar + 1])
+  prove links.is_note_at(score.bars[..spot.bar + 1], spot)
+  prove lasting.manner_at(score.bars[..spot.bar + 1], spot) == lasting.manner_at(score.bars, spot)
+  prove lasting.manner_at(left.bars[..now.bar + 1], now) == lasting.manner_at(left.bars, now)
+}
+
+proof fn a_whole_tie_still_fits(score: Score, left: Survivors, tie: Tie) {
+  require left.are_from(score) and left.are_played_as_in(score)
+  require tie.fits(score.bars) and left.keeps(tie.start.spot) and left.keeps(tie.end.spot)
+  claim Tie { start: left.moved_head(tie.start), end: left.moved_head(tie.end) }.fits(left.bars)
+
+  a_note_is_played_as_it_was(score, left, tie.start.spot)
+  a_note_is_played_as_it_was(score, left, tie.end.spot)
+  prove left.moved(tie.end.spot) == left.moved(tie.start.spot).next(left.bars)
+}
+
 // These say what a head of the new score did in the old one.
 spec fn Survivors.began_tie(self, score: Score, head: Head) -> Bool {
   require @kept_before.size == score.bars.size + 1
@@ -201,39 +250,68 @@ spec fn Survivors.whole_ties_into(self, score: Score, ties: [Tie], head: Head) -
 }
 
 fn survivors(score: Score, passages: [Passage]) -> Survivors {
-  claim result.are_from(score)
+  claim result.are_from(score) and result.are_played_as_in(score)
   claim every at, bar in score.bars {
     (result.kept_before[at] < result.kept_before[at + 1]) == not is_cut(passages, bar.number)
   }
 
   claim only_add_to(result.bars, score.bars.filter(bar => not is_cut(passages, bar.number)))
+  claim every bar in result.bars { score.header.matches(bar) }
   claim every at in 1..result.bars.size { result.bars[at - 1].number < result.bars[at].number }
 
   var bars = List<Bar>(), kept_before: List<Size> = [0]
   var was = List.filled(score.header.players.size, InForce()), now = copy was
-  for bar in score.bars {
-    if not is_cut(passages, bar.number) {
-      kept = restated_bar(bar, was, now)
-      follow(edit now, kept)
-      bars.push(kept)
+  for at, bar in score.bars {
+    invariant was.size == score.header.players.size and now.size == was.size
+    invariant are_after(was, score.bars[..at]) and are_after(now, bars)
+    invariant every each in bars { score.header.matches(each) }
+    invariant can_go_on(bars, score.bars[..at])
+    invariant kept_before.size == at + 1 and kept_before[at] == bars.size and bars.size <= at
+    invariant every late in 0..at + 1 {
+      every early in 0..late { kept_before[early] <= kept_before[late] }
     }
 
-    follow(edit was, bar)
+    invariant every done in 0..at {
+      kept_before[done + 1]
+        == kept_before[done] + if is_cut(passages, score.bars[done].number) { 0 } else { 1 }
+    }
+
+    invariant every done in 0..at {
+      if kept_before[done] < kept_before[done + 1] {
+        kept_before[done] < bars.size
+          and bars[kept_before[done]].only_adds_to(score.bars[done])
+          and end_alike(bars[..kept_before[done] + 1], score.bars[..done + 1])
+      }
+    }
+
+    invariant only_add_to(bars, score.bars[..at].filter(each => not is_cut(passages, each.number)))
+    invariant every late in 1..bars.size { bars[late - 1].number < bars[late].number }
+    invariant if bars.size > 0 {
+      at > 0 and bars[bars.size - 1].number <= score.bars[at - 1].number
+    }
+
+    if not is_cut(passages, bar.number) {
+      kept = restated_bar(bar, was, now)
+      proof restate.a_restated_bar_is_alike(bars, kept, now, score.bars[..at], bar, was)
+      follow_all(edit now, kept, proof_only(bars))
+      bars.push(kept)
+    } else {
+      proof restate.a_cut_bar_can_be_made_up_for(bars, score.bars[..at], bar)
+    }
+
+    follow_all(edit was, bar, proof_only(score.bars[..at]))
+    prove score.bars[..at + 1] == score.bars[..at] + [bar]
     kept_before.push(bars.size)
   }
 
   Survivors { bars, kept_before }
 }
 
-fn follow(edit players: List<InForce>, bar: Bar) {
-  for player, staff in bar.staves { players[player].follow(staff) }
-}
-
 // A note that was tied into the cut is tied to the note after the cut, if that one was tied out of
 // it and has the same pitch. Each tie out of the cut is joined to at most one. Any other tie that
 // has lost an end is dropped.
 fn repaired_ties(score: Score, left: Survivors, edit repairs: List<Repair>) -> List<Tie> {
-  proved require left.are_from(score)
+  proved require left.are_from(score) and left.are_played_as_in(score)
   claim every tie in result { tie.fits(left.bars) }
   claim every tie in score.ties {
     if left.keeps(tie.start.spot) and left.keeps(tie.end.spot) {
@@ -275,6 +353,7 @@ fn repaired_ties(score: Score, left: Survivors, edit repairs: List<Repair>) -> L
     if not left.keeps(tie.start.spot) { continue }
     start = left.moved_head(tie.start)
     if left.keeps(tie.end.spot) {
+      proof a_whole_tie_still_fits(score, left, tie)
       ties.push(Tie { start, end: left.moved_head(tie.end) })
     } else if links.tie_from(left.bars, start, end => (loose_ends.get(end) else 0) > 0)
         is some(joined) {

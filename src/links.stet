@@ -1,6 +1,7 @@
 // Ties and slurs, which are stored apart from the bars and point at their notes.
-import ./bar { Bar, Event }
+import ./bar { Bar, Event, Mute }
 import ./in_force { technique_at }
+import ./lasting
 import ./pitch { ConcertPitch }
 
 // Where an event is. Each field is an index, so `bar` is a bar's position and not its number.
@@ -50,11 +51,18 @@ pub fn Tie.fits(self, bars: [Bar]) -> Bool {
 // Whether the note after `spot` in its voice has another mute, or changes between pizz and arco.
 pub fn changes_tone(bars: [Bar], spot: Spot) -> Bool {
   require event_at(bars, spot) is not none
+  claim if is_note_at(bars, spot.next(bars))
+      and instrument_at(bars, spot) == instrument_at(bars, spot.next(bars)) {
+    result
+      == (mute_at(bars, spot) != mute_at(bars, spot.next(bars))
+        or lasting.manner_at(bars, spot).technique
+          != lasting.manner_at(bars, spot.next(bars)).technique)
+  }
 
   next = spot.next(bars)
   event = event_at(bars, next) else return false
   if event.is_rest() { return false }
-  bars[spot.bar].staves[spot.player].mute != bars[next.bar].staves[spot.player].mute
+  mute_at(bars, spot) != mute_at(bars, next)
     or (event.markings.technique is some(technique) and technique != technique_at(bars, spot))
 }
 
@@ -76,6 +84,8 @@ pub fn tie_from(bars: [Bar], start: Head, may_end_on: fn(Head) -> Bool) -> Tie? 
 }
 
 fn instrument_at(bars: [Bar], spot: Spot) -> Size { bars[spot.bar].staves[spot.player].instrument }
+
+fn mute_at(bars: [Bar], spot: Spot) -> read Mute? { bars[spot.bar].staves[spot.player].mute }
 
 // A slur runs from a note to a later note of the same voice.
 pub fn Slur.fits(self, bars: [Bar]) -> Bool {

@@ -157,7 +157,7 @@ fn music_lines(
   index: LinkIndex,
   reminded: Reminded,
 ) -> List<Text> {
-  proved require index.score == score
+  proved require index.score == score and reminders.is_for(reminded, score, player, score.bars.size)
   claim result == layout.music(score, player, row)
 
   bar = score.bars[row.start]
@@ -173,6 +173,8 @@ fn music_lines(
 
 fn voice_line(score: Score, start: Spot, index: LinkIndex, reminded: Reminded) -> Text {
   proved require index.score == score
+    and reminders.is_for(reminded, score, start.player, score.bars.size)
+  require start.voice < score.bars[start.bar].staves[start.player].voices.size
   claim result == layout.voice_line(score, start)
 
   bar = score.bars[start.bar]

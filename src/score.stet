@@ -1,6 +1,7 @@
 // A whole score. Its claims hold for every Score, whether it was built, cut or read from a file.
 import bytes { Bytes }
 import ./bar { Bar, is_printable }
+import ./lasting
 import ./links { Slur, Tie }
 import ./pitch { ConcertPitch }
 
@@ -71,7 +72,7 @@ fn Header.has_distinct_names(self) -> Bool {
     and Set.of(@instruments.map(instrument => instrument.name)).size == @instruments.size
 }
 
-fn Header.matches(self, bar: Bar) -> Bool {
+pub fn Header.matches(self, bar: Bar) -> Bool {
   bar.staves.size == @players.size and bar.staves.all(staff => {
     staff.instrument < @instruments.size
       and (staff.mute is none or @instruments[staff.instrument].seconds_to_mute is not none)
@@ -82,6 +83,14 @@ fn Header.matches(self, bar: Bar) -> Bool {
 pub proof fn a_tie_never_joins_different_pitches(score: Score, tie: Tie) {
   require score.ties.has(tie)
   claim sound_of(score, tie.start) == sound_of(score, tie.end)
+}
+
+pub proof fn a_tie_never_crosses_a_change_of_tone(score: Score, tie: Tie) {
+  require score.ties.has(tie)
+  claim score.bars[tie.start.spot.bar].staves[tie.start.spot.player].mute
+    == score.bars[tie.end.spot.bar].staves[tie.end.spot.player].mute
+  claim lasting.manner_at(score.bars, tie.start.spot).technique
+    == lasting.manner_at(score.bars, tie.end.spot).technique
 }
 
 spec fn sound_of(score: Score, head: links.Head) -> Int {

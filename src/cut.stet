@@ -127,7 +127,6 @@ pub fn cut(score: Score, passages: [Passage]) -> Outcome {
     if links.is_note_at(score.bars, was) and is_same_spot(score.bars, was, left.bars, now) {
       prove not is_cut(passages, left.bars[now.bar].number)
       prove left.keeps(was)
-      prove left.bars[left.moved(was).bar].number == left.bars[now.bar].number
       prove now == left.moved(was)
       a_note_is_played_as_it_was(score, left, was)
     }
@@ -212,9 +211,6 @@ proof fn a_note_is_played_as_it_was(score: Score, left: Survivors, spot: Spot) {
 
   now = left.moved(spot)
   prove end_alike(left.bars[..now.bar + 1], score.bars[..spot.bar + 1])
-  prove links.is_note_at(score.bars[..spot.bar + 1], spot)
-  prove lasting.manner_at(score.bars[..spot.bar + 1], spot) == lasting.manner_at(score.bars, spot)
-  prove lasting.manner_at(left.bars[..now.bar + 1], now) == lasting.manner_at(left.bars, now)
 }
 
 proof fn a_whole_tie_still_fits(score: Score, left: Survivors, tie: Tie) {

@@ -21,12 +21,7 @@ fn Manner.after_all(self, events: [Event]) -> Manner {
   claim result == lasting.after_events(self, events)
 
   var manner = self
-  for at, event in events {
-    invariant manner == lasting.after_events(self, events[..at])
-
-    manner = manner.after(event.markings)
-  }
-
+  for event in events { manner = manner.after(event.markings) }
   manner
 }
 
@@ -84,19 +79,13 @@ pub spec fn are_after(players: [InForce], bars: [Bar]) -> Bool {
   every player, each in players { each.is_after(bars, player) }
 }
 
+// `players` has one for each of the score's, and has followed the bars in `earlier`.
 pub fn follow_all(edit players: List<InForce>, bar: Bar, earlier: ProofOnly<List<Bar>>) {
   require players.size == bar.staves.size
   proved require are_after(players, earlier)
   claim players.size == bar.staves.size and are_after(players, earlier + [bar])
 
-  for player, staff in bar.staves {
-    invariant players.size == bar.staves.size
-    invariant every other, each in players {
-      each.is_after(if other < player { earlier + [bar] } else { earlier }, other)
-    }
-
-    players[player].follow(staff)
-  }
+  for player, staff in bar.staves { players[player].follow(staff) }
 }
 
 // This searches back to the last pizz or arco, so asking it of every note would be slow.

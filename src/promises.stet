@@ -106,7 +106,6 @@ pub proof fn a_part_reads_as_the_score(score: Score, spot: Spot) {
   )
 
   staff = score.bars[spot.bar].staves[spot.player]
-  prove not has_no_notes(score.bars[spot.bar], spot.player)
   read_from_the_top(score, spot.player, spot.bar, spot.voice, staff.instrument)
   a_reminder_changes_nothing(
     staff.voices[spot.voice],
@@ -135,7 +134,6 @@ proof fn read_from_the_top(score: Score, player: Size, at: Int, voice: Size, ins
   own = lasting.after_bars(earlier, player, voice, staff.instrument)
   printed = layout.printed_voice(score, player, at - 1, voice)
   a_reminder_changes_nothing(events, own, events.size)
-  prove after_events(own, printed) == after_events(own, events)
   lasting.levels_ignore_instrument(earlier, player, voice, instrument, staff.instrument)
   lasting.levels_ignore_technique(before, own, events)
   lasting.levels_ignore_technique(before, own, printed)
@@ -149,7 +147,6 @@ proof fn a_reminder_changes_nothing(events: [Event], before: Manner, count: Int)
 
   first = events.find_where(event => event.pitches.size > 0) else return
   printed = layout.with_reminder(events, before)
-  prove printed[..first] == events[..first]
   if count <= first { return }
   lasting.rests_change_nothing(before, events[..first])
   lasting.same_from_then_on(before, printed, before, events, first + 1, count)

@@ -101,12 +101,15 @@ fn restated_voice(take voice: Voice, was: Manner, now: Manner) -> Voice {
   claim if can_become(now, was) { is_voice_alike(now, result, was, old voice) }
 
   first = voice.find_where(event => not event.is_rest()) else {
+    // Rests change nothing, in either score.
     proof lasting.rests_change_nothing(now, voice)
     proof lasting.rests_change_nothing(was, voice)
     return voice
   }
 
   voice[first].markings = restated(voice[first].markings, was, now)
+
+  // Only rests come before that note, and what comes after it is the same in both scores.
   prove every at in first..voice.size {
     if can_become(now, was) {
       after_events(now, voice[..at + 1]) == after_events(was, (old voice)[..at + 1])
@@ -183,6 +186,7 @@ pub proof fn a_restated_bar_is_alike(
   claim can_go_on(new_bars + [kept], old_bars + [bar])
   claim end_alike(new_bars + [kept], old_bars + [bar])
 
+  // In both scores, the last bar starts from what the bars before it leave in force.
   prove (new_bars + [kept])[..new_bars.size] == new_bars
   prove (old_bars + [bar])[..old_bars.size] == old_bars
   prove every player, staff in bar.staves {
@@ -196,6 +200,7 @@ pub proof fn a_restated_bar_is_alike(
     }
   }
 
+  // `can_become` only looks at dynamics and hairpins, which are the same on every instrument.
   prove every player: Size, voice: Size, instrument: Size {
     can_become(
       after_bars(new_bars + [kept], player, voice, instrument),

@@ -1,8 +1,9 @@
 # pit
 
 Cuts bars from a musical's binary score and writes a new part for each player, at written pitch.
-It repairs ties and slurs across the cut, restates the key, meter, tempo and instrument changes
-that the cut took with it, groups silent bars, and warns of switches that are too quick.
+It repairs ties and slurs across the cut, restates the keys, meters, tempos, instruments, mutes and
+markings that the cut took with it, groups silent bars, and warns of switches and changes of mute
+that are too quick.
 
 ## Running it
 `stet build` writes the program to tmp/main.
@@ -33,15 +34,19 @@ is 0 even if there are some, 1 if the score or the cut is wrong, and 2 for a wro
 a file that can't be read or written.
 
 ## The notation
-A score is at concert pitch. examples/lantern.txt is a whole one.
+A score is at concert pitch. examples/lantern.txt is a whole one, and examples/rooftop.txt has
+markings, mutes and cues.
 
 | Line | What it says |
 |-|-|
 | `title The Lantern Waltz` | This comes first, then the instruments and players, and then the bars. |
 | `instrument clarinet sounds Bb3 needs 5s` | What its written C4 sounds as, and how long it takes to switch to it. |
+| `instrument trumpet sounds Bb3 needs 4s mute 2s` | This one takes mutes, and changing one takes 2s. |
 | `player reed on flute` | A player and their first instrument. Names use a to z, digits and hyphens. |
 | `bar 5 mark B meter 3/4 key 2# tempo 4=120` | Starts a bar. The first needs a meter, key and tempo, which last until they're changed. A key is `2#`, `3b` or `0`. |
-| `switch reed to clarinet` | From the start of this bar. |
+| `bar 5 cue "Door slams"` | A bar with words for everybody, which every part prints. |
+| `switch reed to clarinet` | From the start of this bar. A switch to another instrument takes the mute off. |
+| `mute tpt cup`, `mute tpt off` | From the start of this bar. It comes after any switch, and before the player's notes. Mutes are named like players. |
 | `reed: 4:C5( 4:D5) 4:r` | A voice. Give a player more lines for more voices, or none for a silent bar. |
 | `# …` | A comment. |
 
@@ -49,36 +54,56 @@ A note is its length and its pitch, where C4 is middle C. `4` is a quarter, `8.`
 and `12` a triplet eighth, since twelve fill a whole note. `4:r` is a rest and `4:C4+E4` a chord.
 `~` after a pitch ties it to the next note. `(` after a note starts a slur, and `)` ends one.
 
+Markings stand before their note, as in `vln: p < pizz "very dry" 4:C5`, and never before a rest.
+A note has at most one of each kind, in any order.
+
+| Marking | How long it lasts |
+|-|-|
+| `ppp pp p mp mf f ff fff` | Until that voice's next dynamic. |
+| `<` or `>` | Until that voice's next dynamic or hairpin. |
+| `pizz` or `arco` | Until that voice's next on the same instrument. Each instrument starts arco. |
+| `"very dry"` | For its own note. Words are any printable text, with no double quote inside. |
+
+A tie can't cross a change of mute, or between pizz and arco. After a switch, or eight silent bars,
+a part reminds each voice of the dynamic, hairpin and any pizz in force.
+
 The binary score has the notes by bar, player and voice, and separate lists of ties and slurs.
-src/score_file.stet gives its layout.
+src/score_file.stet gives its layout. Scores that were saved before there were markings still open,
+but that older program can't open the ones that this one saves.
 
 ## What's proved, and what's tested
 Proved, for every score and every cut:
-- Every voice fills its bar exactly, and a tie never joins different pitches. Notation and binary
-  files are checked for both at run time as they're read, and a cut is proved to keep both.
-- A cut removes just the bars that it names. The others keep their numbers, marks, notes, key,
-  meter, tempo and instruments. It's refused only if it names a missing bar or would leave none.
+- Every voice fills its bar exactly. A tie never joins different pitches, or crosses a change of
+  mute or between pizz and arco. Notation and binary files are checked for these at run time as
+  they're read, and a cut is proved to keep them.
+- A cut removes just the bars that it names. The others keep their numbers, marks, cues, notes,
+  markings, key, meter, tempo, instruments and mutes, and gain no words. It's refused only if it
+  names a missing bar or would leave none.
+- After a cut, every note is played with the dynamic, hairpin, and pizz or arco that it had before.
 - A cut keeps every tie and slur whose two ends survive. It never ties from a note that wasn't tied
   onward before, or into one that was struck, and no note has more ties into it than before.
 - A part has every voice of each bar that the player plays. Each note sounds at the score's pitch
   on the instrument that the part last named, and has its own length, its ties, and a sign for each
   slur that starts or ends on it. So a written tie never joins different pitches either.
+- A player who follows their part's markings from the top plays each note with the score's dynamic,
+  hairpin, and pizz or arco, and with the score's mute. Each voice's first note after an announced
+  switch, or after eight silent bars, shows its dynamic, its hairpin and any pizz.
 - A written key sounds as the concert key, and a note of the bar's key is spelled as a note of the
   written key.
-- A part states each rehearsal mark, each gap in the bar numbers, and each change of meter, written
-  key or tempo, at its bar.
+- A part states each rehearsal mark, each cue, each gap in the bar numbers, and each change of
+  meter, written key or tempo, at its bar.
 - A part counts every bar once. A group of silent bars hides no note, and breaks at every rehearsal
-  mark, cut, and change of meter, key or tempo.
-- A switch is found to be too quick exactly when the silence around it is shorter than the new
-  instrument needs, with each bar's share rounded up to a microsecond. Each one has its QUICK line
-  in the part, right after the last bar on the old instrument.
+  mark, cue, cut, and change of meter, key or tempo.
+- A switch or a change of mute is found to be too quick exactly when the silence around it is
+  shorter than the instrument needs for that, with each bar's share rounded up to a microsecond.
+  Each one has its QUICK line in the part, right after the last bar that's played before it.
 - A score reads back from its binary form unchanged.
 
 Where the proofs stop:
 - A part's text is proved to be what src/layout.stet and src/notation.stet define, byte for byte,
-  apart from the width of its margin. src/timing.stet defines the time for a switch, and
-  src/promises.stet has what must never happen to a player. That the text reads back as the right
-  music is only tested.
+  apart from the width of its margin. src/timing.stet defines the time for a switch or a mute,
+  src/lasting.stet how long a marking lasts, and src/promises.stet has what must never happen to a
+  player. That the text reads back as the right music is only tested.
 - They start from a score and a list of passages, and end at text or bytes in memory. They don't
   cover the command line, or what src/main.stet saves and prints. It is proved to write files only
   by calls that refuse to replace one.
@@ -87,14 +112,17 @@ Where the proofs stop:
 Only tested, with examples and on generated scores:
 - That a tie is joined across a cut whenever it can be, and what becomes of a slur that loses an
   end, against a simple model.
+- That a cut adds the fewest markings, against a model that tries every set of them on each note.
 - The cut's report, against a simple model.
 - How a transposed note from outside the key is spelled.
 - That each player's file holds their own part, and each warning reaches standard error.
 - Reading the notation, and that `show` writes a score that reads back the same.
 
 The generated scores have up to 16 bars, three players and three voices each, any pitch, key and
-transposition, chords, triplets, nested and touching slurs, and gaps in the bar numbers. Their parts
-and warnings are also checked against models, before a cut and after one or two.
+transposition, chords, triplets, nested and touching slurs, markings, mutes, cues, long rests, and
+gaps in the bar numbers. Their parts and warnings are also checked against models, before a cut and
+after one or two.
 
-Only tested with examples: that a part's columns line up, that a damaged file is refused, and that
-no file is overwritten or left half written, even by a crash or by two runs at once.
+Only tested with examples: that a part's columns line up, that a damaged file is refused, that an
+older program's score opens, and that no file is overwritten or left half written, even by a crash
+or by two runs at once.

@@ -8,7 +8,8 @@
 1. Every voice fills its bar exactly.
 2. A cut takes out the bars that I named and no others. The rest keep their numbers, rehearsal
    marks and notes, in the same key, meter and tempo and on the same instruments as before.
-3. A tie never joins different pitches, and never crosses a change of mute, or between pizz and arco.
+3. A tie never joins different pitches, and never crosses a change of mute, or between pizz and
+   arco.
 4. If I play what my part says, it sounds at the pitch that's in the score.
 5. My part counts every bar once. A group of silent bars never hides a note or a cue, and always
    breaks at a rehearsal mark or a change of meter.
@@ -20,9 +21,9 @@
 
 ## Other rules
 - A rehearsal mark or a cue on a bar that's cut goes with it, and so do the words on its notes.
-- A tie is joined across a cut only if a note was tied into the cut and another out of it, in the same
-  voice, on the same pitch, instrument and mute, and both pizz or both arco. It needn't have been
-  held all through the cut. Any other tie that loses an end is dropped.
+- A tie is joined across a cut only if a note was tied into the cut and another out of it, in the
+  same voice, on the same pitch, instrument and mute, and both pizz or both arco. It needn't have
+  been held all through the cut. Any other tie that loses an end is dropped.
 - If a chord has one pitch twice, each tie out of a cut is joined to at most one tie into it, and
   the notes that come first in the chord get them.
 - A tie may join two spellings of one pitch, such as G#4 and Ab4, but never crosses a switch.

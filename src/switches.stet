@@ -133,7 +133,8 @@ pub fn QuickSwitch.text(self, score: Score) -> Text {
   from = score.bars[@last_bar].staves[@player]
   to = score.bars[@next_bar].staves[@player]
   tenths = @time.ms() / 100
-  "only {tenths / 10}.{tenths % 10}s between {played_on(score, from)} in bar {score.bars[@last_bar].number}"
+  "only {tenths / 10}.{tenths % 10}s between {played_on(score, from)}"
+    + " in bar {score.bars[@last_bar].number}"
     + " and {played_on(score, to)} in bar {score.bars[@next_bar].number}"
     + ", which needs {seconds_needed(score, from, to)}s"
 }

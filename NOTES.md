@@ -1,13 +1,16 @@
 # Notes
 
 ## Open questions about the spec
-- **Is `mute vln off` a mistake if the violin takes no mutes?** It's accepted and does nothing, like
-  any other `mute … off` that isn't needed. The alternative is to refuse it, as `mute vln cup` is.
+- **When one player is cut, do the markings that went with their notes come back afterward?** The
+  ticket says that all that's written on those voices goes, and rule 8 says that the notes which
+  are left sound as they did. So the player's next note gains what it needs, and the report says
+  `restated f for tpt`, as for any cut. The alternative is to come back in at the older dynamic.
 
 ## Rules that must always hold
 1. Every voice fills its bar exactly.
-2. A cut takes out the bars that I named and no others. The rest keep their numbers, rehearsal
-   marks and notes, in the same key, meter and tempo and on the same instruments as before.
+2. A cut of whole bars takes out the bars that I named and no others. The rest keep their numbers,
+   rehearsal marks and notes, in the same key, meter and tempo and on the same instruments as
+   before. A cut of one player keeps every bar, with its mark, cue, switches and mute lines.
 3. A tie never joins different pitches, and never crosses a change of mute, or between pizz and
    arco.
 4. If I play what my part says, it sounds at the pitch that's in the score.
@@ -18,12 +21,15 @@
 8. After any cuts, every surviving note has the dynamic, hairpin, pizz or arco, and mute that it had
    before, in the score and as my part reads.
 9. Binary scores that I already have still open.
+10. Cutting one player never changes anybody else's part.
+11. That player keeps every note outside the bars that I named, and has none inside them.
 
 ## Other rules
 - A rehearsal mark or a cue on a bar that's cut goes with it, and so do the words on its notes.
-- A tie is joined across a cut only if a note was tied into the cut and another out of it, in the
-  same voice, on the same pitch, instrument and mute, and both pizz or both arco. It needn't have
-  been held all through the cut. Any other tie that loses an end is dropped.
+- A tie is joined across a cut of whole bars only if a note was tied into the cut and another out
+  of it, in the same voice, on the same pitch, instrument and mute, and both pizz or both arco. It
+  needn't have been held all through the cut. Any other tie that loses an end is dropped, so none
+  is joined across a player's silence.
 - If a chord has one pitch twice, each tie out of a cut is joined to at most one tie into it, and
   the notes that come first in the chord get them.
 - A tie may join two spellings of one pitch, such as G#4 and Ab4, but never crosses a switch.
@@ -43,12 +49,17 @@
   player, voice and time, and a line has only those that its note gained.
 - `cut` saves the score before it prints its report, so the score is there even if printing fails.
 - Both ends of a range have to be bars that the score still has. Ranges may overlap.
+- The report on a cut of one player counts each named bar once, whether or not they played in it.
+  It doesn't count bars in a range that an earlier cut took out.
+- A cut of one player may name every bar. If it names both a missing player and a missing bar, the
+  message is about the player.
 - Bar numbers have to rise, and may start at 0. A gap in them is shown in the parts as a cut. A cut
   at the very start or end isn't marked.
 - A pickup is a bar with a short meter of its own.
 - A bar that has only rests counts as silent.
 - A switch to the instrument that's already in hand leaves its mute on. If a bar has two mute lines
   for a player, the last one holds. No mute can be named `off`.
+- `mute vln off` is accepted, and does nothing, on an instrument that takes no mutes.
 - A part announces a switch or a change of mute right after the last note before it, wherever the
   score marks it, and leaves out one that's never played.
 - The time for a switch or a change of mute runs from the end of the last note before it to the

@@ -129,6 +129,7 @@ const tie_changes_tone = "10: a tie can't cross a change of mute, or between piz
 
 test mistake_in_band {
   "mute vln cup"                                 => "10: violin takes no mutes"
+  "mute vln off"                                 => "none"
   "switch tpt to violin; mute tpt cup"           => "11: violin takes no mutes"
   "switch vln to trumpet; mute vln cup"          => "none"
   "mute tpt Cup"                                 => "10: Cup isn't a name: use a to z, digits and hyphens"

@@ -72,6 +72,15 @@ pub fn Bar.remarked(self, take staves: List<Staff>) -> Bar {
   Bar { number: @number, mark: @mark, cue: @cue, signature: @signature, staves }
 }
 
+// Returns this bar with none of a player's voices. They keep their instrument and their mute.
+pub fn Bar.without(self, player: Size) -> Bar {
+  require player < @staves.size
+
+  var staves = @staves
+  staves[player].voices.clear()
+  Bar { number: @number, mark: @mark, cue: @cue, signature: @signature, staves }
+}
+
 // The two are the same, except that this one's notes may have gained markings.
 pub spec fn Bar.only_adds_to(self, was: Bar) -> Bool {
   @number == was.number

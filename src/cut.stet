@@ -1,5 +1,5 @@
-// Takes bars out of a score, restates the markings that went with them, and repairs the ties and
-// slurs that led into or out of them.
+// Takes bars out of a score, or one player out of some bars. It restates the markings that went
+// with them, and repairs the ties and slurs that led into or out of them.
 import ./bar { Bar, BarNumber, parse_bar_number }
 import ./in_force { InForce, are_after, follow_all }
 import ./lasting
@@ -41,9 +41,12 @@ pub fn is_cut(passages: [Passage], number: BarNumber) -> Bool {
   passages.any(passage => passage.first <= number <= passage.last)
 }
 
-pub fn cut(score: Score, passages: [Passage]) -> Outcome {
+// If there's a `player`, the bars stay, and only that player's voices in them go.
+pub fn cut(score: Score, passages: [Passage], player: Size? = none) -> Outcome {
+  require if player is some(one) { one < score.header.players.size }
+
   // Just the named bars go, and nothing about the others changes, except that notes gain markings.
-  claim if succeeds {
+  claim if succeeds and player is none {
     result.score.header == score.header
       and only_add_to(result.score.bars, score.bars.filter(bar => {
         passages.all(passage => bar.number < passage.first or bar.number > passage.last)
@@ -54,6 +57,7 @@ pub fn cut(score: Score, passages: [Passage]) -> Outcome {
   claim if succeeds {
     every was: Spot, now: Spot {
       if links.is_note_at(score.bars, was)
+          and survives(score, passages, player, was)
           and is_same_spot(score.bars, was, result.score.bars, now) {
         links.is_note_at(result.score.bars, now)
           and lasting.manner_at(result.score.bars, now) == lasting.manner_at(score.bars, was)
@@ -64,12 +68,13 @@ pub fn cut(score: Score, passages: [Passage]) -> Outcome {
   // A cut is only refused if it names a bar that isn't there, or would leave none.
   claim succeeds
     == (passages.all(passage => has_bar(score, passage.first) and has_bar(score, passage.last))
-      and score.bars.any(bar => not is_cut(passages, bar.number)))
+      and (player is not none or score.bars.any(bar => not is_cut(passages, bar.number))))
 
   // A tie or a slur that keeps both of its ends is never lost.
   claim if succeeds {
     every tie in score.ties {
-      if survives(score, passages, tie.start.spot) and survives(score, passages, tie.end.spot) {
+      if survives(score, passages, player, tie.start.spot)
+          and survives(score, passages, player, tie.end.spot) {
         any kept in result.score.ties {
           is_same_head(score.bars, tie.start, result.score.bars, kept.start)
             and is_same_head(score.bars, tie.end, result.score.bars, kept.end)
@@ -80,7 +85,8 @@ pub fn cut(score: Score, passages: [Passage]) -> Outcome {
 
   claim if succeeds {
     every slur in score.slurs {
-      if survives(score, passages, slur.start) and survives(score, passages, slur.end) {
+      if survives(score, passages, player, slur.start)
+          and survives(score, passages, player, slur.end) {
         any kept in result.score.slurs {
           is_same_spot(score.bars, slur.start, result.score.bars, kept.start)
             and is_same_spot(score.bars, slur.end, result.score.bars, kept.end)
@@ -115,7 +121,7 @@ pub fn cut(score: Score, passages: [Passage]) -> Outcome {
     if not has_bar(score, passage.last) { fail CutError.no_such_bar(passage.last) }
   }
 
-  left = survivors(score, passages)
+  left = survivors(score, passages, player)
   if left.bars.is_empty() { fail CutError.nothing_left }
 
   prove every was: Spot, now: Spot {
@@ -142,8 +148,9 @@ spec fn only_add_to(now: [Bar], was: [Bar]) -> Bool {
   now.size == was.size and every at, bar in now { bar.only_adds_to(was[at]) }
 }
 
-spec fn survives(score: Score, passages: [Passage], spot: Spot) -> Bool {
-  score.bars.get(spot.bar) is some(bar) and not is_cut(passages, bar.number)
+spec fn survives(score: Score, passages: [Passage], player: Size?, spot: Spot) -> Bool {
+  score.bars.get(spot.bar) is some(bar)
+    and (not is_cut(passages, bar.number) or (player is some(one) and one != spot.player))
 }
 
 // A cut changes a bar's position, so this goes by its number.
@@ -166,10 +173,13 @@ spec fn ties_into(old_bars: [Bar], ties: [Tie], new_bars: [Bar], now: Head) -> I
 fn has_bar(score: Score, number: BarNumber) -> Bool { score.bars.any(bar => bar.number == number) }
 
 // `kept_before[at]` is how many of the first `at` old bars survive. That's the new position of old
-// bar `at`, or of the next survivor if that one is cut.
-type Survivors { bars: List<Bar>, kept_before: List<Size> }
+// bar `at`, or of the next survivor if that one is cut. `silenced[at]` is the player, if any, whose
+// voices that bar has lost.
+type Survivors { bars: List<Bar>, kept_before: List<Size>, silenced: List<Size?> }
 
-fn Survivors.keeps(self, spot: Spot) -> Bool { @kept_before[spot.bar] < @kept_before[spot.bar + 1] }
+fn Survivors.keeps(self, spot: Spot) -> Bool {
+  @kept_before[spot.bar] < @kept_before[spot.bar + 1] and @silenced[spot.bar] != spot.player
+}
 
 fn Survivors.moved(self, spot: Spot) -> Spot { Spot { ..spot, bar: @kept_before[spot.bar] } }
 
@@ -245,7 +255,7 @@ spec fn Survivors.whole_ties_into(self, score: Score, ties: [Tie], head: Head) -
   })
 }
 
-fn survivors(score: Score, passages: [Passage]) -> Survivors {
+fn survivors(score: Score, passages: [Passage], player: Size?) -> Survivors {
   claim result.are_from(score) and result.are_played_as_in(score)
   claim every at, bar in score.bars {
     (result.kept_before[at] < result.kept_before[at + 1]) == not is_cut(passages, bar.number)
@@ -291,6 +301,10 @@ fn survivors(score: Score, passages: [Passage]) -> Survivors {
       proof restate.a_restated_bar_is_alike(bars, kept, now, score.bars[..at], bar, was)
       follow_all(edit now, kept, proof_only(bars))
       bars.push(kept)
+    } else if player is some(one) {
+      kept = restated_bar(bar.without(one), was, now)
+      follow_all(edit now, kept, proof_only(bars))
+      bars.push(kept)
     } else {
       proof restate.a_cut_bar_can_be_made_up_for(bars, score.bars[..at], bar)
     }
@@ -300,12 +314,13 @@ fn survivors(score: Score, passages: [Passage]) -> Survivors {
     kept_before.push(bars.size)
   }
 
-  Survivors { bars, kept_before }
+  silenced = score.bars.map(bar => if is_cut(passages, bar.number) { player } else { none })
+  Survivors { bars, kept_before, silenced }
 }
 
 // A note that was tied into the cut is tied to the note after the cut, if that one was tied out of
 // it and has the same pitch. Each tie out of the cut is joined to at most one. Any other tie that
-// has lost an end is dropped.
+// has lost an end is dropped. A silenced player has no note in the next bar, so nothing is joined.
 fn repaired_ties(score: Score, left: Survivors, edit repairs: List<Repair>) -> List<Tie> {
   proved require left.are_from(score) and left.are_played_as_in(score)
   claim every tie in result { tie.fits(left.bars) }

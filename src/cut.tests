@@ -1,5 +1,6 @@
-import ./drafts { Recipe }
-import ./previews { model_cut, random_passages }
+import ./drafts { Draft, Recipe }
+import ./parts { part_text }
+import ./previews { model_cut, model_player_cut, random_passages }
 import ./samples { band_text, lantern_text, music_of, score_of }
 import ./writer
 
@@ -155,24 +156,89 @@ fn in_order(slurs: [Slur]) -> List<Slur> {
   })
 }
 
-test "a cut matches a simple model" (recipe: Recipe, choices: [Bool; 16]) {
-  draft = recipe.draft()
-  var single_bars = List<Passage>()
+fn single_bars(draft: Draft, choices: [Bool]) -> List<Passage> {
+  var passages = List<Passage>()
   for at, bar in draft.bars {
-    if choices[at] { single_bars.push(bars(bar.number, bar.number)) }
+    if choices[at] { passages.push(bars(bar.number, bar.number)) }
   }
 
-  for passages in [single_bars, random_passages(draft, recipe.seed)] {
+  passages
+}
+
+fn expect_same_music(after: Score, expected: Score) {
+  expect after.header == expected.header and after.bars == expected.bars
+  expect after.ties == expected.ties
+  expect in_order(after.slurs) == in_order(expected.slurs)
+}
+
+test "a cut matches a simple model" (recipe: Recipe, choices: [Bool; 16]) {
+  draft = recipe.draft()
+  for passages in [single_bars(draft, choices), random_passages(draft, recipe.seed)] {
     model = model_cut(draft, passages)
     if model.bars.is_empty() {
       expect cut(draft.score(), passages) fails :nothing_left
       continue
     }
 
-    after = cut(draft.score(), passages).score
-    expected = model.score()
-    expect after.header == expected.header and after.bars == expected.bars
-    expect after.ties == expected.ties
-    expect in_order(after.slurs) == in_order(expected.slurs)
+    expect_same_music(cut(draft.score(), passages).score, model.score())
+  }
+}
+
+// Cuts the trumpet, and returns the music that's left, and then the repairs.
+fn tpt_out_of_bar_2(music: Str) -> Text {
+  outcome = cut(score_of(band_text(music)), [bars(2, 2)], player: 0)
+  music_of(outcome.score) + outcome.repairs.map(repair => ", {repair.mend.name}").join("")
+}
+
+test "a player's voices go, rests too, and all else in the bar stays" {
+  bar_2 = `bar 2 mark B cue "Go"; switch tpt to flugel; mute tpt cup`
+  expect tpt_out_of_bar_2("{bar_2}; tpt: \"solo\" 2:C4; tpt: 2:r; vln: 2:C4; bar 3; tpt: 2:D4")
+    == "{bar_2}; vln: 2:C4; bar 3; tpt: 2:D4"
+}
+
+test "no tie is joined across a player's silence, and other players keep theirs" {
+  music = "tpt: 2:C4~; vln: 2:C4~; bar 2; tpt: 2:C4~; vln: 2:C4~; bar 3; tpt: 2:C4; vln: 2:C4"
+  expect tpt_out_of_bar_2(music)
+    == "tpt: 2:C4; vln: 2:C4~; bar 2; vln: 2:C4~; bar 3; tpt: 2:C4; vln: 2:C4"
+      + ", tie_out_dropped, tie_in_dropped"
+}
+
+test "a slur keeps its notes on both sides of a player's silence" {
+  expect tpt_out_of_bar_2("tpt: 2:C4(; bar 2; tpt: 2:D4; bar 3; tpt: 2:E4)")
+    == "tpt: 2:C4(; bar 2; bar 3; tpt: 2:E4)"
+  expect tpt_out_of_bar_2("tpt: 4:C4( 4:D4; bar 2; tpt: 4:E4) 4:F4(; bar 3; tpt: 2:G4)")
+    == "tpt: 4:C4( 4:D4); bar 2; bar 3; tpt: 2:G4, slur_shortened, slur_dropped"
+  expect tpt_out_of_bar_2("bar 2; tpt: 4:C4( 4:D4)") == "bar 2"
+}
+
+test "a player comes back in with the markings that they had" {
+  music = "tpt: p 2:C4; bar 2; tpt: f > pizz 2:C4; vln: mp 2:C4; bar 3; tpt: 4:r 4:C4; vln: 2:C4"
+  expect tpt_out_of_bar_2(music)
+    == "tpt: p 2:C4; bar 2; vln: mp 2:C4; bar 3; tpt: 4:r f > pizz 4:C4; vln: 2:C4"
+}
+
+test "a player may be cut from bars where they're silent, or from every bar" {
+  lantern = score_of(lantern_text())
+  expect cut(lantern, [bars(3, 7)], player: 0) == Outcome { score: lantern, repairs: [] }
+  silent = cut(lantern, [bars(1, 12)], player: 0).score
+  expect silent.bars.size == 12 and silent.bars.all(each => each.staves[0].voices.is_empty())
+  expect cut(lantern, [bars(1, 13)], player: 0) fails :no_such_bar(13)
+}
+
+test "cutting a player matches a simple model, and changes no other part" (
+  recipe: Recipe,
+  choices: [Bool; 16],
+) {
+  draft = recipe.draft()
+  before = draft.score()
+  player = recipe.player()
+  for passages in [single_bars(draft, choices), random_passages(draft, recipe.seed)] {
+    after = cut(before, passages, player).score
+    expect_same_music(after, model_player_cut(draft, passages, player).score())
+    for other in 0..recipe.players {
+      if other == player { continue }
+      expect part_text(after, other, writer.LinkIndex(after))
+        == part_text(before, other, writer.LinkIndex(before))
+    }
   }
 }

@@ -96,6 +96,9 @@ type PlayerCount = Int where 1 <= it <= 3
 
 const most_voices = 3
 
+// Picks one of the draft's players.
+pub fn Recipe.player(self) -> Size { Int(@seed % u64(@players)) }
+
 pub fn Recipe.draft(self) -> Draft {
   var rng = random.stream(@seed, @bars)
   instruments = ["pipe", "horn", "viol"].map(name => random_instrument(edit rng, name))

@@ -63,10 +63,28 @@ pub fn model_cut(draft: Draft, passages: [Passage]) -> Draft {
   Draft { ..draft, bars }
 }
 
+pub fn model_player_cut(draft: Draft, passages: [Passage], player: Int) -> Draft {
+  var bars = List<DraftBar>()
+  for at, bar in draft.bars {
+    var kept = bar
+    if not survives(bar.number, passages) { kept.staves[player].voices.clear() }
+    if draft.bars.get(at + 1) is some(next) and not survives(next.number, passages) {
+      for edit notes in kept.staves[player].voices {
+        for edit head in notes[notes.size - 1].heads { head.is_tied = false }
+      }
+    }
+
+    bars.push(kept)
+    restate_last_bar(edit bars, draft.bars[..at + 1])
+  }
+
+  Draft { ..draft, bars }
+}
+
 // Tries each set of markings that a note could gain, smallest first, until it's played as it was.
 fn restate_last_bar(edit bars: List<DraftBar>, original: [DraftBar]) {
   at = bars.size - 1
-  for player, staff in original[original.size - 1].staves {
+  for player, staff in copy bars[at].staves {
     for voice, notes in staff.voices {
       for event, note in notes {
         if note.heads.is_empty() { continue }
@@ -89,7 +107,8 @@ fn restate_last_bar(edit bars: List<DraftBar>, original: [DraftBar]) {
 // The program's score, and the model of it.
 pub data Version { draft: Draft, score: Score }
 
-// Returns the score as it was written, and after each of up to two nights' cuts.
+// Returns the score as it was written, and after each of up to two nights' cuts. Then the score as
+// it was written loses a player from some bars.
 pub fn versions(recipe: Recipe) -> List<Version> {
   first = recipe.draft()
   var found: List<Version> = [Version { draft: first, score: first.score() }]
@@ -99,6 +118,13 @@ pub fn versions(recipe: Recipe) -> List<Version> {
     if draft.bars.is_empty() { break }
     found.push(Version { draft, score: cut.cut(found[night].score, passages).score })
   }
+
+  passages = random_passages(first, recipe.seed)
+  player = recipe.player()
+  found.push(Version {
+    draft: model_player_cut(first, passages, player),
+    score: cut.cut(found[0].score, passages, player).score,
+  })
 
   found
 }

@@ -1,14 +1,19 @@
-// Tells the copyist what a cut has changed, besides taking out its bars.
+// Tells the copyist what a cut has changed, besides taking out its bars or its player.
 import ./bar { Bar, BarNumber, cue_text }
 import ./cut { Outcome, Passage, is_cut }
 import ./score { Score }
 import ./writer { signature_changes }
 
-// `outcome` is from cutting `passages` out of `original`.
-pub fn cut_report(original: Score, passages: [Passage], outcome: Outcome) -> Text {
+// `outcome` is from cutting `passages` out of `original`, or from cutting `player` out of them.
+pub fn cut_report(
+  original: Score,
+  passages: [Passage],
+  outcome: Outcome,
+  player: Size? = none,
+) -> Text {
   var entries = List<(BarNumber, Text)>(), last_kept: Size? = none, kept_count = 0
   for at, bar in original.bars {
-    if is_cut(passages, bar.number) {
+    if player is none and is_cut(passages, bar.number) {
       if bar.mark is some(mark) { entries.push((bar.number, "rehearsal mark {mark} is cut")) }
       if bar.cue is some(cue) { entries.push((bar.number, "{cue_text(cue)} is cut")) }
       continue
@@ -34,7 +39,10 @@ pub fn cut_report(original: Score, passages: [Passage], outcome: Outcome) -> Tex
   }
 
   entries.sort_by(((number, _)) => number)
-  var text = "cut {original.bars.size - outcome.score.bars.size} of {original.bars.size} bars\n"
+  var text = "cut "
+  if player is some(one) { text.add("{original.header.players[one]} from ") }
+  named = original.bars.count(bar => is_cut(passages, bar.number))
+  text.add("{named} of {original.bars.size} bars\n")
   for (number, entry) in entries { text.add("bar {number}: {entry}\n") }
   text
 }

@@ -1,9 +1,9 @@
 import ./drafts { Draft, DraftBar, Place, Recipe }
-import ./previews { model_cut, random_passages, remove_one, tied_over }
+import ./previews { model_cut, model_player_cut, random_passages, remove_one, tied_over }
 import ./samples { band_text, lantern_text, score_of }
 
-fn report_of(original: Score, passages: [Passage]) -> Text {
-  cut_report(original, passages, cut.cut(original, passages))
+fn report_of(original: Score, passages: [Passage], player: Size? = none) -> Text {
+  cut_report(original, passages, cut.cut(original, passages, player), player)
 }
 
 fn report_for(first: BarNumber, last: BarNumber, more_bars: Str = "") -> Text {
@@ -99,6 +99,23 @@ test "markings are restated after mutes and before ties, by player and voice" {
       + "bar 3: vln: tie out of the cut is dropped, so the note starts afresh"
 }
 
+test "a player's report counts each named bar once, and no bar that's already gone" {
+  passages = [Passage { first: 2, last: 8 }, Passage { first: 3, last: 4 }]
+  once = cut.cut(score_of(lantern_text()), [Passage { first: 5, last: 7 }]).score
+  expect report_of(once, passages, player: 1) == "cut horn from 4 of 9 bars\n"
+}
+
+test "a player's report has their markings and ties, and nothing that stays in the bar" {
+  music = `tpt: 2:C4~; bar 2 mark B key 1# cue "Go"; tpt: 4:C4 f 4:C4~; bar 3; tpt: 2:C4`
+  expect report_of(score_of(band_text(music)), [Passage { first: 2, last: 2 }], player: 0) == """
+    cut tpt from 1 of 3 bars
+    bar 1: tpt: tie into the cut is dropped
+    bar 3: restated f for tpt
+    bar 3: tpt: tie out of the cut is dropped, so the note starts afresh
+
+    """
+}
+
 // Lists what a bar has to state if it follows `before`, or else opens the score.
 fn statements(draft: Draft, before: (read DraftBar)?, bar: DraftBar) -> List<Text> {
   var stated = bar.signature()
@@ -129,7 +146,8 @@ fn tie_news(
   voice: Int,
 ) -> List<Text> {
   var news = List<Text>()
-  if draft.bars.get(old_at + 1)?.number != after.bars.get(at + 1)?.number {
+  if draft.bars.get(old_at + 1)?.number != after.bars.get(at + 1)?.number
+      or after.bars.get(at + 1)?.staves[player].voices.size == 0 {
     joined = tied_over(after.bars[at], player, voice).size
     news.grow_by(joined, "tie is joined across the cut")
     news.grow_to(tied_over(draft.bars[old_at], player, voice).size, "tie into the cut is dropped")
@@ -176,7 +194,8 @@ fn model_entries(draft: Draft, after: Draft) -> List<Text> {
     for player, staff in bar.staves {
       for voice, notes in staff.voices {
         slurs.extend(notes.flat_map(note => note.slurs.map(id => (Int(player), Int(voice), id))))
-        for event, note in after.bars[at].staves[player].voices[voice] {
+        left = after.bars[at].staves[player].voices.get(voice) else continue
+        for event, note in left {
           gained = note.signs.list().filter(sign => not notes[event].signs.list().has(sign))
           if gained.is_empty() { continue }
           lines.push("bar {bar.number}: restated {gained.join(" ")} for {draft.players[player]}")
@@ -198,14 +217,28 @@ fn model_entries(draft: Draft, after: Draft) -> List<Text> {
   lines
 }
 
+fn check_report(report: Str, heading: Str, draft: Draft, after: Draft) {
+  lines = report.lines().map(line => "{line}")
+  expect lines[0] == heading
+  expect lines[1..].sorted() == model_entries(draft, after).sorted()
+  expect lines[1..].filter_map(line => line.cut(':').0.trim_prefix("bar ").to_int()).is_sorted()
+}
+
 test "the report matches a simple model" (recipe: Recipe) {
   draft = recipe.draft()
   passages = random_passages(draft, recipe.seed)
   after = model_cut(draft, passages)
   if after.bars.is_empty() { return }
-  report = report_of(draft.score(), passages)
-  lines = report.lines().map(line => "{line}")
-  expect lines[0] == "cut {draft.bars.size - after.bars.size} of {draft.bars.size} bars"
-  expect lines[1..].sorted() == model_entries(draft, after).sorted()
-  expect lines[1..].filter_map(line => line.cut(':').0.trim_prefix("bar ").to_int()).is_sorted()
+  heading = "cut {draft.bars.size - after.bars.size} of {draft.bars.size} bars"
+  check_report(report_of(draft.score(), passages), heading, draft, after)
+}
+
+test "a player's report matches a simple model" (recipe: Recipe) {
+  draft = recipe.draft()
+  passages = random_passages(draft, recipe.seed)
+  player = recipe.player()
+  named = draft.bars.size - model_cut(draft, passages).bars.size
+  heading = "cut {draft.players[player]} from {named} of {draft.bars.size} bars"
+  after = model_player_cut(draft, passages, player)
+  check_report(report_of(draft.score(), passages, player), heading, draft, after)
 }

@@ -53,6 +53,7 @@
   It doesn't count bars in a range that an earlier cut took out.
 - A cut of one player may name every bar. If it names both a missing player and a missing bar, the
   message is about the player.
+- With `--player`, no option may be given twice. Without it, the last `-o` holds.
 - Bar numbers have to rise, and may start at 0. A gap in them is shown in the parts as a cut. A cut
   at the very start or end isn't marked.
 - A pickup is a bar with a short meter of its own.

@@ -28,8 +28,8 @@ claim before file_trees.save_tree_with(_, options, _) { not options.replace_targ
 type Command =
   | pack(text: cli.File, Output)  // make a binary score from text notation
   | show(score: cli.File)         // print a binary score as text, at concert pitch
-  // take out bars, such as 17-32, and save a new score
-  | cut(score: cli.File, bars: Passages, Output)
+  // take out bars, such as 17-32, or one player from them, and save a new score
+  | cut(score: cli.File, bars: Passages, CutOptions)
   | parts(score: cli.File, Folder)  // write each player's part into a new folder
 
 type Passages = List<Passage> where it.size > 0
@@ -38,11 +38,17 @@ data Output {
   out: cli.File,  // the new score
 }
 
+data CutOptions {
+  out: cli.File,  // the new score
+  player: Text?,  // cut only this player, and leave the bars in
+}
+
 data Folder {
   out: cli.File,  // the new folder
 }
 
 Command is cli.Cli
+CutOptions is cli.Cli { out as "-o --out FILE", player as "--player NAME" }
 Folder is cli.Cli { out as "-o --out FOLDER" }
 Output is cli.Cli { out as "-o --out FILE" }
 
@@ -76,9 +82,15 @@ fn pack(source: cli.File, out: Path) {
   save(score, out)
 }
 
-fn cut_bars(file: cli.File, passages: [Passage], out: Path) {
+fn cut_bars(file: cli.File, passages: [Passage], player_name: Str?, out: Path) {
   original = load(file)
-  outcome = cut.cut(original, passages) catch e {
+  var player: Size? = none
+  if player_name is some(name) {
+    player = original.header.players.find_where(each => each == name)
+      else fail Refused { message: "{file.text()} has no player {name}" }
+  }
+
+  outcome = cut.cut(original, passages, player) catch e {
     fail Refused {
       message: match e {
         :no_such_bar(number) => "{file.text()} has no bar {number}"
@@ -88,7 +100,7 @@ fn cut_bars(file: cli.File, passages: [Passage], out: Path) {
   }
 
   save(outcome.score, out)
-  io.write_stdout(cut_report(original, passages, outcome))
+  io.write_stdout(cut_report(original, passages, outcome, player))
 }
 
 // The folder appears whole or not at all, so nobody can be handed a part from an older version.
@@ -113,7 +125,7 @@ fn run(command: Command) {
   match command {
     :pack(source, options) => pack(source, options.out.path())
     :show(file) => io.with_stdout(add => add(writer.score_text(load(file))))
-    :cut(file, passages, options) => cut_bars(file, passages, options.out.path())
+    :cut(file, passages, options) => cut_bars(file, passages, options.player, options.out.path())
     :parts(file, options) => save_parts(load(file), options.out.path())
   }
 }
@@ -122,8 +134,18 @@ fn report(exit_code: u8, message: Str) -> u8 {
   io.report(exit_code, "pit: {system.unquoted_line(message)}")
 }
 
+// A repeated option usually replaces the earlier one, but a second --player mustn't.
+fn read_command() -> Command {
+  command = cli.read<Command>("pit")
+  if command is :cut(_, _, options) and options.player is not none {
+    return cli.read<Command>("pit", reject_repeats: true)
+  }
+
+  command
+}
+
 fn main() -> u8 {
-  command = cli.read<Command>("pit") catch e { return cli.report(e) }
+  command = read_command() catch e { return cli.report(e) }
   run(command) catch failure {
     return match failure {
       Refused(refused) => report(1, refused.message)

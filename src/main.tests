@@ -257,6 +257,154 @@ test "a tie across a change of mute, or a marking on a rest, is refused with its
   })
 }
 
+const underscore = """
+  title Underscore
+  instrument trumpet sounds Bb3 needs 4s mute 2s
+  instrument flute sounds C4 needs 3s
+  instrument clarinet sounds Bb3 needs 5s
+  player tpt on trumpet
+  player reed on flute
+
+  bar 1 mark A meter 2/4 key 0 tempo 4=120
+    tpt: mf 4:C5 4:D5~
+    reed: p 4:G5( 4:A5
+
+  bar 2 mark B cue "Anna speaks"
+    tpt: 4:D5 "solo" 4:E5
+    tpt: 2:r
+    reed: 2:B5
+
+  bar 3 meter 3/4
+    mute tpt cup
+    tpt: 2:F5( 4:G5~
+    reed: 2.:C6)
+
+  bar 4
+    tpt: 4:G5 4:F5 4:E5)
+    switch reed to clarinet
+    reed: 2.:E4
+
+  bar 5
+    tpt: f 2.:C5
+
+  """
+
+// Starts with that score in monday.pit.
+fn with_underscore(scene: fn()) {
+  scenarios.run(main, autostart: false, files: [("underscore.txt", underscore)], () => {
+    result = run_command("pack underscore.txt -o monday.pit")
+    expect result.exit_code == 0 and result.stdout == ""
+    scene()
+  })
+}
+
+test "one player is cut from a passage, and then another from every bar" with scenarios {
+  with_underscore(() => {
+    report = """
+      cut tpt from 2 of 5 bars
+      bar 1: tpt: tie into the cut is dropped
+      bar 4: tpt: tie out of the cut is dropped, so the note starts afresh
+      bar 4: tpt: slur is shortened
+
+      """
+    problem = "only 0.0s between flute in bar 3 and clarinet in bar 4, which needs 5s"
+    expect run_command("cut monday.pit 2-3 --player tpt -o tuesday.pit")
+      == CommandResult { stdout: report, stderr: "pit: warning: reed has {problem}\n" }
+    expect run_command("show tuesday.pit").stdout == """
+      title Underscore
+      instrument trumpet sounds Bb3 needs 4s mute 2s
+      instrument flute sounds C4 needs 3s
+      instrument clarinet sounds Bb3 needs 5s
+      player tpt on trumpet
+      player reed on flute
+
+      bar 1 mark A meter 2/4 key 0 tempo 4=120
+        tpt: mf 4:C5 4:D5
+        reed: p 4:G5( 4:A5
+
+      bar 2 mark B cue "Anna speaks"
+        reed: 2:B5
+
+      bar 3 meter 3/4
+        mute tpt cup
+        reed: 2.:C6)
+
+      bar 4
+        tpt: 4:G5( 4:F5 4:E5)
+        switch reed to clarinet
+        reed: 2.:E4
+
+      bar 5
+        tpt: f 2.:C5
+
+      """
+    expect run_command("cut tuesday.pit 1-3 3-5 --player reed -o wednesday.pit")
+      == CommandResult { stdout: "cut reed from 5 of 5 bars\n" }
+    expect run_command("show wednesday.pit").stdout == """
+      title Underscore
+      instrument trumpet sounds Bb3 needs 4s mute 2s
+      instrument flute sounds C4 needs 3s
+      instrument clarinet sounds Bb3 needs 5s
+      player tpt on trumpet
+      player reed on flute
+
+      bar 1 mark A meter 2/4 key 0 tempo 4=120
+        tpt: mf 4:C5 4:D5
+
+      bar 2 mark B cue "Anna speaks"
+
+      bar 3 meter 3/4
+        mute tpt cup
+
+      bar 4
+        tpt: 4:G5( 4:F5 4:E5)
+        switch reed to clarinet
+
+      bar 5
+        tpt: f 2.:C5
+
+      """
+  })
+}
+
+test "a cut of a missing player or bar, or of two players, saves nothing" with scenarios {
+  with_underscore(() => {
+    for name in ["oboe", "Tpt"] {
+      expect run_command("cut monday.pit 2 --player {name} -o thursday.pit")
+        == failed(1, "monday.pit has no player {name}")
+    }
+
+    expect run_command("cut monday.pit 2-6 --player tpt -o thursday.pit")
+      == failed(1, "monday.pit has no bar 6")
+    for second in ["reed", "tpt"] {
+      twice = run_command("cut monday.pit 2 --player tpt --player {second} -o thursday.pit")
+      expect twice.exit_code == 2 and twice.stdout == "" and twice.stderr.contains("given twice")
+    }
+
+    expect run_command("pack underscore.txt --player tpt -o thursday.pit").exit_code == 2
+    expect read_file("thursday.pit") is none
+    result = run_command("cut monday.pit 2 --player reed -o thursday.pit")
+    expect result.exit_code == 0 and result.stdout == "cut reed from 1 of 5 bars\n"
+  })
+}
+
+test "a second -o replaces the first, but is refused in a cut of one player" with scenarios {
+  with_tool(() => {
+    expect run_command("cut show.pit 2 --player reed -o first -o second").exit_code == 2
+    expect run_command("cut show.pit 2 -o first -o second").exit_code == 0
+    expect read_file("first") is none and run_command("show second").exit_code == 0
+  })
+}
+
+test "a player's part counts the bars that they're cut from as rests" with scenarios {
+  with_tool(() => {
+    expect run_command("cut show.pit 8-10 --player reed -o new.pit").exit_code == 0
+    expect run_command("parts new.pit -o new") == CommandResult {}
+    part = read_file("new/reed.txt") else panic("reed has a part")
+    expect part.contains("5-10 | rest 6 bars\n") and not part.contains("CUT")
+  })
+}
+
 fn warnings_for(draft: Draft) -> Text {
   var text = ""
   for player, name in draft.players {
@@ -304,6 +452,7 @@ test "no command overwrites a file" with scenarios {
 table Writing | arguments: Str {
   pack        | "pack show.txt -o new"
   cut         | "cut show.pit 5-7 -o new"
+  cut_player  | "cut show.pit 8-10 --player reed -o new"
   parts       | "parts show.pit -o new"
 }
 

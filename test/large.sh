@@ -25,3 +25,13 @@ test "$(grep -c 'tie is joined' report)" = 30000
 "$PROGRAM" parts cut.pit -o parts
 test "$(ls parts | wc -l)" -eq 30
 test "$(grep -cF '| 4:D4 4:F#4( 4:A4) 4:D4~' parts/p30.txt)" = 8998
+
+# One player is cut from the same bars, where no tie is joined, and then from every bar.
+"$PROGRAM" cut large.pit $(seq 5 10 9995) --player p30 -o thinner.pit > report
+test "$(head -n 1 report)" = "cut p30 from 1000 of 10000 bars"
+test "$(grep -c 'p30: tie .* is dropped' report)" = 2000
+test "$(wc -l < report)" -eq 2001
+
+test "$("$PROGRAM" cut thinner.pit 1-10000 --player p30 -o tacet.pit)" = "cut p30 from 10000 of 10000 bars"
+grep -v '^  p30:' large.txt > tacet.txt
+"$PROGRAM" show tacet.pit | cmp - tacet.txt

@@ -30,3 +30,8 @@ test "$(grep -c 'restated p < for' report)" = 15000
 "$PROGRAM" parts cut.pit -o parts 2> warnings
 test "$(grep -cF '| f > "very dry" 4:C4~' parts/p30.txt)" = 500
 test "$(grep -c QUICK parts/p30.txt)" = 1000
+
+# Cut from the same bars, one player loses the dynamics and hairpins, but not the mutes or the cues.
+"$PROGRAM" cut large.pit $(seq 5 10 9995) --player p30 -o thinner.pit > report 2> warnings
+test "$(grep -cE 'restated (f >|p <) for p30' report)" = 1000
+test "$(wc -l < report)" -eq 1001

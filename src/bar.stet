@@ -75,6 +75,10 @@ pub fn Bar.remarked(self, take staves: List<Staff>) -> Bar {
 // Returns this bar with none of a player's voices. They keep their instrument and their mute.
 pub fn Bar.without(self, player: Size) -> Bar {
   require player < @staves.size
+  claim result.is_left_of(self, player)
+  claim every other, staff in @staves {
+    if other != player { result.staves[other] == staff }
+  }
 
   var staves = @staves
   staves[player].voices.clear()
@@ -82,13 +86,22 @@ pub fn Bar.without(self, player: Size) -> Bar {
 }
 
 // The two are the same, except that this one's notes may have gained markings.
-pub spec fn Bar.only_adds_to(self, was: Bar) -> Bool {
+pub spec fn Bar.only_adds_to(self, was: Bar) -> Bool { @is_left_of(was, none) }
+
+// The same goes here, but if there's a `silenced` player, they have no voices in this one.
+pub spec fn Bar.is_left_of(self, was: Bar, silenced: Size?) -> Bool {
   @number == was.number
     and @mark == was.mark
     and @cue == was.cue
     and @signature == was.signature
     and @staves.size == was.staves.size
-    and every player, staff in @staves { staff.only_adds_to(was.staves[player]) }
+    and every player, staff in @staves {
+      if silenced == player {
+        staff.setup() == was.staves[player].setup() and staff.voices.size == 0
+      } else {
+        staff.only_adds_to(was.staves[player])
+      }
+    }
 }
 
 pub spec fn Staff.only_adds_to(self, was: Staff) -> Bool {

@@ -53,6 +53,19 @@ pub fn cut(score: Score, passages: [Passage], player: Size? = none) -> Outcome {
       }))
   }
 
+  // A player has nothing in the named bars, and keeps every note in the others. Every bar stays.
+  claim if succeeds and player is not none {
+    result.score.header == score.header
+      and result.score.bars.size == score.bars.size
+      and every at, bar in score.bars {
+        if passages.any(passage => passage.first <= bar.number <= passage.last) {
+          result.score.bars[at].is_left_of(bar, player)
+        } else {
+          result.score.bars[at].only_adds_to(bar)
+        }
+      }
+  }
+
   // Every note that's left has the dynamic, hairpin, and pizz or arco that it had.
   claim if succeeds {
     every was: Spot, now: Spot {
@@ -125,13 +138,16 @@ pub fn cut(score: Score, passages: [Passage], player: Size? = none) -> Outcome {
   if left.bars.is_empty() { fail CutError.nothing_left }
 
   prove every was: Spot, now: Spot {
-    if links.is_note_at(score.bars, was) and is_same_spot(score.bars, was, left.bars, now) {
+    if links.is_note_at(score.bars, was)
+        and survives(score, passages, player, was)
+        and is_same_spot(score.bars, was, left.bars, now) {
       links.is_note_at(left.bars, now)
         and lasting.manner_at(left.bars, now) == lasting.manner_at(score.bars, was)
     }
   } by {
-    if links.is_note_at(score.bars, was) and is_same_spot(score.bars, was, left.bars, now) {
-      prove not is_cut(passages, left.bars[now.bar].number)
+    if links.is_note_at(score.bars, was)
+        and survives(score, passages, player, was)
+        and is_same_spot(score.bars, was, left.bars, now) {
       prove left.keeps(was)
       prove now == left.moved(was)
       a_note_is_played_as_it_was(score, left, was)
@@ -189,6 +205,7 @@ fn Survivors.moved_head(self, head: Head) -> Head { Head { ..head, spot: @moved(
 spec fn Survivors.are_from(self, score: Score) -> Bool {
   count = score.bars.size
   @kept_before.size == count + 1
+    and @silenced.size == count
     and @kept_before[count] == @bars.size
     and (every late in 0..count + 1 {
       every early in 0..late { @kept_before[early] <= @kept_before[late] }
@@ -197,18 +214,18 @@ spec fn Survivors.are_from(self, score: Score) -> Bool {
       if @kept_before[at] < @kept_before[at + 1] {
         @kept_before[at + 1] == @kept_before[at] + 1
           and @kept_before[at] < @bars.size
-          and @bars[@kept_before[at]].only_adds_to(score.bars[at])
+          and @bars[@kept_before[at]].is_left_of(score.bars[at], @silenced[at])
       }
     }
 }
 
 spec fn Survivors.are_played_as_in(self, score: Score) -> Bool {
-  require @kept_before.size == score.bars.size + 1
+  require @kept_before.size == score.bars.size + 1 and @silenced.size == score.bars.size
 
   every at in 0..score.bars.size {
     if @kept_before[at] < @kept_before[at + 1] {
       @kept_before[at] < @bars.size
-        and end_alike(@bars[..@kept_before[at] + 1], score.bars[..at + 1])
+        and end_alike(@bars[..@kept_before[at] + 1], score.bars[..at + 1], @silenced[at])
     }
   }
 }
@@ -220,7 +237,7 @@ proof fn a_note_is_played_as_it_was(score: Score, left: Survivors, spot: Spot) {
   claim lasting.manner_at(left.bars, left.moved(spot)) == lasting.manner_at(score.bars, spot)
 
   now = left.moved(spot)
-  prove end_alike(left.bars[..now.bar + 1], score.bars[..spot.bar + 1])
+  prove end_alike(left.bars[..now.bar + 1], score.bars[..spot.bar + 1], left.silenced[spot.bar])
 }
 
 proof fn a_whole_tie_still_fits(score: Score, left: Survivors, tie: Tie) {
@@ -235,13 +252,13 @@ proof fn a_whole_tie_still_fits(score: Score, left: Survivors, tie: Tie) {
 
 // These say what a head of the new score did in the old one.
 spec fn Survivors.began_tie(self, score: Score, head: Head) -> Bool {
-  require @kept_before.size == score.bars.size + 1
+  require @kept_before.size == score.bars.size + 1 and @silenced.size == score.bars.size
 
   any tie in score.ties { @keeps(tie.start.spot) and head == @moved_head(tie.start) }
 }
 
 spec fn Survivors.ended_tie(self, score: Score, head: Head) -> Bool {
-  require @kept_before.size == score.bars.size + 1
+  require @kept_before.size == score.bars.size + 1 and @silenced.size == score.bars.size
 
   any tie in score.ties { @keeps(tie.end.spot) and head == @moved_head(tie.end) }
 }
@@ -251,20 +268,32 @@ spec fn Survivors.whole_ties_into(self, score: Score, ties: [Tie], head: Head) -
   ties.count(tie => {
     is_same_head(score.bars, tie.end, @bars, head)
       and tie.start.spot.bar + 1 < @kept_before.size
+      and tie.start.spot.bar < @silenced.size
       and @keeps(tie.start.spot)
   })
 }
 
 fn survivors(score: Score, passages: [Passage], player: Size?) -> Survivors {
+  require if player is some(one) { one < score.header.players.size }
   claim result.are_from(score) and result.are_played_as_in(score)
   claim every at, bar in score.bars {
-    (result.kept_before[at] < result.kept_before[at + 1]) == not is_cut(passages, bar.number)
+    (result.kept_before[at] < result.kept_before[at + 1])
+        == (player is not none or not is_cut(passages, bar.number))
+      and result.silenced[at] == if is_cut(passages, bar.number) { player } else { none }
   }
 
-  claim only_add_to(result.bars, score.bars.filter(bar => not is_cut(passages, bar.number)))
+  claim if player is none {
+    only_add_to(result.bars, score.bars.filter(bar => not is_cut(passages, bar.number)))
+  }
+
+  claim if player is not none {
+    every at, count in result.kept_before { count == at }
+  }
+
   claim every bar in result.bars { score.header.matches(bar) }
   claim every at in 1..result.bars.size { result.bars[at - 1].number < result.bars[at].number }
 
+  silenced = score.bars.map(bar => if is_cut(passages, bar.number) { player } else { none })
   var bars = List<Bar>(), kept_before: List<Size> = [0]
   var was = List.filled(score.header.players.size, InForce()), now = copy was
   for at, bar in score.bars {
@@ -279,18 +308,26 @@ fn survivors(score: Score, passages: [Passage], player: Size?) -> Survivors {
 
     invariant every done in 0..at {
       kept_before[done + 1]
-        == kept_before[done] + if is_cut(passages, score.bars[done].number) { 0 } else { 1 }
+        == kept_before[done]
+          + if player is none and is_cut(passages, score.bars[done].number) { 0 } else { 1 }
     }
 
     invariant every done in 0..at {
       if kept_before[done] < kept_before[done + 1] {
         kept_before[done] < bars.size
-          and bars[kept_before[done]].only_adds_to(score.bars[done])
-          and end_alike(bars[..kept_before[done] + 1], score.bars[..done + 1])
+          and bars[kept_before[done]].is_left_of(score.bars[done], silenced[done])
+          and end_alike(bars[..kept_before[done] + 1], score.bars[..done + 1], silenced[done])
       }
     }
 
-    invariant only_add_to(bars, score.bars[..at].filter(each => not is_cut(passages, each.number)))
+    invariant if player is none {
+      only_add_to(bars, score.bars[..at].filter(each => not is_cut(passages, each.number)))
+    }
+
+    invariant if player is not none {
+      every done, count in kept_before { count == done }
+    }
+
     invariant every late in 1..bars.size { bars[late - 1].number < bars[late].number }
     invariant if bars.size > 0 {
       at > 0 and bars[bars.size - 1].number <= score.bars[at - 1].number
@@ -302,7 +339,10 @@ fn survivors(score: Score, passages: [Passage], player: Size?) -> Survivors {
       follow_all(edit now, kept, proof_only(bars))
       bars.push(kept)
     } else if player is some(one) {
-      kept = restated_bar(bar.without(one), was, now)
+      thinned = bar.without(one)
+      kept = restated_bar(thinned, was, now)
+      proof restate.a_restated_bar_is_alike(bars, kept, now, score.bars[..at], thinned, was)
+      proof restate.a_silence_can_be_made_up_for(bars + [kept], score.bars[..at], thinned, bar, one)
       follow_all(edit now, kept, proof_only(bars))
       bars.push(kept)
     } else {
@@ -314,7 +354,6 @@ fn survivors(score: Score, passages: [Passage], player: Size?) -> Survivors {
     kept_before.push(bars.size)
   }
 
-  silenced = score.bars.map(bar => if is_cut(passages, bar.number) { player } else { none })
   Survivors { bars, kept_before, silenced }
 }
 
@@ -346,6 +385,10 @@ fn repaired_ties(score: Score, left: Survivors, edit repairs: List<Repair>) -> L
         <= ties_into(score.bars, score.ties[..at], left.bars, head)
     }
 
+    invariant every head: Head {
+      if (loose_ends.get(head) else 0) > 0 { left.ended_tie(score, head) }
+    }
+
     if not left.keeps(tie.start.spot) and left.keeps(tie.end.spot) {
       loose_ends.increment(left.moved_head(tie.end))
     }
@@ -353,6 +396,14 @@ fn repaired_ties(score: Score, left: Survivors, edit repairs: List<Repair>) -> L
 
   var ties = List<Tie>()
   for at, tie in score.ties {
+    invariant every each in ties {
+      left.began_tie(score, each.start) and left.ended_tie(score, each.end)
+    }
+
+    invariant every head: Head {
+      if (loose_ends.get(head) else 0) > 0 { left.ended_tie(score, head) }
+    }
+
     invariant every head: Head { (loose_ends.get(head) else 0) >= 0 }
     invariant every head: Head {
       ties.count(each => each.end == head)

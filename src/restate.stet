@@ -54,11 +54,14 @@ pub spec fn can_go_on(new_bars: [Bar], old_bars: [Bar]) -> Bool {
   }
 }
 
-// Each note of the last old bar is played the same way in the last new one.
-pub spec fn end_alike(new_bars: [Bar], old_bars: [Bar]) -> Bool {
+// Each note of the last old bar is played the same way in the last new one, unless its player has
+// been silenced there.
+pub spec fn end_alike(new_bars: [Bar], old_bars: [Bar], silenced: Size?) -> Bool {
   opaque
   new_bars.size > 0 and every spot: Spot {
-    if spot.bar + 1 == old_bars.size and links.is_note_at(old_bars, spot) {
+    if spot.bar + 1 == old_bars.size
+        and links.is_note_at(old_bars, spot)
+        and silenced != spot.player {
       links.is_note_at(new_bars, Spot { ..spot, bar: new_bars.size - 1 })
         and lasting.manner_at(new_bars, Spot { ..spot, bar: new_bars.size - 1 })
           == lasting.manner_at(old_bars, spot)
@@ -168,6 +171,39 @@ pub proof fn a_cut_bar_can_be_made_up_for(new_bars: [Bar], old_bars: [Bar], bar:
   }
 }
 
+// What suits a bar without one of its players suits everybody else in the whole bar, and that
+// player's markings can be made up for later.
+pub proof fn a_silence_can_be_made_up_for(
+  new_bars: [Bar],
+  old_bars: [Bar],
+  thinned: Bar,
+  bar: Bar,
+  silenced: Size,
+) {
+  require old_bars.size < Size.max_items() and thinned.is_left_of(bar, silenced)
+  require every other, staff in bar.staves {
+    if other != silenced { thinned.staves[other] == staff }
+  }
+
+  require can_go_on(new_bars, old_bars + [thinned])
+    and end_alike(new_bars, old_bars + [thinned], none)
+  claim can_go_on(new_bars, old_bars + [bar])
+  claim end_alike(new_bars, old_bars + [bar], silenced)
+
+  prove (old_bars + [thinned])[..old_bars.size] == old_bars
+  prove (old_bars + [bar])[..old_bars.size] == old_bars
+  prove every player: Size, voice: Size, instrument: Size {
+    can_become(
+      after_bars(old_bars + [thinned], player, voice, instrument),
+      after_bars(old_bars + [bar], player, voice, instrument),
+    )
+  } by {
+    if bar.staves.get(player) is some(staff) and staff.voices.get(voice) is some(events) {
+      markings_only_lead_on(after_bars(old_bars, player, voice, instrument), events)
+    }
+  }
+}
+
 pub proof fn a_restated_bar_is_alike(
   new_bars: [Bar],
   kept: Bar,
@@ -184,7 +220,7 @@ pub proof fn a_restated_bar_is_alike(
   }
 
   claim can_go_on(new_bars + [kept], old_bars + [bar])
-  claim end_alike(new_bars + [kept], old_bars + [bar])
+  claim end_alike(new_bars + [kept], old_bars + [bar], none)
 
   // In both scores, the last bar starts from what the bars before it leave in force.
   prove (new_bars + [kept])[..new_bars.size] == new_bars

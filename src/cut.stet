@@ -6,6 +6,7 @@ import ./lasting
 import ./links { Head, Slur, Spot, Tie }
 import ./restate { can_go_on, end_alike, restated_bar }
 import ./score { Score }
+import ./untouched { are_same_for, is_same_for }
 
 // The bars with these numbers and all those between.
 pub data Passage { first: BarNumber, last: BarNumber } where first <= last
@@ -64,6 +65,13 @@ pub fn cut(score: Score, passages: [Passage], player: Size? = none) -> Outcome {
           result.score.bars[at].only_adds_to(bar)
         }
       }
+  }
+
+  // Nobody else gains or loses anything.
+  claim if succeeds and player is some(one) {
+    every other: Size {
+      if other != one { is_same_for(result.score, score, other) }
+    }
   }
 
   // Every note that's left has the dynamic, hairpin, and pizz or arco that it had.
@@ -197,6 +205,11 @@ fn Survivors.keeps(self, spot: Spot) -> Bool {
   @kept_before[spot.bar] < @kept_before[spot.bar + 1] and @silenced[spot.bar] != spot.player
 }
 
+// No note of this player's is lost or moved.
+spec fn Survivors.spares(self, player: Size) -> Bool {
+  (every at, count in @kept_before { count == at }) and every each in @silenced { each != player }
+}
+
 fn Survivors.moved(self, spot: Spot) -> Spot { Spot { ..spot, bar: @kept_before[spot.bar] } }
 
 fn Survivors.moved_head(self, head: Head) -> Head { Head { ..head, spot: @moved(head.spot) } }
@@ -290,6 +303,14 @@ fn survivors(score: Score, passages: [Passage], player: Size?) -> Survivors {
     every at, count in result.kept_before { count == at }
   }
 
+  claim if player is some(one) {
+    every other: Size {
+      if other != one {
+        result.spares(other) and are_same_for(result.bars, score.bars, other)
+      }
+    }
+  }
+
   claim every bar in result.bars { score.header.matches(bar) }
   claim every at in 1..result.bars.size { result.bars[at - 1].number < result.bars[at].number }
 
@@ -328,9 +349,23 @@ fn survivors(score: Score, passages: [Passage], player: Size?) -> Survivors {
       every done, count in kept_before { count == done }
     }
 
+    invariant if player is some(one) {
+      every other: Size {
+        if other != one { are_same_for(bars, score.bars[..at], other) }
+      }
+    }
+
     invariant every late in 1..bars.size { bars[late - 1].number < bars[late].number }
     invariant if bars.size > 0 {
       at > 0 and bars[bars.size - 1].number <= score.bars[at - 1].number
+    }
+
+    prove every other, each in now {
+      if player is some(one) and other != one { each.agrees_with(was[other]) }
+    } by {
+      if player is some(one) and other != one {
+        untouched.same_markings_in_force(bars, score.bars[..at], other)
+      }
     }
 
     if not is_cut(passages, bar.number) {
@@ -375,6 +410,12 @@ fn repaired_ties(score: Score, left: Survivors, edit repairs: List<Repair>) -> L
 
   claim every head: Head {
     result.count(tie => tie.end == head) <= ties_into(score.bars, score.ties, left.bars, head)
+  }
+
+  claim every head: Head {
+    if left.spares(head.spot.player) {
+      result.any(tie => tie.start == head) == score.ties.any(tie => tie.start == head)
+    }
   }
 
   // How many ties out of the cut are still waiting at each head. A unison can have several.
@@ -444,8 +485,24 @@ fn repaired_slurs(score: Score, left: Survivors, edit repairs: List<Repair>) -> 
     }
   }
 
+  claim every spot: Spot {
+    if left.spares(spot.player) {
+      result.count(slur => slur.start == spot) == score.slurs.count(slur => slur.start == spot)
+        and result.count(slur => slur.end == spot) == score.slurs.count(slur => slur.end == spot)
+    }
+  }
+
   var slurs = List<Slur>()
-  for slur in score.slurs {
+  for at, slur in score.slurs {
+    invariant every spot: Spot {
+      if left.spares(spot.player) {
+        slurs.count(each => each.start == spot)
+            == score.slurs[..at].count(each => each.start == spot)
+          and slurs.count(each => each.end == spot)
+            == score.slurs[..at].count(each => each.end == spot)
+      }
+    }
+
     if left.keeps(slur.start) and left.keeps(slur.end) {
       slurs.push(Slur { start: left.moved(slur.start), end: left.moved(slur.end) })
       continue

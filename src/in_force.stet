@@ -44,6 +44,12 @@ pub spec fn InForce.is_after(self, bars: [Bar], player: Size) -> Bool {
   }
 }
 
+pub spec fn InForce.agrees_with(self, other: InForce) -> Bool {
+  every voice: Size, instrument: Size {
+    @manner(voice, instrument) == other.manner(voice, instrument)
+  }
+}
+
 pub fn InForce.follow(edit self, staff: Staff) {
   claim every voice: Size, instrument: Size {
     @manner(voice, instrument)

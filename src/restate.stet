@@ -77,6 +77,11 @@ pub fn restated_bar(bar: Bar, was: [InForce], now: [InForce]) -> Bar {
     is_staff_alike(now[player], result.staves[player], was[player], staff)
   }
 
+  // A player who has lost nothing gains nothing.
+  claim every player, staff in bar.staves {
+    if now[player].agrees_with(was[player]) { result.staves[player] == staff }
+  }
+
   bar.remarked(List.filled_by(bar.staves.size, player => {
     restated_staff(bar.staves[player], was[player], now[player])
   }))
@@ -85,6 +90,7 @@ pub fn restated_bar(bar: Bar, was: [InForce], now: [InForce]) -> Bar {
 fn restated_staff(staff: Staff, was: InForce, now: InForce) -> Staff {
   claim result.only_adds_to(staff)
   claim is_staff_alike(now, result, was, staff)
+  claim if now.agrees_with(was) { result == staff }
 
   voices = List.filled_by(staff.voices.size, voice => {
     restated_voice(
@@ -102,6 +108,7 @@ fn restated_staff(staff: Staff, was: InForce, now: InForce) -> Staff {
 fn restated_voice(take voice: Voice, was: Manner, now: Manner) -> Voice {
   claim voice_only_adds_to(result, old voice)
   claim if can_become(now, was) { is_voice_alike(now, result, was, old voice) }
+  claim if now == was { result == old voice }
 
   first = voice.find_where(event => not event.is_rest()) else {
     // Rests change nothing, in either score.

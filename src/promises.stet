@@ -1,6 +1,7 @@
 // What must never happen to a player. These are worded apart from layout.stet, so that a slip which
 // is made both there and in parts.stet is still caught.
 import ./bar { Event, Words }
+import ./cut { Passage }
 import ./in_force { Manner }
 import ./lasting { after_events, after_markings, manner_at }
 import ./layout
@@ -10,6 +11,7 @@ import ./rows { Row, has_no_notes, rows_for }
 import ./score { Score }
 import ./switches { QuickSwitch, quick_switches }
 import ./timing
+import ./untouched
 
 // Nobody plays a bar on the wrong instrument, or with the wrong mute.
 pub proof fn the_named_instrument_is_the_one_to_play(score: Score, player: Size, at: Size) {
@@ -159,4 +161,26 @@ pub proof fn a_reminder_says_it_all(events: [Event], before: Manner, first: Size
     == after_events(before, events[..first + 1])
 
   lasting.rests_change_nothing(before, events[..first])
+}
+
+// Cutting one player never changes anybody else's part. The rows decide the width of its margin.
+pub proof fn a_cut_of_one_player_changes_no_other_part(
+  score: Score,
+  passages: [Passage],
+  player: Size,
+  after: Score,
+  other: Size,
+  width: Size,
+) {
+  require player < score.header.players.size
+    and other < score.header.players.size
+    and other != player
+  require cut.cut(score, passages, player) returns outcome and outcome.score == after
+  require rows_for(after.bars, other) returns _ and rows_for(score.bars, other) returns _
+  require quick_switches(after, other) returns _ and quick_switches(score, other) returns _
+  claim rows_for(after.bars, other) == rows_for(score.bars, other)
+  claim layout.part(after, other, rows_for(after.bars, other), quick_switches(after, other), width)
+    == layout.part(score, other, rows_for(score.bars, other), quick_switches(score, other), width)
+
+  untouched.same_part(after, score, other, width)
 }

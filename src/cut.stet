@@ -158,7 +158,7 @@ pub fn cut(score: Score, passages: [Passage], player: Size? = none) -> Outcome {
         and is_same_spot(score.bars, was, left.bars, now) {
       prove left.keeps(was)
       prove now == left.moved(was)
-      a_note_is_played_as_it_was(score, left, was)
+      a_note_is_played_as_it_was(score, left, was)  // This is the claim, but by position.
     }
   }
 
@@ -318,9 +318,10 @@ fn survivors(score: Score, passages: [Passage], player: Size?) -> Survivors {
   var bars = List<Bar>(), kept_before: List<Size> = [0]
   var was = List.filled(score.header.players.size, InForce()), now = copy was
   for at, bar in score.bars {
-    invariant was.size == score.header.players.size and now.size == was.size
     invariant are_after(was, score.bars[..at]) and are_after(now, bars)
     invariant every each in bars { score.header.matches(each) }
+
+    // Whatever has been lost so far, markings on later notes can make up for it.
     invariant can_go_on(bars, score.bars[..at])
     invariant kept_before.size == at + 1 and kept_before[at] == bars.size and bars.size <= at
     invariant every late in 0..at + 1 {
@@ -355,7 +356,6 @@ fn survivors(score: Score, passages: [Passage], player: Size?) -> Survivors {
       }
     }
 
-    invariant every late in 1..bars.size { bars[late - 1].number < bars[late].number }
     invariant if bars.size > 0 {
       at > 0 and bars[bars.size - 1].number <= score.bars[at - 1].number
     }

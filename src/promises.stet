@@ -163,7 +163,7 @@ pub proof fn a_reminder_says_it_all(events: [Event], before: Manner, first: Size
   lasting.rests_change_nothing(before, events[..first])
 }
 
-// Cutting one player never changes anybody else's part. The rows decide the width of its margin.
+// Cutting one player never changes anybody else's part.
 pub proof fn a_cut_of_one_player_changes_no_other_part(
   score: Score,
   passages: [Passage],

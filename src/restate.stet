@@ -124,12 +124,6 @@ fn restated_voice(take voice: Voice, was: Manner, now: Manner) -> Voice {
     if can_become(now, was) {
       after_events(now, voice[..at + 1]) == after_events(was, (old voice)[..at + 1])
     }
-  } by {
-    if can_become(now, was) {
-      lasting.rests_change_nothing(now, voice[..first])
-      lasting.rests_change_nothing(was, (old voice)[..first])
-      lasting.same_from_then_on(now, voice, was, old voice, first + 1, at + 1)
-    }
   }
 
   voice
@@ -197,8 +191,6 @@ pub proof fn a_silence_can_be_made_up_for(
   claim can_go_on(new_bars, old_bars + [bar])
   claim end_alike(new_bars, old_bars + [bar], silenced)
 
-  prove (old_bars + [thinned])[..old_bars.size] == old_bars
-  prove (old_bars + [bar])[..old_bars.size] == old_bars
   prove every player: Size, voice: Size, instrument: Size {
     can_become(
       after_bars(old_bars + [thinned], player, voice, instrument),
@@ -229,9 +221,9 @@ pub proof fn a_restated_bar_is_alike(
   claim can_go_on(new_bars + [kept], old_bars + [bar])
   claim end_alike(new_bars + [kept], old_bars + [bar], none)
 
-  // In both scores, the last bar starts from what the bars before it leave in force.
+  // In the new score, the last bar starts from what the bars before it leave in force.
   prove (new_bars + [kept])[..new_bars.size] == new_bars
-  prove (old_bars + [bar])[..old_bars.size] == old_bars
+  prove (old_bars + [bar])[..old_bars.size] == old_bars  // And in the old score.
   prove every player, staff in bar.staves {
     every voice, events in staff.voices {
       is_voice_alike(
@@ -252,6 +244,8 @@ pub proof fn a_restated_bar_is_alike(
   } by {
     if bar.staves.get(player) is some(staff) and staff.voices.get(voice) is some(events) {
       lasting.levels_ignore_instrument(old_bars, player, voice, instrument, staff.instrument)
+
+      // The same goes for the new score.
       lasting.levels_ignore_instrument(new_bars, player, voice, instrument, staff.instrument)
       lasting.levels_ignore_technique(
         after_bars(old_bars, player, voice, instrument),

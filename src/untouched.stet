@@ -78,7 +78,6 @@ proof fn same_reminders(now: Score, was: Score, player: Size, at: Int, voice: Si
   if at == 0 { return }
   same_silences(now, was, player)
   same_in_hand(now, was, player, at)
-  same_in_hand(now, was, player, at - 1)
   same_reminders(now, was, player, at - 1, voice)
 }
 
@@ -104,11 +103,8 @@ proof fn same_voice_line(now: Score, was: Score, start: Spot) {
     and start.voice < was.bars[start.bar].staves[start.player].voices.size
   claim layout.voice_line(now, start) == layout.voice_line(was, start)
 
-  same_silences(now, was, start.player)
   same_reminders(now, was, start.player, start.bar, start.voice)
   same_markings_in_force(now.bars[..start.bar], was.bars[..start.bar], start.player)
-  prove layout.printed_voice(now, start.player, start.bar, start.voice)
-    == layout.printed_voice(was, start.player, start.bar, start.voice)
   key = was.bars[start.bar].signature.key
   sounds = was.instrument(start.bar, start.player).sounds
   events = layout.printed_voice(was, start.player, start.bar, start.voice)
@@ -151,9 +147,7 @@ proof fn same_row(now: Score, was: Score, player: Size, these: [Row], those: [Ro
   decreases at
   claim at < those.size and these[at] == those[at]
 
-  same_silences(now, was, player)
   if at > 0 { same_row(now, was, player, these, those, at - 1) }
-  prove at < those.size and these[at].start == those[at].start
 
   // If one row ended sooner, the next would begin inside the other's group of silent bars.
   if those[at].end < these[at].end {
@@ -201,17 +195,17 @@ pub proof fn same_part(now: Score, was: Score, player: Size, width: Size) {
   claim layout.part(now, player, rows_for(now.bars, player), quick_switches(now, player), width)
     == layout.part(was, player, rows_for(was.bars, player), quick_switches(was, player), width)
 
-  prove is_same_for(was, now, player)
-
   new_rows = rows_for(now.bars, player)
   old_rows = rows_for(was.bars, player)
+
+  // Each new row is an old one, and there are as many.
   prove every at, row in new_rows { at < old_rows.size and row == old_rows[at] } by {
     same_row(now, was, player, new_rows, old_rows, at)
   }
 
   same_row(was, now, player, old_rows, new_rows, old_rows.size - 1)
-  prove new_rows == old_rows
 
+  // Both lists have the same warnings, in order.
   new_quicks = quick_switches(now, player)
   old_quicks = quick_switches(was, player)
   same_warnings(now, was, player, new_quicks, old_quicks)

@@ -1,9 +1,9 @@
 # pit
 
-Cuts bars from a musical's binary score and writes a new part for each player, at written pitch.
-It repairs ties and slurs across the cut, restates the keys, meters, tempos, instruments, mutes and
-markings that the cut took with it, groups silent bars, and warns of switches and changes of mute
-that are too quick.
+Cuts bars from a musical's binary score, or one player from a passage, and writes a new part for
+each player, at written pitch. It repairs ties and slurs across the cut, restates the keys, meters,
+tempos, instruments, mutes and markings that the cut took with it, groups silent bars, and warns of
+switches and changes of mute that are too quick.
 
 ## Running it
 `stet build` writes the program to tmp/main.
@@ -27,6 +27,15 @@ that are too quick.
 
           meter 3/4, key 4#
       8 | 4:E4( 4.:G#4 8:B4)
+
+To take out one player and leave the bars in, give `cut` the option `--player`, once:
+
+    tmp/main cut tmp/monday.pit 8-10 --player reed -o tmp/thinner.pit
+
+Their voices in those bars go, with all that's written on them, and their part counts the bars as
+rests. Rehearsal marks, cues, switches and mute lines stay. Ties and slurs are repaired as for any
+cut, but no tie is joined across the silence. If a dynamic, a hairpin, or a pizz or arco went with
+the notes, it's restated where the player next needs it.
 
 Nothing is overwritten, so `-o` has to name a new file, or a new or empty folder. An empty folder
 is swapped for a new one, so it can't be `.` or a link. Warnings go to standard error. The exit code
@@ -76,10 +85,16 @@ Proved, for every score and every cut:
 - Every voice fills its bar exactly. A tie never joins different pitches, or crosses a change of
   mute or between pizz and arco. Notation and binary files are checked for these at run time as
   they're read, and a cut is proved to keep them.
-- A cut removes just the bars that it names. The others keep their numbers, marks, cues, notes,
-  markings, key, meter, tempo, instruments and mutes, and gain no words. It's refused only if it
-  names a missing bar or would leave none.
-- After a cut, every note is played with the dynamic, hairpin, and pizz or arco that it had before.
+- A cut of whole bars removes just those that it names. The others keep their numbers, marks, cues,
+  notes, markings, key, meter, tempo, instruments and mutes, and gain no words. It's refused only if
+  it names a missing bar or would leave none.
+- A cut of one player leaves them no voices in the named bars, and every note and marking outside
+  them. Every bar keeps its number, mark, cue, key, meter, tempo, instruments and mutes. For a
+  player who's in the score, it's refused only if it names a missing bar.
+- Cutting one player never changes anybody else's part. That its margin keeps its width is only
+  tested.
+- After a cut, every note that's left is played with the dynamic, hairpin, and pizz or arco that it
+  had before.
 - A cut keeps every tie and slur whose two ends survive. It never ties from a note that wasn't tied
   onward before, or into one that was struck, and no note has more ties into it than before.
 - A part has every voice of each bar that the player plays. Each note sounds at the score's pitch
@@ -104,9 +119,9 @@ Where the proofs stop:
   apart from the width of its margin. src/timing.stet defines the time for a switch or a mute,
   src/lasting.stet how long a marking lasts, and src/promises.stet has what must never happen to a
   player. That the text reads back as the right music is only tested.
-- They start from a score and a list of passages, and end at text or bytes in memory. They don't
-  cover the command line, or what src/main.stet saves and prints. It is proved to write files only
-  by calls that refuse to replace one.
+- They start from a score, a list of passages and any player, and end at text or bytes in memory.
+  They don't cover the command line, finding a player by name, or what src/main.stet saves and
+  prints. It is proved to write files only by calls that refuse to replace one.
 - They're about runs that finish, and don't rule out a panic or running out of memory.
 
 Only tested, with examples and on generated scores:
@@ -120,8 +135,8 @@ Only tested, with examples and on generated scores:
 
 The generated scores have up to 16 bars, three players and three voices each, any pitch, key and
 transposition, chords, triplets, nested and touching slurs, markings, mutes, cues, long rests, and
-gaps in the bar numbers. Their parts and warnings are also checked against models, before a cut and
-after one or two.
+gaps in the bar numbers. Their parts and warnings are also checked against models, before a cut, after
+one or two, and after a cut of one player.
 
 Only tested with examples: that a part's columns line up, that a damaged file is refused, that an
 older program's score opens, and that no file is overwritten or left half written, even by a crash

@@ -135,8 +135,8 @@ Only tested, with examples and on generated scores:
 
 The generated scores have up to 16 bars, three players and three voices each, any pitch, key and
 transposition, chords, triplets, nested and touching slurs, markings, mutes, cues, long rests, and
-gaps in the bar numbers. Their parts and warnings are also checked against models, before a cut, after
-one or two, and after a cut of one player.
+gaps in the bar numbers. Their parts and warnings are also checked against models, before a cut,
+after one or two, and after a cut of one player.
 
 Only tested with examples: that a part's columns line up, that a damaged file is refused, that an
 older program's score opens, and that no file is overwritten or left half written, even by a crash

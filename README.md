@@ -81,52 +81,60 @@ src/score_file.stet gives its layout. Scores that were saved before there were m
 but that older program can't open the ones that this one saves.
 
 ## What's proved, and what's tested
-Proved, for every score and every cut:
+These are proved, for every score and every cut.
+
+In a score:
 - Every voice fills its bar exactly. A tie never joins different pitches, or crosses a change of
-  mute or between pizz and arco. Notation and binary files are checked for these at run time as
-  they're read, and a cut is proved to keep them.
-- A cut of whole bars removes just those that it names. The others keep their numbers, marks, cues,
-  notes, markings, key, meter, tempo, instruments and mutes, and gain no words. It's refused only if
-  it names a missing bar or would leave none.
-- A cut of one player leaves them no voices in the named bars, and every note and marking outside
-  them. Every bar keeps its number, mark, cue, key, meter, tempo, instruments and mutes. For a
-  player who's in the score, it's refused only if it names a missing bar.
-- Cutting one player never changes anybody else's part. That its margin keeps its width is only
-  tested.
-- After a cut, every note that's left is played with the dynamic, hairpin, and pizz or arco that it
-  had before.
-- A cut keeps every tie and slur whose two ends survive. It never ties from a note that wasn't tied
-  onward before, or into one that was struck, and no note has more ties into it than before.
-- A part has every voice of each bar that the player plays. Each note sounds at the score's pitch
-  on the instrument that the part last named, and has its own length, its ties, and a sign for each
-  slur that starts or ends on it. So a written tie never joins different pitches either.
-- A player who follows their part's markings from the top plays each note with the score's dynamic,
-  hairpin, and pizz or arco, and with the score's mute. Each voice's first note after an announced
-  switch, or after eight silent bars, shows its dynamic, its hairpin and any pizz.
-- A written key sounds as the concert key, and a note of the bar's key is spelled as a note of the
-  written key.
-- A part states each rehearsal mark, each cue, each gap in the bar numbers, and each change of
-  meter, written key or tempo, at its bar.
-- A part counts every bar once. A group of silent bars hides no note, and breaks at every rehearsal
-  mark, cue, cut, and change of meter, key or tempo.
-- A switch or a change of mute is found to be too quick exactly when the silence around it is
-  shorter than the instrument needs for that, with each bar's share rounded up to a microsecond.
-  Each one has its QUICK line in the part, right after the last bar that's played before it.
+  mute or between pizz and arco. These are checked whenever a file is read, and a cut is proved to
+  keep them.
 - A score reads back from its binary form unchanged.
 
+In a cut:
+- A cut of whole bars removes just those that it names. The others keep their numbers, marks, cues,
+  notes, markings, key, meter, tempo, instruments and mutes, and gain no words.
+- A cut of one player leaves them no voices in the named bars. They keep every note and marking
+  outside those bars. Every bar keeps its number, mark, cue, key, meter, tempo, instruments and
+  mutes.
+- Cutting one player never changes anybody else's part.
+- Every note that's left is played with the dynamic, hairpin, and pizz or arco that it had before.
+- Every tie and slur whose two ends survive is kept. A note that was released is still released,
+  one that was struck is still struck, and no note has more ties into it than before.
+- A cut is refused only if it names a bar or a player that can't be found, or would leave no bars.
+  Finding them is only tested.
+
+In a part:
+- Every bar is counted once. A group of silent bars hides no note, and breaks at every rehearsal
+  mark, cue, cut, and change of meter, key or tempo.
+- Each rehearsal mark, cue, and change of meter, written key or tempo is stated at its bar. So is
+  each cut between two bars, but not one at the very start or end.
+- Each bar that the player plays has all of their voices. Each note sounds at the score's pitch on
+  the instrument that the part last named. It has its own length, its ties, and a sign for each
+  slur that starts or ends on it.
+- The two ends of a tie are written at the same pitch, though they may be spelled differently.
+- A written key sounds as the concert key, and a note of the bar's key is spelled as a note of the
+  written key.
+- A player who follows their part from the top plays each note with the score's dynamic, hairpin,
+  mute, and pizz or arco. Each voice's first note after an announced switch, or after eight silent
+  bars, shows its dynamic, its hairpin and any pizz.
+- A switch or a change of mute has a QUICK line exactly when the silence around it is shorter than
+  the instrument needs. The line follows the last bar that's played before the change. A mute that
+  comes with a switch isn't timed, so only the time for the switch counts.
+
 Where the proofs stop:
-- A part's text is proved to be what src/layout.stet and src/notation.stet define, byte for byte,
-  apart from the width of its margin. src/timing.stet defines the time for a switch or a mute,
-  src/lasting.stet how long a marking lasts, and src/promises.stet has what must never happen to a
-  player. That the text reads back as the right music is only tested.
-- They start from a score, a list of passages and any player, and end at text or bytes in memory.
-  They don't cover the command line, finding a player by name, or what src/main.stet saves and
-  prints. It is proved to write files only by calls that refuse to replace one.
-- They're about runs that finish, and don't rule out a panic or running out of memory.
+- A voice means a player's first line in each bar, or their second, and so on. If the first line is
+  left out of a bar, the second takes its place, and its markings.
+- The proofs go by definitions, and it's only tested that those give the right music. A part's text
+  is just what src/layout.stet and src/notation.stet define, apart from the width of its margin.
+  src/links.stet defines which note a tie leads to, and src/lasting.stet how long a marking lasts.
+  src/timing.stet defines the length of a silence, with each bar rounded up to a microsecond.
+  src/promises.stet has what must never happen to a player.
+- They don't cover the command line, or what's saved and printed. It is proved that files are only
+  written by calls that refuse to replace one.
+- They don't rule out a run that panics, runs out of memory or never finishes.
 
 Only tested, with examples and on generated scores:
-- That a tie is joined across a cut whenever it can be, and what becomes of a slur that loses an
-  end, against a simple model.
+- That a tie is joined across a cut whenever it can be, what becomes of a slur that loses an end,
+  and that a cut adds no other slur, against a simple model.
 - That a cut adds the fewest markings, against a model that tries every set of them on each note.
 - The cut's report, against a simple model.
 - How a transposed note from outside the key is spelled.

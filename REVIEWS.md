@@ -40,3 +40,43 @@ The owner has already accepted these four, and they still happen:
 - `parts` into an empty shared folder, of mode 2770, leaves one of mode 750 with the user's own
   group, so the others can't get at the parts.
 - Two overlapping slurs in another program's binary score are shown as nested, with no warning.
+
+## 2027-01-09, at 98966e9: a second look, and no bug found
+
+### What I tried
+The code hasn't changed since the review above, so I tried what that one doesn't list.
+- 5,500 cuts of 2,000 random scores, with the release build, against a new model. It checked every
+  row and direction of each part, so also groups of rests, reminders, spelling and QUICK lines. It
+  checked each warning's time in exact fractions, with about 100 changes that had just enough. And
+  it checked the report's marks, cues and all that's restated, in order.
+- Each of those cuts again, after `show` and `pack`, with its bars named singly and backward. The
+  score and the report's lines were the same. For the 1,300 with no markings, the version from
+  before there were markings gave the same score, report, warnings and parts.
+- About 50 command lines: joined and reordered options, mistyped ranges such as `5 -7` and `5,7`,
+  an empty `--player`, and output names that are very long, aren't UTF-8, or end in `/` or `/.`.
+- A write that fails midway, closed standard streams, too few file handles, three umasks, a score
+  rewritten while it's read, and 120 runs sent Ctrl-C, a hangup or SIGTERM. Each output was whole or
+  absent, and an interrupted `parts` could be run again.
+- Players named `aux`, `con` and `2`, no players at all, Persian and emoji in a cue, and a rehearsal
+  mark used three times.
+- Size: 50,000 switches, 500 voices for one player, tied unisons of 200, and bars of 32,000 tied
+  notes. Each command took under a second.
+
+### For the owner to decide
+I saw each of these. None breaks a stated rule, and the worst come first. The questions above are
+still open.
+
+1. **A new second voice doesn't share the first one's markings.** Bar 1 has `a: pp pizz 2:C4`, and
+   bar 2 divides into `a: 2:D4` and `a: 2:G3`. By the rules the lower line is arco, with no dynamic,
+   but the part prints nothing on it, so a player would go on plucking. Should a part say `arco`?
+2. **A slur stays over a player's silence, even across a switch.** Cut a player from the middle of
+   a slur, and the part has `2:C4(`, a switch, `rest 2 bars` and `2:F#4)`. The ticket asks that the
+   slur stay, but the report doesn't mention it. Should it?
+3. **A comment can hide a line of music.** Lines end only at LF or CRLF. If a comment ends in a lone
+   CR or U+2028, which some editors show as a line break, the voice after it is part of the comment.
+   `pack` exits with 0, and that player rests. Should such a comment be refused?
+4. **Ctrl-C during `parts` can leave a hidden folder with some of the parts.** One run left 21 of 30
+   inside `.partial-tree-of-NAME`. The named folder isn't made, so rule 7 holds, but the hidden one
+   stays until `parts` is run with the same name. README.md doesn't mention it.
+5. **`parts … -o "$PWD"` in an empty folder seems to write nothing.** `-o .` is refused, but this
+   succeeds and swaps the folder, so `ls` shows no parts until you enter the folder again.

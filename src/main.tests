@@ -150,6 +150,42 @@ test "a cut restates mutes and markings, and warns of a mute that it has rushed"
   })
 }
 
+const doubler = """
+  title Doubler
+  instrument bass sounds C3 needs 2s
+  instrument tuba sounds C4 needs 3s mute 6s
+  player low on bass
+
+  bar 1 meter 3/4 key 0 tempo 4=60
+    low: 2.:C2
+
+  bar 2
+
+  bar 3
+
+  bar 4
+    switch low to tuba
+    mute low straight
+    low: 2.:G1
+
+  """
+
+test "a mute that comes with a switch is warned of, and marked in the part" with scenarios {
+  with_tool(() => {
+    write_file("doubler.txt", doubler)
+    expect run_command("pack doubler.txt -o monday.pit") == CommandResult {}  // exactly enough
+    problem =
+      "only 3.0s between bass in bar 1 and tuba with straight mute in bar 4, which needs 6s\n"
+    warning = "pit: warning: low has {problem}"
+    expect run_command("cut monday.pit 3 -o tuesday.pit")
+      == CommandResult { stdout: "cut 1 of 4 bars\n", stderr: warning }
+    expect run_command("parts tuesday.pit -o parts") == CommandResult { stderr: warning }
+    expect (try read_file("parts/low.txt")).contains(
+      "switch to tuba, straight mute\n    QUICK: {problem}"
+    )
+  })
+}
+
 const doubles = """
   title Doubles
   instrument bass sounds C3 needs 0s

@@ -167,13 +167,14 @@ pub fn model_warnings(draft: Draft, player: Int) -> List<Warning> {
     after = draft.bars[step.bar]
     from = before.staves[player]
     to = after.staves[player]
-    if from.has_same_setup(to) { continue }
-    seconds = if from.instrument != to.instrument {
-      to.instrument.seconds
-    } else {
-      to.instrument.mute_seconds else panic("{to.instrument.name} takes no mutes")
+    is_switch = from.instrument != to.instrument
+    var jobs = List<Int>()  // the seconds for each thing that the player has to do
+    if is_switch { jobs.push(to.instrument.seconds) }
+    if to.mute != (if is_switch { none } else { from.mute }) {
+      jobs.push(to.instrument.mute_seconds else panic("{to.instrument.name} takes no mutes"))
     }
 
+    seconds = jobs.max() else continue
     if micros >= seconds * 1_000_000 { continue }
     text = "only {micros / 1_000_000}.{micros / 100_000 % 10}s"
       + " between {from.name()} in bar {before.number} and {to.name()} in bar {after.number},"

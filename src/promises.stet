@@ -35,19 +35,37 @@ pub proof fn a_rest_hides_no_cue(score: Score, player: Size, at: Size, cue: Word
   claim layout.directions(score, player, at).last() == "cue \"" + cue.bytes + "\""
 }
 
-// Nobody finds out in the pit that there's no time for a mute.
+// Nobody finds out in the pit that there's no time for a mute, whether they change it on the
+// instrument in their hands or put it on another.
 pub proof fn a_rushed_mute_is_warned_of(score: Score, player: Size, last: Size, next: Size) {
   require player < score.header.players.size and last < next < score.bars.size
   require not has_no_notes(score.bars[last], player) and not has_no_notes(score.bars[next], player)
   require every at in last + 1..next { has_no_notes(score.bars[at], player) }
-  require score.bars[last].staves[player].instrument == score.bars[next].staves[player].instrument
-  require score.bars[last].staves[player].mute != score.bars[next].staves[player].mute
+
+  spec from = score.bars[last].staves[player]
+  spec to = score.bars[next].staves[player]
+
+  require to.mute != if from.instrument == to.instrument { from.mute } else { none }
+
   claim score.instrument(next, player).seconds_to_mute is not none
   claim if quick_switches(score, player) returns quicks {
     if score.instrument(next, player).seconds_to_mute is some(seconds)
         and timing.between_notes(score, player, last, next) < 1_000_000 * seconds {
       any quick in quicks { quick.last_bar == last and quick.next_bar == next }
     }
+  }
+}
+
+// Nor that there's no time for a switch, however quick the mute that comes with it.
+pub proof fn a_rushed_switch_is_warned_of(score: Score, player: Size, last: Size, next: Size) {
+  require player < score.header.players.size and last < next < score.bars.size
+  require not has_no_notes(score.bars[last], player) and not has_no_notes(score.bars[next], player)
+  require every at in last + 1..next { has_no_notes(score.bars[at], player) }
+  require score.bars[last].staves[player].instrument != score.bars[next].staves[player].instrument
+  require timing.between_notes(score, player, last, next)
+    < 1_000_000 * score.instrument(next, player).seconds_to_switch
+  claim if quick_switches(score, player) returns quicks {
+    any quick in quicks { quick.last_bar == last and quick.next_bar == next }
   }
 }
 

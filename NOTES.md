@@ -16,7 +16,8 @@
 4. If I play what my part says, it sounds at the pitch that's in the score.
 5. My part counts every bar once. A group of silent bars never hides a note or a cue, and always
    breaks at a rehearsal mark or a change of meter.
-6. I'm warned if I have too little time to switch instruments, or to change a mute.
+6. I'm warned if I have too little time to switch instruments, or for a mute, even one that comes
+   with a switch.
 7. No file of mine is overwritten, and I never get half a set of parts.
 8. After any cuts, every surviving note has the dynamic, hairpin, pizz or arco, and mute that it had
    before, in the score and as my part reads.
@@ -65,7 +66,7 @@
   score marks it, and leaves out one that's never played.
 - The time for a switch or a change of mute runs from the end of the last note before it to the
   start of the first after it, at the marked tempos. Exactly enough isn't warned of. Each bar's
-  share is rounded up to a microsecond. A switch needs only its own time, even with a mute.
+  share is rounded up to a microsecond.
 - In a part, each voice's first note after an announced switch, or after eight or more silent bars
   in a row, also shows the dynamic, hairpin and any pizz in force. Those bars may be in several
   groups, and bars that were cut don't count. A change of mute brings no reminder.

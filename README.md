@@ -117,8 +117,9 @@ In a part:
   mute, and pizz or arco. Each voice's first note after an announced switch, or after eight silent
   bars, shows its dynamic, its hairpin and any pizz.
 - A switch or a change of mute has a QUICK line exactly when the silence around it is shorter than
-  the instrument needs. The line follows the last bar that's played before the change. A mute that
-  comes with a switch isn't timed, so only the time for the switch counts.
+  the instrument needs. The line follows the last bar that's played before the change. A switch
+  that comes with a mute needs the longer of the new instrument's two times, and any other switch
+  needs only its own.
 
 Where the proofs stop:
 - A voice means a player's first line in each bar, or their second, and so on. If the first line is

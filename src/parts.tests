@@ -176,7 +176,7 @@ test "a change of mute is announced right after the last note, and only if it's 
     3 | 2:C4
 
         switch to flugel, cup mute
-        QUICK: only 0.0s between trumpet in bar 3 and flugel with cup mute in bar 4, which needs 2s
+        QUICK: only 0.0s between trumpet in bar 3 and flugel with cup mute in bar 4, which needs 5s
     4 | 2:C4
 
         switch to trumpet

@@ -91,9 +91,10 @@ fn seconds_needed(score: Score, from: Staff, to: Staff) -> u16 {
   claim result == timing.seconds_needed(score, from, to)
 
   instrument = score.header.instruments[to.instrument]
-  if from.instrument != to.instrument { return instrument.seconds_to_switch }
-  if from.mute == to.mute { return 0 }
-  instrument.seconds_to_mute else panic("only an instrument that takes mutes has one")
+  to_switch = if from.instrument != to.instrument { instrument.seconds_to_switch } else { 0 }
+  if not to.setup().states_mute(from.setup()) { return to_switch }
+  to_mute = instrument.seconds_to_mute else panic("only an instrument that takes mutes has one")
+  max(to_switch, to_mute)
 }
 
 fn time_before_notes(tempo: Tempo, staff: Staff) -> Duration {

@@ -32,11 +32,35 @@ fn trumpet_times(music: Str) -> List<Duration> {
 }
 
 test trumpet_times {
-  "mute tpt cup; bar 3; tpt: 8:r 4.:C4"                         => [2.5s]
-  "mute tpt cup; bar 3; tpt: 4:r 4:C4"                          => []  // exactly enough
-  "mute tpt cup; tpt: 2:C4; bar 3; mute tpt hat; tpt: 4:r 4:C4" => [0s, 1s]
-  "mute tpt cup; bar 3; mute tpt off; tpt: 2:C4"                => []  // It's never played.
-  "bar 3; switch tpt to flugel; mute tpt cup; tpt: 2:C4"        => []
+  "mute tpt cup; bar 3; tpt: 8:r 4.:C4"                             => [2.5s]
+  "mute tpt cup; bar 3; tpt: 4:r 4:C4"                              => []  // exactly enough
+  "mute tpt cup; tpt: 2:C4; bar 3; mute tpt hat; tpt: 4:r 4:C4"     => [0s, 1s]
+  "mute tpt cup; bar 3; mute tpt off; tpt: 2:C4"                    => []  // It's never played.
+  "bar 3; switch tpt to flugel; mute tpt cup; tpt: 2:C4"            => [2s]
+  "bar 3; bar 4; switch tpt to flugel; mute tpt cup; tpt: 4:r 4:C4" => []  // exactly enough
+  "mute tpt cup; bar 3; switch tpt to flugel; tpt: 2:C4"            => []  // The switch took it off.
+}
+
+// Returns the time that's named in the warning for two notes in a row, each after its own lines.
+fn time_needed(first: Str, second: Str) -> Text {
+  text = """
+    title T
+    instrument horn sounds C4 needs 7s mute 1s
+    instrument tuba sounds C4 needs 3s mute 6s
+    player low on horn
+    bar 1 meter 4/4 key 0 tempo 4=60; {first}; low: 1:C4; bar 2; {second}; low: 1:C4
+    """
+  music = score_of(text.replace("; ", "\n"))
+  quick_switches(music, 0)[0].text(music).cut_last(' ').1 else panic("a warning has a space")
+}
+
+test time_needed {
+  "", "switch low to tuba; mute low cup"                   => "6s"
+  "mute low cup", "switch low to tuba; mute low cup"       => "6s"
+  "mute low cup", "switch low to tuba"                     => "3s"
+  "mute low cup", "switch low to tuba; mute low off"       => "3s"
+  "switch low to tuba", "switch low to horn; mute low cup" => "7s"
+  "mute low cup", "switch low to horn; mute low hat"       => "1s"
 }
 
 test "the longest bar at the slowest tempo can be timed" {

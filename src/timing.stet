@@ -73,13 +73,20 @@ pub spec fn between_notes(score: Score, player: Size, last: Int, next: Int) -> I
     + before_notes(score.bars[next].signature.tempo, score.bars[next].staves[player])
 }
 
-// A switch needs only its own time, whatever mutes there are. Only an instrument that takes mutes
-// can have two staves with different ones.
+// A switch that comes with a mute needs the longer of the new instrument's two times, and any other
+// needs only its own. Only an instrument that takes mutes can have one.
 pub spec fn seconds_needed(score: Score, from: Staff, to: Staff) -> Int {
   require to.instrument < score.header.instruments.size
 
   instrument = score.header.instruments[to.instrument]
-  if from.instrument != to.instrument { return instrument.seconds_to_switch }
+  if from.instrument != to.instrument {
+    if to.mute is not none and instrument.seconds_to_mute is some(seconds) {
+      return max(instrument.seconds_to_switch, seconds)
+    }
+
+    return instrument.seconds_to_switch
+  }
+
   if from.mute != to.mute and instrument.seconds_to_mute is some(seconds) { seconds } else { 0 }
 }
 

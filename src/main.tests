@@ -114,6 +114,7 @@ test "a cut restates mutes and markings, and warns of a mute that it has rushed"
       cut 2 of 5 bars
       bar 2: rehearsal mark B is cut
       bar 2: cue "Goodnight, Anna" is cut
+      bar 2: words "very dry" for vln are cut
       bar 4: restated mute off for tpt
       bar 4: restated ff for tpt
       bar 4: restated f > pizz for vln
@@ -339,6 +340,7 @@ test "one player is cut from a passage, and then another from every bar" with sc
     report = """
       cut tpt from 2 of 5 bars
       bar 1: tpt: tie into the cut is dropped
+      bar 2: words "solo" for tpt are cut
       bar 4: tpt: tie out of the cut is dropped, so the note starts afresh
       bar 4: tpt: slur is shortened
 
@@ -398,6 +400,82 @@ test "one player is cut from a passage, and then another from every bar" with sc
 
       bar 5
         tpt: f 2.:C5
+
+      """
+  })
+}
+
+const strings = """
+  title Strings
+  instrument violin sounds C4 needs 0s
+  player vln2 on violin
+  player vln on violin
+
+  bar 1 meter 2/4 key 0 tempo 4=120
+    vln2: "warmly" 2:E4
+    vln: p 2:G4
+
+  bar 2 mark B cue "Anna enters"
+    vln: "8va to the end" 4:A4 f "lean" 4:B4
+    vln: "lean" 2:D4
+    vln2: 4:F4 "at the tip" 4:G4
+
+  bar 3
+    vln2: "hold" 2:D4
+    vln: 2:C5
+
+  bar 4
+    vln2: 2:C4
+    vln: 2:E5
+
+  """
+
+test "words go with their notes, and the report lists them" with scenarios {
+  with_tool(() => {
+    write_file("strings.txt", strings)
+    expect run_command("pack strings.txt -o monday.pit") == CommandResult {}
+    whole = """
+      cut 2 of 4 bars
+      bar 2: rehearsal mark B is cut
+      bar 2: cue "Anna enters" is cut
+      bar 2: words "at the tip" for vln2 are cut
+      bar 2: words "8va to the end" for vln are cut
+      bar 2: words "lean" for vln are cut
+      bar 2: words "lean" for vln are cut
+      bar 3: words "hold" for vln2 are cut
+      bar 4: restated f for vln
+
+      """
+    expect run_command("cut monday.pit 2-3 -o tuesday.pit") == CommandResult { stdout: whole }
+    thinned = """
+      cut vln from 2 of 4 bars
+      bar 2: words "8va to the end" for vln are cut
+      bar 2: words "lean" for vln are cut
+      bar 2: words "lean" for vln are cut
+      bar 4: restated f for vln
+
+      """
+    expect run_command("cut monday.pit 2-3 --player vln -o thinner.pit")
+      == CommandResult { stdout: thinned }
+    expect run_command("show thinner.pit").stdout == """
+      title Strings
+      instrument violin sounds C4 needs 0s
+      player vln2 on violin
+      player vln on violin
+
+      bar 1 meter 2/4 key 0 tempo 4=120
+        vln2: "warmly" 2:E4
+        vln: p 2:G4
+
+      bar 2 mark B cue "Anna enters"
+        vln2: 4:F4 "at the tip" 4:G4
+
+      bar 3
+        vln2: "hold" 2:D4
+
+      bar 4
+        vln2: 2:C4
+        vln: f 2:E5
 
       """
   })

@@ -1,6 +1,7 @@
 // Tells the copyist what a cut has changed, besides taking out its bars or its player.
-import ./bar { Bar, BarNumber, cue_text }
+import ./bar { Bar, BarNumber, Words, cue_text }
 import ./cut { Outcome, Passage, is_cut }
+import ./links { Spot }
 import ./score { Score }
 import ./writer { signature_changes }
 
@@ -11,6 +12,15 @@ pub fn cut_report(
   outcome: Outcome,
   player: Size? = none,
 ) -> Text {
+  // Each note that's cut has a line for its words.
+  claim every spot: Spot {
+    if words_at(original, spot) is some(words)
+        and is_cut(passages, original.bars[spot.bar].number)
+        and (player is none or player == spot.player) {
+      result.contains(line(original.bars[spot.bar].number, of_words(original, spot, words)))
+    }
+  }
+
   var entries = List<(BarNumber, Text)>(), last_kept: Size? = none, kept_count = 0
   for at, bar in original.bars {
     if player is none and is_cut(passages, bar.number) {
@@ -45,6 +55,20 @@ pub fn cut_report(
   text.add("{named} of {original.bars.size} bars\n")
   for (number, entry) in entries { text.add("bar {number}: {entry}\n") }
   text
+}
+
+pub spec fn words_at(score: Score, spot: Spot) -> Words? {
+  (try links.event_at(score.bars, spot)).markings.words
+}
+
+pub spec fn line(number: BarNumber, entry: [u8]) -> [u8] {
+  "bar " + signed_decimal(number) + ": " + entry + "\n"
+}
+
+pub spec fn of_words(score: Score, spot: Spot, words: [u8]) -> [u8] {
+  require spot.player < score.header.players.size
+
+  "words \"" + words + "\" for " + score.header.players[spot.player] + " are cut"
 }
 
 // Lists what the bar at position `after` has to state, now that it follows `before`, and didn't

@@ -176,16 +176,32 @@ fn slur_news(before: [Place], after: [Place]) -> (u32, Text)? {
   (if before.first() == start { end.number } else { start.number }, "slur is shortened")
 }
 
+// Lists what's written in `bar` that `after` no longer has, in the report's order.
+fn model_losses(bar: DraftBar, after: Draft) -> List<Text> {
+  kept = after.bars.first_where(each => each.number == bar.number)
+  var lost = List<Text>()
+  if bar.mark is some(mark) and kept?.mark != mark { lost.push("rehearsal mark {mark} is cut") }
+  if bar.cue is some(cue) and kept?.cue != cue { lost.push("cue \"{cue}\" is cut") }
+  for player, staff in bar.staves {
+    for voice, notes in staff.voices {
+      left = kept?.staves[player].voices.get(voice)
+      for event, note in notes {
+        if note.signs.words is some(words) and left.map(now => now[event].signs)?.words != words {
+          lost.push("words {words} for {after.players[player]} are cut")
+        }
+      }
+    }
+  }
+
+  lost.map(loss => "bar {bar.number}: {loss}")
+}
+
 // Works out the report's lines, in no order, by comparing the drafts before and after the cut.
 fn model_entries(draft: Draft, after: Draft) -> List<Text> {
   var lines = List<Text>(), slurs = Set<(Int, Int, Int)>()
   for old_at, bar in draft.bars {
-    at = after.bars.find_where(kept => kept.number == bar.number) else {
-      if bar.mark is some(mark) { lines.push("bar {bar.number}: rehearsal mark {mark} is cut") }
-      if bar.cue is some(cue) { lines.push("bar {bar.number}: cue \"{cue}\" is cut") }
-      continue
-    }
-
+    lines += model_losses(bar, after)
+    at = after.bars.find_where(kept => kept.number == bar.number) else continue
     own = statements(draft, draft.bars.get(old_at - 1), bar)
     for stated in statements(draft, after.bars.get(at - 1), bar) {
       if not own.has(stated) { lines.push("bar {bar.number}: restated {stated}") }
@@ -221,6 +237,8 @@ fn check_report(report: Str, heading: Str, draft: Draft, after: Draft) {
   lines = report.lines().map(line => "{line}")
   expect lines[0] == heading
   expect lines[1..].sorted() == model_entries(draft, after).sorted()
+  lost = draft.bars.flat_map(bar => model_losses(bar, after))
+  expect lines.filter(line => lost.has(line)) == lost
   expect lines[1..].filter_map(line => line.cut(':').0.trim_prefix("bar ").to_int()).is_sorted()
 }
 

@@ -1,7 +1,8 @@
 // What must never happen to a player. These are worded apart from layout.stet, so that a slip which
 // is made both there and in parts.stet is still caught.
 import ./bar { Event, Words }
-import ./cut { Passage }
+import ./cut { Outcome, Passage }
+import ./cut_report { cut_report, line, of_words, words_at }
 import ./in_force { Manner }
 import ./lasting { after_events, after_markings, manner_at }
 import ./layout
@@ -201,4 +202,43 @@ pub proof fn a_cut_of_one_player_changes_no_other_part(
     == layout.part(score, other, rows_for(score.bars, other), quick_switches(score, other), width)
 
   untouched.same_part(after, score, other, width)
+}
+
+// No words are cut without a line in the report.
+pub proof fn words_are_kept_or_reported(
+  score: Score,
+  passages: [Passage],
+  player: Size?,
+  outcome: Outcome,
+  spot: Spot,
+  words: Words,
+) {
+  require if player is some(one) { one < score.header.players.size }
+  require cut.cut(score, passages, player) returns made and made == outcome
+  require cut_report(score, passages, outcome, player) returns _
+  require words_at(score, spot) == words
+
+  spec number = score.bars[spot.bar].number
+
+  claim (any at, bar in outcome.score.bars {
+    bar.number == number and words_at(outcome.score, Spot { ..spot, bar: at }) == words
+  })
+    or cut_report(score, passages, outcome, player)
+      .contains(line(number, of_words(score, spot, words)))
+
+  // Find where the note's bar is now.
+  left = score.bars.filter(
+    bar => passages.all(passage => bar.number < passage.first or bar.number > passage.last)
+  )
+  if player is not none {
+    prove if not cut.is_cut(passages, number) or player != spot.player {
+      words_at(outcome.score, spot) == words
+    }
+  } else if not cut.is_cut(passages, number) {
+    prove left.has(score.bars[spot.bar])
+    if left.find(score.bars[spot.bar]) is some(at) {
+      prove outcome.score.bars[at].only_adds_to(score.bars[spot.bar])
+      prove words_at(outcome.score, Spot { ..spot, bar: at }) == words
+    }
+  }
 }

@@ -24,6 +24,7 @@
 9. Binary scores that I already have still open.
 10. Cutting one player never changes anybody else's part.
 11. That player keeps every note outside the bars that I named, and has none inside them.
+12. No words are cut without a line in the report.
 
 ## Other rules
 - A rehearsal mark or a cue on a bar that's cut goes with it, and so do the words on its notes.
@@ -45,9 +46,9 @@
   marking away, even one that an earlier cut added.
 - The cut's report calls a change restated if a bar has to state it now and didn't before. It lists
   a shortened slur where it now starts, or where it now ends if only that has moved.
-- Within a bar, the report has the rehearsal mark and the cue that are cut, or else the restated
-  meter, key, tempo, switches, mutes and markings, and then the ties and slurs. Markings come by
-  player, voice and time, and a line has only those that its note gained.
+- Within a bar, the report has the rehearsal mark, the cue and the words that are cut, or else the
+  restated meter, key, tempo, switches, mutes and markings, and then the ties and slurs. Words and
+  markings come by player, voice and time. A line of markings has only those that its note gained.
 - `cut` saves the score before it prints its report, so the score is there even if printing fails.
 - Both ends of a range have to be bars that the score still has. Ranges may overlap.
 - The report on a cut of one player counts each named bar once, whether or not they played in it.

@@ -13,7 +13,9 @@ switches and changes of mute that are too quick.
     tmp/main parts tmp/tuesday.pit -o tmp/tuesday           # a file for each player
     tmp/main show tmp/tuesday.pit                           # the score as text again
 
-`cut` prints what it restated and repaired. tmp/tuesday/reed.txt then has:
+`cut` prints what it restated and repaired, and the rehearsal marks, cues and words that it took.
+Each cut note that has words gets a line, such as `bar 2: words "8va to the end" for vln are cut`,
+even if the same words come again. tmp/tuesday/reed.txt then has:
 
           [A], on flute, meter 4/4, key 1b, tempo 4=120
       1 | 4:F5( 4:G5 4:A5) 12:Bb5 12:A5 12:G5
@@ -97,6 +99,8 @@ In a cut:
   mutes.
 - Cutting one player never changes anybody else's part.
 - Every note that's left is played with the dynamic, hairpin, and pizz or arco that it had before.
+- A note's words are still on it afterward, or else the report has a line with those words, the bar
+  and the player. That each note gets a line of its own, in order, is only tested.
 - Every tie and slur whose two ends survive is kept. A note that was released is still released,
   one that was struck is still struck, and no note has more ties into it than before.
 - A cut is refused only if it names a bar or a player that can't be found, or would leave no bars.
@@ -137,7 +141,7 @@ Only tested, with examples and on generated scores:
 - That a tie is joined across a cut whenever it can be, what becomes of a slur that loses an end,
   and that a cut adds no other slur, against a simple model.
 - That a cut adds the fewest markings, against a model that tries every set of them on each note.
-- The cut's report, against a simple model.
+- The rest of the cut's report, against a simple model.
 - How a transposed note from outside the key is spelled.
 - That each player's file holds their own part, and each warning reaches standard error.
 - Reading the notation, and that `show` writes a score that reads back the same.

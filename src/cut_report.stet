@@ -1,5 +1,5 @@
 // Tells the copyist what a cut has changed, besides taking out its bars or its player.
-import ./bar { Bar, BarNumber, Words, cue_text }
+import ./bar { Bar, BarNumber, Staff, Words, cue_text }
 import ./cut { Outcome, Passage, is_cut }
 import ./links { Spot }
 import ./score { Score }
@@ -21,12 +21,50 @@ pub fn cut_report(
     }
   }
 
+  var text = "cut "
+  if player is some(one) { text.add("{original.header.players[one]} from ") }
+  named = original.bars.count(bar => is_cut(passages, bar.number))
+  text.add("{named} of {original.bars.size} bars\n")
+  entries = entries_for(original, passages, outcome, player)
+  for at, (number, entry) in entries {
+    invariant every done in entries[..at] { text.contains(line(done.0, done.1)) }
+
+    text.add("bar {number}: {entry}\n")
+  }
+
+  text
+}
+
+pub spec fn words_at(score: Score, spot: Spot) -> Words? {
+  (try links.event_at(score.bars, spot)).markings.words
+}
+
+pub spec fn line(number: BarNumber, entry: [u8]) -> [u8] {
+  "bar " + signed_decimal(number) + ": " + entry + "\n"
+}
+
+pub spec fn of_words(score: Score, spot: Spot, words: [u8]) -> [u8] {
+  require spot.player < score.header.players.size
+
+  "words \"" + words + "\" for " + score.header.players[spot.player] + " are cut"
+}
+
+// Returns what there is to say about each bar, in order.
+fn entries_for(
+  original: Score,
+  passages: [Passage],
+  outcome: Outcome,
+  player: Size?,
+) -> List<(BarNumber, Text)> {
+  claim lists_words(result, original, passages, player, original.bars.size)
+
   var entries = List<(BarNumber, Text)>(), last_kept: Size? = none, kept_count = 0
   for at, bar in original.bars {
-    if player is none and is_cut(passages, bar.number) {
-      if bar.mark is some(mark) { entries.push((bar.number, "rehearsal mark {mark} is cut")) }
-      if bar.cue is some(cue) { entries.push((bar.number, "{cue_text(cue)} is cut")) }
-      continue
+    invariant lists_words(entries, original, passages, player, at)
+
+    if is_cut(passages, bar.number) {
+      for loss in losses(original, at, player) { entries.push((bar.number, loss)) }
+      if player is none { continue }
     }
 
     if at > 0 and last_kept != at - 1 {
@@ -49,26 +87,73 @@ pub fn cut_report(
   }
 
   entries.sort_by(((number, _)) => number)
-  var text = "cut "
-  if player is some(one) { text.add("{original.header.players[one]} from ") }
-  named = original.bars.count(bar => is_cut(passages, bar.number))
-  text.add("{named} of {original.bars.size} bars\n")
-  for (number, entry) in entries { text.add("bar {number}: {entry}\n") }
-  text
+  entries
 }
 
-pub spec fn words_at(score: Score, spot: Spot) -> Words? {
-  (try links.event_at(score.bars, spot)).markings.words
+// The entries have all the words that are cut from the bars before position `end`.
+spec fn lists_words(
+  entries: [(BarNumber, Text)],
+  original: Score,
+  passages: [Passage],
+  player: Size?,
+  end: Int,
+) -> Bool {
+  every spot: Spot {
+    if spot.bar < end
+        and words_at(original, spot) is some(words)
+        and is_cut(passages, original.bars[spot.bar].number)
+        and (player is none or player == spot.player) {
+      any (number, entry) in entries {
+        number == original.bars[spot.bar].number and entry == of_words(original, spot, words)
+      }
+    }
+  }
 }
 
-pub spec fn line(number: BarNumber, entry: [u8]) -> [u8] {
-  "bar " + signed_decimal(number) + ": " + entry + "\n"
+// Lists what goes with the bar at position `at`, or with `only` one player's voices in it.
+fn losses(original: Score, at: Size, only: Size?) -> List<Text> {
+  claim every spot: Spot {
+    if spot.bar == at
+        and words_at(original, spot) is some(words)
+        and (only is none or only == spot.player) {
+      any loss in result { loss == of_words(original, spot, words) }
+    }
+  }
+
+  bar = original.bars[at]
+  var lost = List<Text>()
+  if only is none {
+    if bar.mark is some(mark) { lost.push("rehearsal mark {mark} is cut") }
+    if bar.cue is some(cue) { lost.push("{cue_text(cue)} is cut") }
+  }
+
+  for player, staff in bar.staves {
+    invariant every spot: Spot {
+      if spot.bar == at
+          and spot.player < player
+          and words_at(original, spot) is some(words)
+          and (only is none or only == spot.player) {
+        any loss in lost { loss == of_words(original, spot, words) }
+      }
+    }
+
+    if only is some(one) and one != player { continue }
+    name = original.header.players[player]
+    lost += words_on(staff).map(words => "words \"{words}\" for {name} are cut")
+  }
+
+  lost
 }
 
-pub spec fn of_words(score: Score, spot: Spot, words: [u8]) -> [u8] {
-  require spot.player < score.header.players.size
+// By voice, and then by time.
+fn words_on(staff: Staff) -> List<Words> {
+  claim every events in staff.voices {
+    every event in events {
+      if event.markings.words is some(words) { result.has(words) }
+    }
+  }
 
-  "words \"" + words + "\" for " + score.header.players[spot.player] + " are cut"
+  staff.voices.flat_map(events => events.filter_map(event => event.markings.words))
 }
 
 // Lists what the bar at position `after` has to state, now that it follows `before`, and didn't

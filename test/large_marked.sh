@@ -24,6 +24,7 @@ test "$(grep -c 'which needs 1s' warnings)" = 30000
 # A thousand separate cuts, each of which takes a mute, a dynamic and a hairpin from every player.
 "$PROGRAM" cut large.pit $(seq 5 10 9995) -o cut.pit > report 2> warnings
 test "$(grep -c 'cue .* is cut' report)" = 1000
+test "$(grep -c 'words "very dry" for p.* are cut' report)" = 30000
 test "$(grep -c 'restated cup mute' report)" = 15000
 test "$(grep -c 'restated p < for' report)" = 15000
 
@@ -31,7 +32,8 @@ test "$(grep -c 'restated p < for' report)" = 15000
 test "$(grep -cF '| f > "very dry" 4:C4~' parts/p30.txt)" = 500
 test "$(grep -c QUICK parts/p30.txt)" = 1000
 
-# Cut from the same bars, one player loses the dynamics and hairpins, but not the mutes or the cues.
+# Cut from the same bars, one player loses dynamics, hairpins and words, but no mute or cue.
 "$PROGRAM" cut large.pit $(seq 5 10 9995) --player p30 -o thinner.pit > report 2> warnings
 test "$(grep -cE 'restated (f >|p <) for p30' report)" = 1000
-test "$(wc -l < report)" -eq 1001
+test "$(grep -c 'words "very dry" for p30 are cut' report)" = 1000
+test "$(wc -l < report)" -eq 2001

@@ -294,6 +294,25 @@ test "a tie across a change of mute, or a marking on a rest, is refused with its
   })
 }
 
+test "a comment that hides a line of music is refused with its line" with scenarios {
+  with_tool(() => {
+    opening = """
+      title Tune
+      instrument flute sounds C4 needs 0s
+      player fl on flute
+      bar 1 meter 2/4 key 0 tempo 4=120
+
+      """
+    problem = "the comment has more text after a line break that isn't LF or CRLF"
+    write_file("tune.txt", "{opening}# the tune\rfl: 2:C5\n")
+    expect run_command("pack tune.txt -o tune.pit") == failed(1, "tune.txt:5: {problem}")
+    pasted = "{opening}# più mosso\nfl: 2:C5\nbar 2\n# the reply\u{2028}fl: 2:D5\n"
+    write_file("pasted.txt", pasted.replace("\n", "\r\n"))
+    expect run_command("pack pasted.txt -o pasted.pit") == failed(1, "pasted.txt:8: {problem}")
+    expect read_file("tune.pit") is none and read_file("pasted.pit") is none
+  })
+}
+
 const underscore = """
   title Underscore
   instrument trumpet sounds Bb3 needs 4s mute 2s

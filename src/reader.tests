@@ -1,4 +1,4 @@
-import ./samples { band_text }
+import ./samples { band_text, score_of }
 
 const header = """
   title Test
@@ -155,4 +155,53 @@ test "a tie goes by the pizz of its own voice and instrument, however long ago" 
     == "none"
   expect mistake_in_band(away + tied).contains("pizz and arco")
   expect mistake_in_band("vln: pizz 2:C4; bar 2; vln: 2:r; {tied}").contains("pizz and arco")
+}
+
+// An editor may start a new line at any of these.
+table Break           | text: Str {
+  carriage_return     | "\r"
+  vertical_tab        | "\u{b}"
+  form_feed           | "\u{c}"
+  next_line           | "\u{85}"
+  line_separator      | "\u{2028}"
+  paragraph_separator | "\u{2029}"
+}
+
+// What it may then show on that line. In UTF-8, Å and … have bytes in common with the breaks.
+table Visible | text: Str                               | is_text: Bool {
+  voice       | "  reed: 2:C4"                          | true
+  comment     | "# Åse… più mosso, 歌, می\u{200c}خواند" | true
+  spaces      | " \t\u{a0}"                             | false
+  nothing     | ""                                      | false
+}
+
+// A comment, all that follows it up to the next LF or CRLF, and then a voice.
+data Pasted { is_bare: Bool, tail: List<(Break, Visible)>, has_crlf: Bool }
+
+fn Pasted.text(self) -> Text {
+  ending = if @has_crlf { "\r\n" } else { "\n" }
+  (if @is_bare { "#" } else { "  {Visible.comment.text}" })
+    + @tail.map(((line_break, shown)) => "{line_break.text}{shown.text}").join("")
+    + "{ending}reed: 2:D4{ending}"
+}
+
+const hidden_text = "the comment has more text after a line break that isn't LF or CRLF"
+
+test "a score has every voice that an editor shows, or a comment is refused" (music: List<Pasted>) {
+  text = header + first_bar + music.map(each => each.text()).join("")
+  if music.find_where(each => each.tail.any(((_, shown)) => shown.is_text)) is some(at) {
+    expect mistake_in(text) == "{6 + 2 * at}: {hidden_text}"
+  } else {
+    expect score_of(text).bars[0].staves[0].voices.size == text.count("reed:")
+  }
+}
+
+test "no comment hides a line, wherever it stands" {
+  lines = "{header}{first_bar}reed: 2:C4~\nbar 2\nreed: 2:C4".lines()
+  at = each(0..lines.size)
+  before = lines[..at].map(line => "{line}\n").join("")
+  comment = "# see below{each(Break.all).text}"
+  after = lines[at..].join("\n")
+  expect mistake_in("{before}{comment}{after}") == "{at + 1}: {hidden_text}"
+  expect score_of("{before}{comment}\n{after}\n{comment}") == score_of(before + after)
 }

@@ -25,6 +25,7 @@
 10. Cutting one player never changes anybody else's part.
 11. That player keeps every note outside the bars that I named, and has none inside them.
 12. No words are cut without a line in the report.
+13. A comment never hides a line of music.
 
 ## Other rules
 - A rehearsal mark or a cue on a bar that's cut goes with it, and so do the words on its notes.
@@ -58,6 +59,9 @@
 - With `--player`, no option may be given twice. Without it, the last `-o` holds.
 - Bar numbers have to rise, and may start at 0. A gap in them is shown in the parts as a cut. A cut
   at the very start or end isn't marked.
+- After a break in a comment, spaces of any kind and further breaks don't count as text, but another
+  comment does. Such a comment is reported before any other mistake, since the hidden line may be
+  the cause of that.
 - A pickup is a bar with a short meter of its own.
 - A bar that has only rests counts as silent.
 - A switch to the instrument that's already in hand leaves its mute on. If a bar has two mute lines

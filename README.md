@@ -61,6 +61,9 @@ markings, mutes and cues.
 | `reed: 4:C5( 4:D5) 4:r` | A voice. Give a player more lines for more voices, or none for a silent bar. |
 | `# …` | A comment. |
 
+A line ends at LF or CRLF. Some editors also start a new one at a lone CR, a vertical tab, a form
+feed, U+0085, U+2028 or U+2029, so a comment that has more text after one of those is refused.
+
 A note is its length and its pitch, where C4 is middle C. `4` is a quarter, `8.` a dotted eighth,
 and `12` a triplet eighth, since twelve fill a whole note. `4:r` is a rest and `4:C4+E4` a chord.
 `~` after a pitch ties it to the next note. `(` after a note starts a slur, and `)` ends one.
@@ -144,6 +147,7 @@ Only tested, with examples and on generated scores:
 - The rest of the cut's report, against a simple model.
 - How a transposed note from outside the key is spelled.
 - That each player's file holds their own part, and each warning reaches standard error.
+- That a comment never hides a line of music.
 - Reading the notation, and that `show` writes a score that reads back the same.
 
 The generated scores have up to 16 bars, three players and three voices each, any pitch, key and

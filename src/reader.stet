@@ -60,11 +60,26 @@ fn significant_lines(text: Str) -> List<Line> {
   var lines = List<Line>()
   for at, line in text.lines() {
     trimmed = line.trim()
-    if trimmed.is_empty() or trimmed.starts_with("#") { continue }
-    lines.push(Line { number: at + 1, text: trimmed, words: split_words(trimmed) })
+    if trimmed.starts_with("#") {
+      if has_text_after_break(trimmed) {
+        fail Mistake {
+          line: at + 1,
+          message: "the comment has more text after a line break that isn't LF or CRLF",
+        }
+      }
+    } else if not trimmed.is_empty() {
+      lines.push(Line { number: at + 1, text: trimmed, words: split_words(trimmed) })
+    }
   }
 
   lines
+}
+
+// These don't end a line of the notation, but an editor may show what follows on a new one.
+const other_breaks: List<Text> = ["\r", "\u{b}", "\u{c}", "\u{85}", "\u{2028}", "\u{2029}"]
+
+fn has_text_after_break(comment: Str) -> Bool {
+  other_breaks.any(each => comment.cut_text(each).1 is some(rest) and not rest.is_blank())
 }
 
 const blanks = ascii_set(" \t\n\r\u{c}")

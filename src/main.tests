@@ -1,6 +1,7 @@
 // These tests run the real main on a simulated machine.
 import server/scenarios {
-  CommandResult, check_all_or_nothing, check_concurrent, read_file, run_command, write_file,
+  CommandResult, check_all_or_nothing, check_concurrent, main_host, read_file, run_command,
+  write_file,
 }
 import ./drafts { Draft, Recipe }
 import ./previews { model_cut, model_warnings, random_passages }
@@ -85,6 +86,17 @@ test "parts writes a file for each player" with scenarios {
     write_file("monday/reed.txt", "pencilled in")
     expect run_command("parts show.pit -o monday") == failed(2, "monday: it already exists")
     expect read_file("monday/reed.txt") == "pencilled in"
+  })
+}
+
+test "parts refuses an empty folder, but makes a new one inside it" with scenarios {
+  with_tool(() => {
+    main_host().edit_disk(disk => { disk.folders["monday"] = true })
+    expect run_command("parts show.pit -o {each("monday", "monday/", "/here/monday")}")
+      == failed(2, "monday: it already exists")
+    expect read_file("monday/reed.txt") is none
+    expect run_command("parts show.pit -o monday/parts") == CommandResult {}
+    expect read_file("monday/parts/reed.txt") is not none
   })
 }
 

@@ -21,8 +21,10 @@ claim never uses files except [
   file_trees.TreeWriter.add_file,
 ]
 
-// One of those would replace a whole folder if it were asked to.
-claim before file_trees.save_tree_with(_, options, _) { not options.replace_target }
+// One of those would replace a folder, full or empty, if it were asked to.
+claim before file_trees.save_tree_with(_, options, _) {
+  not options.replace_target and not options.allow_empty_target
+}
 
 // Cuts bars from a musical score, and extracts the players' parts.
 type Command =

@@ -18,7 +18,7 @@
    breaks at a rehearsal mark or a change of meter.
 6. I'm warned if I have too little time to switch instruments, or for a mute, even one that comes
    with a switch.
-7. No file of mine is overwritten, and I never get half a set of parts.
+7. No file or folder of mine is replaced, and I never get half a set of parts.
 8. After any cuts, every surviving note has the dynamic, hairpin, pizz or arco, and mute that it had
    before, in the score and as my part reads.
 9. Binary scores that I already have still open.

@@ -39,10 +39,11 @@ rests. Rehearsal marks, cues, switches and mute lines stay. Ties and slurs are r
 cut, but no tie is joined across the silence. If a dynamic, a hairpin, or a pizz or arco went with
 the notes, it's restated where the player next needs it.
 
-Nothing is overwritten, so `-o` has to name a new file, or a new or empty folder. An empty folder
-is swapped for a new one, so it can't be `.` or a link. Warnings go to standard error. The exit code
-is 0 even if there are some, 1 if the score or the cut is wrong, and 2 for a wrong command line, or
-a file that can't be read or written.
+Nothing is overwritten, so `-o` has to name a new file or a new folder. `parts` refuses a folder
+that exists, even if it's empty. To put the parts in a shared folder, name a new one inside it.
+
+Warnings go to standard error. The exit code is 0 even if there are some, 1 if the score or the cut
+is wrong, and 2 for a wrong command line, or a file that can't be read or written.
 
 ## The notation
 A score is at concert pitch. examples/lantern.txt is a whole one, and examples/rooftop.txt has
@@ -136,8 +137,8 @@ Where the proofs stop:
   src/links.stet defines which note a tie leads to, and src/lasting.stet how long a marking lasts.
   src/timing.stet defines the length of a silence, with each bar rounded up to a microsecond.
   src/promises.stet has what must never happen to a player.
-- They don't cover the command line, or what's saved and printed. It is proved that files are only
-  written by calls that refuse to replace one.
+- They don't cover the command line, or what's saved and printed. It is proved that files and
+  folders are only written by calls that refuse to replace one, even an empty folder.
 - They don't rule out a run that panics, runs out of memory or never finishes.
 
 Only tested, with examples and on generated scores:
@@ -156,5 +157,5 @@ gaps in the bar numbers. Their parts and warnings are also checked against model
 after one or two, and after a cut of one player.
 
 Only tested with examples: that a part's columns line up, that a damaged file is refused, that an
-older program's score opens, and that no file is overwritten or left half written, even by a crash
-or by two runs at once.
+older program's score opens, that a folder which is refused stays as it was, and that no file is
+overwritten or left half written, even by a crash or by two runs at once.

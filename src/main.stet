@@ -107,12 +107,7 @@ fn cut_bars(file: cli.File, passages: [Passage], player_name: Str?, out: Path) {
 
 // The folder appears whole or not at all, so nobody can be handed a part from an older version.
 fn save_parts(score: Score, out: Path) {
-  options = system.TreeOptions {
-    max_total_bytes: Size.largest(),
-    mode: 0o666,
-    allow_empty_target: true,
-  }
-
+  options = system.TreeOptions { max_total_bytes: Size.largest(), mode: 0o666 }
   index = writer.LinkIndex(score)
   file_trees.save_tree_with(out, options, (edit folder) => {
     for player, name in score.header.players {

@@ -1,10 +1,7 @@
 # Notes
 
 ## Open questions about the spec
-- **When one player is cut, do the markings that went with their notes come back afterward?** The
-  ticket says that all that's written on those voices goes, and rule 8 says that the notes which
-  are left sound as they did. So the player's next note gains what it needs, and the report says
-  `restated f for tpt`, as for any cut. The alternative is to come back in at the older dynamic.
+None.
 
 ## Rules that must always hold
 1. Every voice fills its bar exactly.
@@ -40,8 +37,6 @@
   slurs that are left with the same notes are both kept.
 - A binary score from another program may have two slurs of one voice that overlap with neither
   inside the other. `show` and the parts write them as nested.
-- A voice is known by its place among the player's lines in a bar, so the second line carries on
-  the markings of the last bar that had a second line.
 - A cut adds the fewest markings that leave every surviving note as it was, each on the first note
   that needs it, however much later. To end a hairpin it restates the dynamic. It never takes a
   marking away, even one that an earlier cut added.

@@ -42,6 +42,9 @@ the notes, it's restated where the player next needs it.
 Nothing is overwritten, so `-o` has to name a new file or a new folder. `parts` refuses a folder
 that exists, even if it's empty. To put the parts in a shared folder, name a new one inside it.
 
+An interrupted `parts` can leave a hidden folder with some of the parts, `.partial-tree-of-NAME`,
+beside the one that you named. It stays until `parts` is run again with the same name.
+
 Warnings go to standard error. The exit code is 0 even if there are some, 1 if the score or the cut
 is wrong, and 2 for a wrong command line, or a file that can't be read or written.
 
@@ -78,6 +81,11 @@ A note has at most one of each kind, in any order.
 | `<` or `>` | Until that voice's next dynamic or hairpin. |
 | `pizz` or `arco` | Until that voice's next on the same instrument. Each instrument starts arco. |
 | `"very dry"` | For its own note. Words are any printable text, with no double quote inside. |
+
+A voice is known by its line's place in the bar, and shares no markings with the player's other
+voices. So a player's second line carries on from the last bar that had a second line, and a new one
+starts arco, with no dynamic. If the first line is left out, the second takes its place and its
+markings. A line of rests, such as `vln: 1:r`, keeps a voice's place.
 
 A tie can't cross a change of mute, or between pizz and arco. After a switch, or eight silent bars,
 a part reminds each voice of the dynamic, hairpin and any pizz in force.
@@ -130,8 +138,7 @@ In a part:
   needs only its own.
 
 Where the proofs stop:
-- A voice means a player's first line in each bar, or their second, and so on. If the first line is
-  left out of a bar, the second takes its place, and its markings.
+- A voice means a player's first line in each bar, or their second, and so on.
 - The proofs go by definitions, and it's only tested that those give the right music. A part's text
   is just what src/layout.stet and src/notation.stet define, apart from the width of its margin.
   src/links.stet defines which note a tie leads to, and src/lasting.stet how long a marking lasts.

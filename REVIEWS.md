@@ -1,5 +1,9 @@
 # Reviews
 
+The owner has since answered the questions in both of these reviews. A mute that comes with a switch
+is timed, cut words are reported, a comment that hides a line is refused, and `parts` makes only a
+new folder. For the rest, the behavior that they describe stands.
+
 ## 2027-01-09, at e373173: no bug found
 
 ### What I tried

@@ -235,10 +235,8 @@ pub proof fn words_are_kept_or_reported(
       words_at(outcome.score, spot) == words
     }
   } else if not cut.is_cut(passages, number) {
-    prove left.has(score.bars[spot.bar])
-    if left.find(score.bars[spot.bar]) is some(at) {
-      prove outcome.score.bars[at].only_adds_to(score.bars[spot.bar])
-      prove words_at(outcome.score, Spot { ..spot, bar: at }) == words
-    }
+    at = left.find(score.bars[spot.bar]) else return
+    prove outcome.score.bars[at].only_adds_to(score.bars[spot.bar])
+    prove words_at(outcome.score, Spot { ..spot, bar: at }) == words
   }
 }

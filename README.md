@@ -39,6 +39,10 @@ rests. Rehearsal marks, cues, switches and mute lines stay. Ties and slurs are r
 cut, but no tie is joined across the silence. If a dynamic, a hairpin, or a pizz or arco went with
 the notes, it's restated where the player next needs it.
 
+If `-o` is given twice, the last one holds. But with `--player`, no option may be given twice.
+
+A part is plain text, and not engraved music.
+
 Nothing is overwritten, so `-o` has to name a new file or a new folder. `parts` refuses a folder
 that exists, even if it's empty. To put the parts in a shared folder, name a new one inside it.
 

@@ -142,6 +142,26 @@ test mistake_in_band {
   "mute tpt cup; tpt: 2:C4~; bar 2; mute tpt cup; tpt: 2:C4" => "none"
 }
 
+test "of two mistakes in a bar, the one that's read first is reported" {
+  too_late = "a switch has to come before the player's"
+  expect mistake_in_band("mute tpt cup; tpt: 2:r; switch tpt to flugel")
+    == "12: {too_late} notes in its bar"
+  expect mistake_in_band("tpt: 2:r; switch tpt to harp") == "11: {too_late} notes in its bar"
+  expect mistake_in_band("mute tpt cup; switch tpt to harp") == "11: {too_late} mute in its bar"
+  expect mistake_in_band("vln: 2:r; mute vln Cup")
+    == "11: a mute has to come before the player's notes in its bar"
+  expect mistake_in_band("switch hp to harp") == "10: there's no player named hp"
+  expect mistake_in_band("mute hp cup now")
+    == "10: expected `mute PLAYER NAME` or `mute PLAYER off`"
+  expect mistake_in_band("bar 2 key D; hp: 2:r") == "10: D isn't a key like 2#, 3b or 0"
+}
+
+test "a voice's length is checked once its bar has been read, in the order of the players" {
+  expect mistake_in_band("tpt: 4:r; hp: 2:r") == "11: there's no player named hp"
+  expect mistake_in_band("vln: 4:r; tpt: 2:r; tpt: 8:r; bar 2; hp: 2:r")
+    == "12: the voice lasts 1/8, but the bar is 2/4"
+}
+
 test "a tie can't go between pizz and arco" {
   expect mistake_in_band(each("vln: 4:C4~ pizz 4:C4", "vln: pizz 2:C4~; bar 2; vln: arco 2:C4"))
     == tie_changes_tone

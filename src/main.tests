@@ -5,7 +5,7 @@ import server/scenarios {
 }
 import ./drafts { Draft, Recipe }
 import ./previews { model_cut, model_warnings, random_passages }
-import ./samples { lantern_text }
+import ./samples { lantern_text, sample }
 
 // Starts with the example in show.txt and show.pit.
 fn with_tool(scene: fn()) {
@@ -547,6 +547,42 @@ test "a player's part counts the bars that they're cut from as rests" with scena
     expect run_command("parts new.pit -o new") == CommandResult {}
     part = read_file("new/reed.txt") else panic("reed has a part")
     expect part.contains("5-10 | rest 6 bars\n") and not part.contains("CUT")
+  })
+}
+
+test "a scene change is cut and made into parts, and what's refused afterward changes nothing"
+    with scenarios {
+  scenarios.run(main, autostart: false, files: [("scene.txt", sample("scene"))], () => {
+    expect run_command("pack scene.txt -o monday.pit") == CommandResult {}
+    report = """
+      cut 2 of 4 bars
+      bar 1: vc: tie is joined across the cut
+      bar 4: restated meter 3/4
+      bar 4: restated key 3b
+      bar 4: restated tempo 4=90
+      bar 4: restated the switch to clarinet for reed
+      bar 4: vc: slur is dropped, since only one of its notes is left
+
+      """
+    problem = "only 1.6s between flute in bar 1 and clarinet in bar 4, which needs 5s"
+    warning = "pit: warning: reed has {problem}\n"
+    expect run_command("cut monday.pit 2-3 -o spare.pit -o tuesday.pit")
+      == CommandResult { stdout: report, stderr: warning }
+    expect run_command("show tuesday.pit") == CommandResult { stdout: sample("scene-without-2-3") }
+    expect run_command("parts tuesday.pit -o tuesday") == CommandResult { stderr: warning }
+
+    expect run_command("parts monday.pit -o tuesday") == failed(2, "tuesday: it already exists")
+    expect run_command("cut tuesday.pit 3-4 -o wednesday.pit")
+      == failed(1, "tuesday.pit has no bar 3")
+    expect run_command("cut tuesday.pit 1-4 -o wednesday.pit")
+      == failed(1, "that would cut every bar")
+    expect run_command("cut tuesday.pit 1 --player reed -o spare.pit -o wednesday.pit")
+      == failed(2, "--out was given twice (see --help)")
+
+    expect main_host().edit_disk(disk => disk.files.keys().sorted())
+      == ["monday.pit", "scene.txt", "tuesday.pit", "tuesday/reed.txt", "tuesday/vc.txt"]
+    expect read_file("tuesday/reed.txt") == sample("scene-part-for-reed")
+    expect read_file("tuesday/vc.txt") == sample("scene-part-for-vc")
   })
 }
 

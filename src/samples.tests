@@ -7,6 +7,15 @@ const lantern_bytes: [u8] = embed "../examples/lantern.txt"
 
 pub fn lantern_text() -> Text { lantern_bytes.utf8_lossy() }
 
+const score_files = embed "../test/scores/"
+
+// Returns the score or the part in test/scores/NAME.txt.
+pub fn sample(name: Str) -> Text {
+  (_, contents) = score_files.first_where(((file, _)) => file == "{name}.txt")
+    else panic("there's no sample named {name}")
+  contents.utf8_lossy()
+}
+
 // Two players who have mutes, and a third who has none. Semicolons separate the lines of `music`,
 // which begins in bar 1, and each bar lasts 2s.
 pub fn band_text(music: Str) -> Text {

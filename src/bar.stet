@@ -104,6 +104,10 @@ pub spec fn Bar.is_left_of(self, was: Bar, silenced: Size?) -> Bool {
     }
 }
 
+pub spec fn only_add_to(now: [Bar], was: [Bar]) -> Bool {
+  now.size == was.size and every at, bar in now { bar.only_adds_to(was[at]) }
+}
+
 pub spec fn Staff.only_adds_to(self, was: Staff) -> Bool {
   @instrument == was.instrument
     and @mute == was.mute

@@ -1,28 +1,12 @@
 // Takes bars out of a score, or one player out of some bars. It restates the markings that went
 // with them, and repairs the ties and slurs that led into or out of them.
-import ./bar { Bar, BarNumber, parse_bar_number }
-import ./in_force { InForce, are_after, follow_all }
+import ./bar { BarNumber, only_add_to }
 import ./lasting
-import ./links { Head, Slur, Spot, Tie }
-import ./restate { can_go_on, end_alike, restated_bar }
+import ./links { Head, Slur, Spot, Tie, is_same_head, is_same_spot, ties_into }
 import ./score { Score }
-import ./untouched { are_same_for, is_same_for }
-
-// The bars with these numbers and all those between.
-pub data Passage { first: BarNumber, last: BarNumber } where first <= last
-
-pub Passage is Shown, FromText {
-  misfit = "must be a bar number, or a range such as 17-32"
-
-  fn text(self) -> Text { "{@first}-{@last}" }
-
-  fn read(text: Str) -> Passage? {
-    (start, end) = text.cut('-')
-    first = try parse_bar_number(start)
-    last = try parse_bar_number(end else start)
-    if first <= last { Passage { first, last } } else { none }
-  }
-}
+import ./selection { Passage, is_cut }
+import ./survivors { Survivors, a_note_is_played_as_it_was, survivors_of }
+import ./untouched { is_same_for }
 
 pub type CutError = no_such_bar(BarNumber) | nothing_left
 
@@ -37,10 +21,6 @@ pub table Mend    | text: Str {
 // `spot` is a note of the new score.
 pub data Repair { spot: Spot, mend: Mend }
 pub data Outcome { score: Score, repairs: List<Repair> }
-
-pub fn is_cut(passages: [Passage], number: BarNumber) -> Bool {
-  passages.any(passage => passage.first <= number <= passage.last)
-}
 
 // If there's a `player`, the bars stay, and only that player's voices in them go.
 pub fn cut(score: Score, passages: [Passage], player: Size? = none) -> Outcome {
@@ -142,7 +122,7 @@ pub fn cut(score: Score, passages: [Passage], player: Size? = none) -> Outcome {
     if not has_bar(score, passage.last) { fail CutError.no_such_bar(passage.last) }
   }
 
-  left = survivors(score, passages, player)
+  left = survivors_of(score, passages, player)
   if left.bars.is_empty() { fail CutError.nothing_left }
 
   prove every was: Spot, now: Spot {
@@ -168,90 +148,12 @@ pub fn cut(score: Score, passages: [Passage], player: Size? = none) -> Outcome {
   Outcome { score: Score(score.header, take left.bars, ties, slurs), repairs }
 }
 
-spec fn only_add_to(now: [Bar], was: [Bar]) -> Bool {
-  now.size == was.size and every at, bar in now { bar.only_adds_to(was[at]) }
-}
-
 spec fn survives(score: Score, passages: [Passage], player: Size?, spot: Spot) -> Bool {
   score.bars.get(spot.bar) is some(bar)
     and (not is_cut(passages, bar.number) or (player is some(one) and one != spot.player))
 }
 
-// A cut changes a bar's position, so this goes by its number.
-spec fn is_same_spot(old_bars: [Bar], was: Spot, new_bars: [Bar], now: Spot) -> Bool {
-  was.bar < old_bars.size
-    and now.bar < new_bars.size
-    and old_bars[was.bar].number == new_bars[now.bar].number
-    and now == Spot { ..was, bar: now.bar }
-}
-
-spec fn is_same_head(old_bars: [Bar], was: Head, new_bars: [Bar], now: Head) -> Bool {
-  is_same_spot(old_bars, was.spot, new_bars, now.spot) and was.pitch == now.pitch
-}
-
-// Counts those of the old score's `ties` that end on a head of the new one.
-spec fn ties_into(old_bars: [Bar], ties: [Tie], new_bars: [Bar], now: Head) -> Int {
-  ties.count(tie => is_same_head(old_bars, tie.end, new_bars, now))
-}
-
 fn has_bar(score: Score, number: BarNumber) -> Bool { score.bars.any(bar => bar.number == number) }
-
-// `kept_before[at]` is how many of the first `at` old bars survive. That's the new position of old
-// bar `at`, or of the next survivor if that one is cut. `silenced[at]` is the player, if any, whose
-// voices that bar has lost.
-type Survivors { bars: List<Bar>, kept_before: List<Size>, silenced: List<Size?> }
-
-fn Survivors.keeps(self, spot: Spot) -> Bool {
-  @kept_before[spot.bar] < @kept_before[spot.bar + 1] and @silenced[spot.bar] != spot.player
-}
-
-// No note of this player's is lost or moved.
-spec fn Survivors.spares(self, player: Size) -> Bool {
-  (every at, count in @kept_before { count == at }) and every each in @silenced { each != player }
-}
-
-fn Survivors.moved(self, spot: Spot) -> Spot { Spot { ..spot, bar: @kept_before[spot.bar] } }
-
-fn Survivors.moved_head(self, head: Head) -> Head { Head { ..head, spot: @moved(head.spot) } }
-
-// What Survivors' comment says, for proofs.
-spec fn Survivors.are_from(self, score: Score) -> Bool {
-  count = score.bars.size
-  @kept_before.size == count + 1
-    and @silenced.size == count
-    and @kept_before[count] == @bars.size
-    and (every late in 0..count + 1 {
-      every early in 0..late { @kept_before[early] <= @kept_before[late] }
-    })
-    and every at in 0..count {
-      if @kept_before[at] < @kept_before[at + 1] {
-        @kept_before[at + 1] == @kept_before[at] + 1
-          and @kept_before[at] < @bars.size
-          and @bars[@kept_before[at]].is_left_of(score.bars[at], @silenced[at])
-      }
-    }
-}
-
-spec fn Survivors.are_played_as_in(self, score: Score) -> Bool {
-  require @kept_before.size == score.bars.size + 1 and @silenced.size == score.bars.size
-
-  every at in 0..score.bars.size {
-    if @kept_before[at] < @kept_before[at + 1] {
-      @kept_before[at] < @bars.size
-        and end_alike(@bars[..@kept_before[at] + 1], score.bars[..at + 1], @silenced[at])
-    }
-  }
-}
-
-proof fn a_note_is_played_as_it_was(score: Score, left: Survivors, spot: Spot) {
-  require left.are_from(score) and left.are_played_as_in(score)
-  require links.is_note_at(score.bars, spot) and left.keeps(spot)
-  claim links.is_note_at(left.bars, left.moved(spot))
-  claim lasting.manner_at(left.bars, left.moved(spot)) == lasting.manner_at(score.bars, spot)
-
-  now = left.moved(spot)
-  prove end_alike(left.bars[..now.bar + 1], score.bars[..spot.bar + 1], left.silenced[spot.bar])
-}
 
 proof fn a_whole_tie_still_fits(score: Score, left: Survivors, tie: Tie) {
   require left.are_from(score) and left.are_played_as_in(score)
@@ -264,132 +166,30 @@ proof fn a_whole_tie_still_fits(score: Score, left: Survivors, tie: Tie) {
 }
 
 // These say what a head of the new score did in the old one.
-spec fn Survivors.began_tie(self, score: Score, head: Head) -> Bool {
-  require @kept_before.size == score.bars.size + 1 and @silenced.size == score.bars.size
+spec fn began_tie(left: Survivors, score: Score, head: Head) -> Bool {
+  require left.kept_before.size == score.bars.size + 1 and left.silenced.size == score.bars.size
 
-  any tie in score.ties { @keeps(tie.start.spot) and head == @moved_head(tie.start) }
+  any tie in score.ties {
+    left.keeps(tie.start.spot) and head == left.moved_head(tie.start)
+  }
 }
 
-spec fn Survivors.ended_tie(self, score: Score, head: Head) -> Bool {
-  require @kept_before.size == score.bars.size + 1 and @silenced.size == score.bars.size
+spec fn ended_tie(left: Survivors, score: Score, head: Head) -> Bool {
+  require left.kept_before.size == score.bars.size + 1 and left.silenced.size == score.bars.size
 
-  any tie in score.ties { @keeps(tie.end.spot) and head == @moved_head(tie.end) }
+  any tie in score.ties {
+    left.keeps(tie.end.spot) and head == left.moved_head(tie.end)
+  }
 }
 
 // Counts those of `ties` that ended on a head of the new score, and whose starts are left too.
-spec fn Survivors.whole_ties_into(self, score: Score, ties: [Tie], head: Head) -> Int {
+spec fn whole_ties_into(left: Survivors, score: Score, ties: [Tie], head: Head) -> Int {
   ties.count(tie => {
-    is_same_head(score.bars, tie.end, @bars, head)
-      and tie.start.spot.bar + 1 < @kept_before.size
-      and tie.start.spot.bar < @silenced.size
-      and @keeps(tie.start.spot)
+    is_same_head(score.bars, tie.end, left.bars, head)
+      and tie.start.spot.bar + 1 < left.kept_before.size
+      and tie.start.spot.bar < left.silenced.size
+      and left.keeps(tie.start.spot)
   })
-}
-
-fn survivors(score: Score, passages: [Passage], player: Size?) -> Survivors {
-  require if player is some(one) { one < score.header.players.size }
-  claim result.are_from(score) and result.are_played_as_in(score)
-  claim every at, bar in score.bars {
-    (result.kept_before[at] < result.kept_before[at + 1])
-        == (player is not none or not is_cut(passages, bar.number))
-      and result.silenced[at] == if is_cut(passages, bar.number) { player } else { none }
-  }
-
-  claim if player is none {
-    only_add_to(result.bars, score.bars.filter(bar => not is_cut(passages, bar.number)))
-  }
-
-  claim if player is not none {
-    every at, count in result.kept_before { count == at }
-  }
-
-  claim if player is some(one) {
-    every other: Size {
-      if other != one {
-        result.spares(other) and are_same_for(result.bars, score.bars, other)
-      }
-    }
-  }
-
-  claim every bar in result.bars { score.header.matches(bar) }
-  claim every at in 1..result.bars.size { result.bars[at - 1].number < result.bars[at].number }
-
-  silenced = score.bars.map(bar => if is_cut(passages, bar.number) { player } else { none })
-  var bars = List<Bar>(), kept_before: List<Size> = [0]
-  var was = List.filled(score.header.players.size, InForce()), now = copy was
-  for at, bar in score.bars {
-    invariant are_after(was, score.bars[..at]) and are_after(now, bars)
-    invariant every each in bars { score.header.matches(each) }
-
-    // Whatever has been lost so far, markings on later notes can make up for it.
-    invariant can_go_on(bars, score.bars[..at])
-    invariant kept_before.size == at + 1 and kept_before[at] == bars.size and bars.size <= at
-    invariant every late in 0..at + 1 {
-      every early in 0..late { kept_before[early] <= kept_before[late] }
-    }
-
-    invariant every done in 0..at {
-      kept_before[done + 1]
-        == kept_before[done]
-          + if player is none and is_cut(passages, score.bars[done].number) { 0 } else { 1 }
-    }
-
-    invariant every done in 0..at {
-      if kept_before[done] < kept_before[done + 1] {
-        kept_before[done] < bars.size
-          and bars[kept_before[done]].is_left_of(score.bars[done], silenced[done])
-          and end_alike(bars[..kept_before[done] + 1], score.bars[..done + 1], silenced[done])
-      }
-    }
-
-    invariant if player is none {
-      only_add_to(bars, score.bars[..at].filter(each => not is_cut(passages, each.number)))
-    }
-
-    invariant if player is not none {
-      every done, count in kept_before { count == done }
-    }
-
-    invariant if player is some(one) {
-      every other: Size {
-        if other != one { are_same_for(bars, score.bars[..at], other) }
-      }
-    }
-
-    invariant if bars.size > 0 {
-      at > 0 and bars[bars.size - 1].number <= score.bars[at - 1].number
-    }
-
-    prove every other, each in now {
-      if player is some(one) and other != one { each.agrees_with(was[other]) }
-    } by {
-      if player is some(one) and other != one {
-        untouched.same_markings_in_force(bars, score.bars[..at], other)
-      }
-    }
-
-    if not is_cut(passages, bar.number) {
-      kept = restated_bar(bar, was, now)
-      proof restate.a_restated_bar_is_alike(bars, kept, now, score.bars[..at], bar, was)
-      follow_all(edit now, kept, proof_only(bars))
-      bars.push(kept)
-    } else if player is some(one) {
-      thinned = bar.without(one)
-      kept = restated_bar(thinned, was, now)
-      proof restate.a_restated_bar_is_alike(bars, kept, now, score.bars[..at], thinned, was)
-      proof restate.a_silence_can_be_made_up_for(bars + [kept], score.bars[..at], thinned, bar, one)
-      follow_all(edit now, kept, proof_only(bars))
-      bars.push(kept)
-    } else {
-      proof restate.a_cut_bar_can_be_made_up_for(bars, score.bars[..at], bar)
-    }
-
-    follow_all(edit was, bar, proof_only(score.bars[..at]))
-    prove score.bars[..at + 1] == score.bars[..at] + [bar]
-    kept_before.push(bars.size)
-  }
-
-  Survivors { bars, kept_before, silenced }
 }
 
 // A note that was tied into the cut is tied to the note after the cut, if that one was tied out of
@@ -405,7 +205,7 @@ fn repaired_ties(score: Score, left: Survivors, edit repairs: List<Repair>) -> L
   }
 
   claim every tie in result {
-    left.began_tie(score, tie.start) and left.ended_tie(score, tie.end)
+    began_tie(left, score, tie.start) and ended_tie(left, score, tie.end)
   }
 
   claim every head: Head {
@@ -422,12 +222,12 @@ fn repaired_ties(score: Score, left: Survivors, edit repairs: List<Repair>) -> L
   var loose_ends = Map<Head, Int>()
   for at, tie in score.ties {
     invariant every head: Head {
-      (loose_ends.get(head) else 0) + left.whole_ties_into(score, score.ties[..at], head)
+      (loose_ends.get(head) else 0) + whole_ties_into(left, score, score.ties[..at], head)
         <= ties_into(score.bars, score.ties[..at], left.bars, head)
     }
 
     invariant every head: Head {
-      if (loose_ends.get(head) else 0) > 0 { left.ended_tie(score, head) }
+      if (loose_ends.get(head) else 0) > 0 { ended_tie(left, score, head) }
     }
 
     if not left.keeps(tie.start.spot) and left.keeps(tie.end.spot) {
@@ -438,18 +238,18 @@ fn repaired_ties(score: Score, left: Survivors, edit repairs: List<Repair>) -> L
   var ties = List<Tie>()
   for at, tie in score.ties {
     invariant every each in ties {
-      left.began_tie(score, each.start) and left.ended_tie(score, each.end)
+      began_tie(left, score, each.start) and ended_tie(left, score, each.end)
     }
 
     invariant every head: Head {
-      if (loose_ends.get(head) else 0) > 0 { left.ended_tie(score, head) }
+      if (loose_ends.get(head) else 0) > 0 { ended_tie(left, score, head) }
     }
 
     invariant every head: Head { (loose_ends.get(head) else 0) >= 0 }
     invariant every head: Head {
       ties.count(each => each.end == head)
           + (loose_ends.get(head) else 0)
-          + left.whole_ties_into(score, score.ties[at..], head)
+          + whole_ties_into(left, score, score.ties[at..], head)
         <= ties_into(score.bars, score.ties, left.bars, head)
     }
 

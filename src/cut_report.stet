@@ -1,8 +1,9 @@
 // Tells the copyist what a cut has changed, besides taking out its bars or its player.
 import ./bar { Bar, BarNumber, Staff, Words, cue_text }
-import ./cut { Outcome, Passage, is_cut }
+import ./cut { Outcome }
 import ./links { Spot }
 import ./score { Score }
+import ./selection { Passage, is_cut }
 import ./writer { signature_changes }
 
 // `outcome` is from cutting `passages` out of `original`, or from cutting `player` out of them.

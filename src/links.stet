@@ -99,3 +99,20 @@ pub fn Slur.fits(self, bars: [Bar]) -> Bool {
 pub fn Spot.is_before(self, other: Spot) -> Bool {
   @bar < other.bar or (@bar == other.bar and @event < other.event)
 }
+
+// A cut changes a bar's position, so this goes by its number.
+pub spec fn is_same_spot(old_bars: [Bar], was: Spot, new_bars: [Bar], now: Spot) -> Bool {
+  was.bar < old_bars.size
+    and now.bar < new_bars.size
+    and old_bars[was.bar].number == new_bars[now.bar].number
+    and now == Spot { ..was, bar: now.bar }
+}
+
+pub spec fn is_same_head(old_bars: [Bar], was: Head, new_bars: [Bar], now: Head) -> Bool {
+  is_same_spot(old_bars, was.spot, new_bars, now.spot) and was.pitch == now.pitch
+}
+
+// Counts those of the old score's `ties` that end on a head of the new one.
+pub spec fn ties_into(old_bars: [Bar], ties: [Tie], new_bars: [Bar], now: Head) -> Int {
+  ties.count(tie => is_same_head(old_bars, tie.end, new_bars, now))
+}

@@ -4,12 +4,13 @@ import error
 import file_trees
 import io
 import system
-import ./cut { Passage }
+import ./cut
 import ./cut_report { cut_report }
 import ./parts { part_text }
 import ./reader
 import ./score { Score }
 import ./score_file
+import ./selection { Passage }
 import ./switches { quick_switches }
 import ./writer
 

@@ -1,9 +1,10 @@
-import ./cut { Passage }
+import ./cut
 import ./drafts {
   Draft, DraftBar, DraftInstrument, DraftStaff, Recipe, Signs, Tone, played_with, tone_of,
 }
 import ./previews { model_warnings, versions }
 import ./samples { band_text, lantern_text, score_of }
+import ./selection { Passage }
 
 fn part_of(music: Score, player: Size) -> Text { part_text(music, player, LinkIndex(music)) }
 

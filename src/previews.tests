@@ -1,8 +1,9 @@
 // Generated cuts, and models of what they do to a draft and of the warnings that it should get.
 import random
-import ./cut { Passage }
+import ./cut
 import ./drafts { Draft, DraftBar, DraftStaff, Recipe, Signs, played_with }
 import ./score { Score }
+import ./selection { Passage }
 
 // Returns up to four, in any order. They may overlap, or span a gap in the bar numbers.
 pub fn random_passages(draft: Draft, seed: u64) -> List<Passage> {

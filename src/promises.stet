@@ -1,7 +1,7 @@
 // What must never happen to a player. These are worded apart from layout.stet, so that a slip which
 // is made both there and in parts.stet is still caught.
 import ./bar { Event, Words }
-import ./cut { Outcome, Passage }
+import ./cut { Outcome }
 import ./cut_report { cut_report, line, of_words, words_at }
 import ./in_force { Manner }
 import ./lasting { after_events, after_markings, manner_at }
@@ -10,6 +10,7 @@ import ./links { Head, Spot, Tie }
 import ./pitch { Pitch, written_pitch }
 import ./rows { Row, has_no_notes, rows_for }
 import ./score { Score }
+import ./selection { Passage, is_cut }
 import ./switches { QuickSwitch, quick_switches }
 import ./timing
 import ./untouched
@@ -231,10 +232,10 @@ pub proof fn words_are_kept_or_reported(
     bar => passages.all(passage => bar.number < passage.first or bar.number > passage.last)
   )
   if player is not none {
-    prove if not cut.is_cut(passages, number) or player != spot.player {
+    prove if not is_cut(passages, number) or player != spot.player {
       words_at(outcome.score, spot) == words
     }
-  } else if not cut.is_cut(passages, number) {
+  } else if not is_cut(passages, number) {
     at = left.find(score.bars[spot.bar]) else return
     prove outcome.score.bars[at].only_adds_to(score.bars[spot.bar])
     prove words_at(outcome.score, Spot { ..spot, bar: at }) == words

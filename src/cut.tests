@@ -1,4 +1,5 @@
 import ./drafts { Draft, Recipe }
+import ./links { Slur }
 import ./parts { part_text }
 import ./previews { model_cut, model_player_cut, random_passages }
 import ./samples { band_text, lantern_text, music_of, score_of }

@@ -63,25 +63,13 @@ pub fn Bar.new(
   Bar { number, mark, cue, signature, staves }
 }
 
-// Returns this bar with other staves, which may only differ in their markings.
-pub fn Bar.remarked(self, take staves: List<Staff>) -> Bar {
+// Returns this bar with other staves. They may only add markings to its own, except that a
+// `silenced` player has no voices.
+pub fn Bar.with_staves(self, take staves: List<Staff>, silenced: ProofOnly<Size?>) -> Bar {
   proved require staves.size == @staves.size
-    and every player, staff in staves { staff.only_adds_to(@staves[player]) }
+    and every player, staff in staves { staff.is_left_of(@staves[player], silenced == player) }
 
   // `..self` would copy the old staves too.
-  Bar { number: @number, mark: @mark, cue: @cue, signature: @signature, staves }
-}
-
-// Returns this bar with none of a player's voices. They keep their instrument and their mute.
-pub fn Bar.without(self, player: Size) -> Bar {
-  require player < @staves.size
-  claim result.is_left_of(self, player)
-  claim every other, staff in @staves {
-    if other != player { result.staves[other] == staff }
-  }
-
-  var staves = @staves
-  staves[player].voices.clear()
   Bar { number: @number, mark: @mark, cue: @cue, signature: @signature, staves }
 }
 
@@ -95,17 +83,16 @@ pub spec fn Bar.is_left_of(self, was: Bar, silenced: Size?) -> Bool {
     and @cue == was.cue
     and @signature == was.signature
     and @staves.size == was.staves.size
-    and every player, staff in @staves {
-      if silenced == player {
-        staff.setup() == was.staves[player].setup() and staff.voices.size == 0
-      } else {
-        staff.only_adds_to(was.staves[player])
-      }
-    }
+    and every player, staff in @staves { staff.is_left_of(was.staves[player], silenced == player) }
 }
 
 pub spec fn only_add_to(now: [Bar], was: [Bar]) -> Bool {
   now.size == was.size and every at, bar in now { bar.only_adds_to(was[at]) }
+}
+
+// A player who's silenced keeps their instrument and their mute.
+pub spec fn Staff.is_left_of(self, was: Staff, is_silenced: Bool) -> Bool {
+  if is_silenced { @setup() == was.setup() and @voices.size == 0 } else { @only_adds_to(was) }
 }
 
 pub spec fn Staff.only_adds_to(self, was: Staff) -> Bool {

@@ -69,22 +69,35 @@ pub spec fn end_alike(new_bars: [Bar], old_bars: [Bar], silenced: Size?) -> Bool
   }
 }
 
-// `was` has what each player had in force before this bar, and `now` what they have after the cut.
-pub fn restated_bar(bar: Bar, was: [InForce], now: [InForce]) -> Bar {
+// Returns the bar without the voices of any `silenced` player, and with the markings that the
+// others need. `was` has what each player had in force before it, and `now` what they have after
+// the cut.
+pub fn restated_bar(bar: Bar, silenced: Size?, was: [InForce], now: [InForce]) -> Bar {
   require was.size == bar.staves.size and now.size == bar.staves.size
-  claim result.only_adds_to(bar)
+  claim result.is_left_of(bar, silenced)
   claim every player, staff in bar.staves {
-    is_staff_alike(now[player], result.staves[player], was[player], staff)
+    if silenced != player {
+      is_staff_alike(now[player], result.staves[player], was[player], staff)
+    }
   }
 
   // A player who has lost nothing gains nothing.
   claim every player, staff in bar.staves {
-    if now[player].agrees_with(was[player]) { result.staves[player] == staff }
+    if silenced != player and now[player].agrees_with(was[player]) {
+      result.staves[player] == staff
+    }
   }
 
-  bar.remarked(List.filled_by(bar.staves.size, player => {
-    restated_staff(bar.staves[player], was[player], now[player])
-  }))
+  staves = List.filled_by(bar.staves.size, player => {
+    staff = bar.staves[player]
+    if silenced == player {
+      Staff { instrument: staff.instrument, mute: staff.mute, voices: [] }
+    } else {
+      restated_staff(staff, was[player], now[player])
+    }
+  })
+
+  bar.with_staves(staves, proof_only(silenced))
 }
 
 fn restated_staff(staff: Staff, was: InForce, now: InForce) -> Staff {
@@ -172,37 +185,6 @@ pub proof fn a_cut_bar_can_be_made_up_for(new_bars: [Bar], old_bars: [Bar], bar:
   }
 }
 
-// What suits a bar without one of its players suits everybody else in the whole bar, and that
-// player's markings can be made up for later.
-pub proof fn a_silence_can_be_made_up_for(
-  new_bars: [Bar],
-  old_bars: [Bar],
-  thinned: Bar,
-  bar: Bar,
-  silenced: Size,
-) {
-  require old_bars.size < Size.max_items() and thinned.is_left_of(bar, silenced)
-  require every other, staff in bar.staves {
-    if other != silenced { thinned.staves[other] == staff }
-  }
-
-  require can_go_on(new_bars, old_bars + [thinned])
-    and end_alike(new_bars, old_bars + [thinned], none)
-  claim can_go_on(new_bars, old_bars + [bar])
-  claim end_alike(new_bars, old_bars + [bar], silenced)
-
-  prove every player: Size, voice: Size, instrument: Size {
-    can_become(
-      after_bars(old_bars + [thinned], player, voice, instrument),
-      after_bars(old_bars + [bar], player, voice, instrument),
-    )
-  } by {
-    if bar.staves.get(player) is some(staff) and staff.voices.get(voice) is some(events) {
-      markings_only_lead_on(after_bars(old_bars, player, voice, instrument), events)
-    }
-  }
-}
-
 pub proof fn a_restated_bar_is_alike(
   new_bars: [Bar],
   kept: Bar,
@@ -210,28 +192,36 @@ pub proof fn a_restated_bar_is_alike(
   old_bars: [Bar],
   bar: Bar,
   was: [InForce],
+  silenced: Size?,
 ) {
-  require was.size == bar.staves.size and now.size == bar.staves.size and kept.only_adds_to(bar)
+  require was.size == bar.staves.size and now.size == bar.staves.size
+  require kept.is_left_of(bar, silenced)
   require new_bars.size <= old_bars.size < Size.max_items()
   require are_after(now, new_bars) and are_after(was, old_bars) and can_go_on(new_bars, old_bars)
   require every player, staff in bar.staves {
-    is_staff_alike(now[player], kept.staves[player], was[player], staff)
+    if silenced != player {
+      is_staff_alike(now[player], kept.staves[player], was[player], staff)
+    }
   }
 
   claim can_go_on(new_bars + [kept], old_bars + [bar])
-  claim end_alike(new_bars + [kept], old_bars + [bar], none)
+  claim end_alike(new_bars + [kept], old_bars + [bar], silenced)
+
+  // For a silenced player, it's as if the whole bar were cut.
+  a_cut_bar_can_be_made_up_for(new_bars, old_bars, bar)
 
   // In the new score, the last bar starts from what the bars before it leave in force.
   prove (new_bars + [kept])[..new_bars.size] == new_bars
   prove (old_bars + [bar])[..old_bars.size] == old_bars  // And in the old score.
   prove every player, staff in bar.staves {
     every voice, events in staff.voices {
-      is_voice_alike(
-        after_bars(new_bars, player, voice, staff.instrument),
-        kept.staves[player].voices[voice],
-        after_bars(old_bars, player, voice, staff.instrument),
-        events,
-      )
+      silenced == player
+        or is_voice_alike(
+          after_bars(new_bars, player, voice, staff.instrument),
+          kept.staves[player].voices[voice],
+          after_bars(old_bars, player, voice, staff.instrument),
+          events,
+        )
     }
   }
 
@@ -242,10 +232,9 @@ pub proof fn a_restated_bar_is_alike(
       after_bars(old_bars + [bar], player, voice, instrument),
     )
   } by {
-    if bar.staves.get(player) is some(staff) and staff.voices.get(voice) is some(events) {
-      lasting.levels_ignore_instrument(old_bars, player, voice, instrument, staff.instrument)
-
-      // The same goes for the new score.
+    if silenced != player
+        and bar.staves.get(player) is some(staff)
+        and staff.voices.get(voice) is some(events) {
       lasting.levels_ignore_instrument(new_bars, player, voice, instrument, staff.instrument)
       lasting.levels_ignore_technique(
         after_bars(old_bars, player, voice, instrument),

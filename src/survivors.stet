@@ -103,20 +103,21 @@ pub fn survivors_of(score: Score, passages: [Passage], player: Size?) -> Survivo
       }
     }
 
-    if not is_cut(passages, bar.number) {
-      kept = restated_bar(bar, was, now)
-      proof restate.a_restated_bar_is_alike(bars, kept, now, score.bars[..at], bar, was)
-      follow_all(edit now, kept, proof_only(bars))
-      bars.push(kept)
-    } else if player is some(one) {
-      thinned = bar.without(one)
-      kept = restated_bar(thinned, was, now)
-      proof restate.a_restated_bar_is_alike(bars, kept, now, score.bars[..at], thinned, was)
-      proof restate.a_silence_can_be_made_up_for(bars + [kept], score.bars[..at], thinned, bar, one)
-      follow_all(edit now, kept, proof_only(bars))
-      bars.push(kept)
-    } else {
+    if player is none and is_cut(passages, bar.number) {
       proof restate.a_cut_bar_can_be_made_up_for(bars, score.bars[..at], bar)
+    } else {
+      kept = restated_bar(bar, silenced[at], was, now)
+      proof restate.a_restated_bar_is_alike(
+        bars,
+        kept,
+        now,
+        score.bars[..at],
+        bar,
+        was,
+        silenced[at],
+      )
+      follow_all(edit now, kept, proof_only(bars))
+      bars.push(kept)
     }
 
     follow_all(edit was, bar, proof_only(score.bars[..at]))

@@ -6,7 +6,7 @@ import ./lasting
 import ./links { Spot, is_same_head, is_same_spot, ties_into }
 import ./repairs { Repair, repaired_slurs, repaired_ties }
 import ./score { Score }
-import ./selection { Passage, is_cut }
+import ./selection { Selection }
 import ./survivors { a_note_is_played_as_it_was, survivors_of }
 import ./untouched { is_same_for }
 
@@ -14,25 +14,24 @@ pub type CutError = no_such_bar(BarNumber) | nothing_left
 
 pub data Outcome { score: Score, repairs: List<Repair> }
 
-// If there's a `player`, the bars stay, and only that player's voices in them go.
-pub fn cut(score: Score, passages: [Passage], player: Size? = none) -> Outcome {
-  require if player is some(one) { one < score.header.players.size }
+pub fn cut(score: Score, selection: Selection) -> Outcome {
+  require if selection.player is some(one) { one < score.header.players.size }
 
   // Just the named bars go, and nothing about the others changes, except that notes gain markings.
-  claim if succeeds and player is none {
+  claim if succeeds and selection.player is none {
     result.score.header == score.header
       and only_add_to(result.score.bars, score.bars.filter(bar => {
-        passages.all(passage => bar.number < passage.first or bar.number > passage.last)
+        selection.passages.all(passage => bar.number < passage.first or bar.number > passage.last)
       }))
   }
 
   // A player has nothing in the named bars, and keeps every note in the others. Every bar stays.
-  claim if succeeds and player is not none {
+  claim if succeeds and selection.player is not none {
     result.score.header == score.header
       and result.score.bars.size == score.bars.size
       and every at, bar in score.bars {
-        if passages.any(passage => passage.first <= bar.number <= passage.last) {
-          result.score.bars[at].is_left_of(bar, player)
+        if selection.passages.any(passage => passage.first <= bar.number <= passage.last) {
+          result.score.bars[at].is_left_of(bar, selection.player)
         } else {
           result.score.bars[at].only_adds_to(bar)
         }
@@ -40,7 +39,7 @@ pub fn cut(score: Score, passages: [Passage], player: Size? = none) -> Outcome {
   }
 
   // Nobody else gains or loses anything.
-  claim if succeeds and player is some(one) {
+  claim if succeeds and selection.player is some(one) {
     every other: Size {
       if other != one { is_same_for(result.score, score, other) }
     }
@@ -50,7 +49,7 @@ pub fn cut(score: Score, passages: [Passage], player: Size? = none) -> Outcome {
   claim if succeeds {
     every was: Spot, now: Spot {
       if links.is_note_at(score.bars, was)
-          and survives(score, passages, player, was)
+          and survives(score, selection, was)
           and is_same_spot(score.bars, was, result.score.bars, now) {
         links.is_note_at(result.score.bars, now)
           and lasting.manner_at(result.score.bars, now) == lasting.manner_at(score.bars, was)
@@ -60,14 +59,14 @@ pub fn cut(score: Score, passages: [Passage], player: Size? = none) -> Outcome {
 
   // A cut is only refused if it names a bar that isn't there, or would leave none.
   claim succeeds
-    == (passages.all(passage => has_bar(score, passage.first) and has_bar(score, passage.last))
-      and (player is not none or score.bars.any(bar => not is_cut(passages, bar.number))))
+    == (selection.passages.all(
+      passage => has_bar(score, passage.first) and has_bar(score, passage.last)
+    ) and (selection.player is not none or score.bars.any(bar => not selection.names(bar.number))))
 
   // A tie or a slur that keeps both of its ends is never lost.
   claim if succeeds {
     every tie in score.ties {
-      if survives(score, passages, player, tie.start.spot)
-          and survives(score, passages, player, tie.end.spot) {
+      if survives(score, selection, tie.start.spot) and survives(score, selection, tie.end.spot) {
         any kept in result.score.ties {
           is_same_head(score.bars, tie.start, result.score.bars, kept.start)
             and is_same_head(score.bars, tie.end, result.score.bars, kept.end)
@@ -78,8 +77,7 @@ pub fn cut(score: Score, passages: [Passage], player: Size? = none) -> Outcome {
 
   claim if succeeds {
     every slur in score.slurs {
-      if survives(score, passages, player, slur.start)
-          and survives(score, passages, player, slur.end) {
+      if survives(score, selection, slur.start) and survives(score, selection, slur.end) {
         any kept in result.score.slurs {
           is_same_spot(score.bars, slur.start, result.score.bars, kept.start)
             and is_same_spot(score.bars, slur.end, result.score.bars, kept.end)
@@ -109,24 +107,24 @@ pub fn cut(score: Score, passages: [Passage], player: Size? = none) -> Outcome {
     }
   }
 
-  for passage in passages {
+  for passage in selection.passages {
     if not has_bar(score, passage.first) { fail CutError.no_such_bar(passage.first) }
     if not has_bar(score, passage.last) { fail CutError.no_such_bar(passage.last) }
   }
 
-  left = survivors_of(score, passages, player)
+  left = survivors_of(score, selection)
   if left.bars.is_empty() { fail CutError.nothing_left }
 
   prove every was: Spot, now: Spot {
     if links.is_note_at(score.bars, was)
-        and survives(score, passages, player, was)
+        and survives(score, selection, was)
         and is_same_spot(score.bars, was, left.bars, now) {
       links.is_note_at(left.bars, now)
         and lasting.manner_at(left.bars, now) == lasting.manner_at(score.bars, was)
     }
   } by {
     if links.is_note_at(score.bars, was)
-        and survives(score, passages, player, was)
+        and survives(score, selection, was)
         and is_same_spot(score.bars, was, left.bars, now) {
       prove left.keeps(was)
       prove now == left.moved(was)
@@ -142,7 +140,7 @@ pub fn cut(score: Score, passages: [Passage], player: Size? = none) -> Outcome {
 
 fn has_bar(score: Score, number: BarNumber) -> Bool { score.bars.any(bar => bar.number == number) }
 
-spec fn survives(score: Score, passages: [Passage], player: Size?, spot: Spot) -> Bool {
+spec fn survives(score: Score, selection: Selection, spot: Spot) -> Bool {
   score.bars.get(spot.bar) is some(bar)
-    and (not is_cut(passages, bar.number) or (player is some(one) and one != spot.player))
+    and (not selection.names(bar.number) or (selection.player is some(one) and one != spot.player))
 }

@@ -2,10 +2,13 @@ import ./drafts { Draft, Recipe }
 import ./links { Slur }
 import ./parts { part_text }
 import ./previews { model_cut, model_player_cut, random_passages }
-import ./samples { band_text, lantern_text, music_of, score_of }
+import ./samples { band_text, bars, lantern_text, music_of, score_of }
+import ./selection { Passage }
 import ./writer
 
-fn bars(first: BarNumber, last: BarNumber) -> Passage { Passage { first, last } }
+fn ranges(ends: [(BarNumber, BarNumber)]) -> Selection {
+  Selection { passages: ends.map(((first, last)) => Passage { first, last }) }
+}
 
 // Writes a flute's bars of 2/4, which `music` has with " | " between them.
 fn flute(music: Str) -> Text {
@@ -19,7 +22,7 @@ fn flute(music: Str) -> Text {
 
 // Returns the notes that are left, and then the repairs.
 fn without_bar_2(music: Str) -> Text {
-  outcome = cut(score_of(flute(music)), [bars(2, 2)])
+  outcome = cut(score_of(flute(music)), bars(2, 2))
   notes = writer.score_text(outcome.score).lines().filter_map(line => line.strip_prefix("  reed: "))
   "{notes.join(" | ")}{outcome.repairs.map(repair => ", {repair.mend.name}").join("")}"
 }
@@ -60,7 +63,7 @@ test "a tie is joined to whichever note of a unison was tied out of the cut" {
   var ties = typed.ties
   ties[1].end.pitch = 1
   original = try Score.checked(typed.header, typed.bars, ties, typed.slurs)
-  expect cut(original, [bars(2, 2)]).score.ties.map(tie => tie.end.pitch) == [1]
+  expect cut(original, bars(2, 2)).score.ties.map(tie => tie.end.pitch) == [1]
 }
 
 test "a tie is only joined to one in its own voice" {
@@ -69,7 +72,7 @@ test "a tie is only joined to one in its own voice" {
 }
 
 fn band_without_bar_2(music: Str) -> Text {
-  outcome = cut(score_of(band_text(music)), [bars(2, 2)])
+  outcome = cut(score_of(band_text(music)), bars(2, 2))
   music_of(outcome.score) + outcome.repairs.map(repair => ", {repair.mend.name}").join("")
 }
 
@@ -77,7 +80,7 @@ test "a tie isn't joined across a change of mute" {
   expect band_without_bar_2("tpt: 2:C4~; bar 2; tpt: 2:C4; bar 3; mute tpt cup; tpt: 2:C4")
     == "tpt: 2:C4; bar 3; mute tpt cup; tpt: 2:C4, tie_out_dropped"
   music = "tpt: 2:C4~; bar 2; tpt: 2:C4; bar 3; mute tpt cup; tpt: 2:C4~; bar 4; tpt: 2:C4"
-  expect music_of(cut(score_of(band_text(music)), [bars(2, 3)]).score)
+  expect music_of(cut(score_of(band_text(music)), bars(2, 3)).score)
     == "tpt: 2:C4; bar 4; mute tpt cup; tpt: 2:C4"
 }
 
@@ -124,23 +127,23 @@ test "a marking is restated on the first note that needs it, in its voice and on
 
 test "a later cut keeps what an earlier one restated, even if it's no longer needed" {
   music = "vln: f 2:C4; bar 2; vln: p 2:C4; bar 3; vln: f 2:C4; bar 4; vln: 2:C4"
-  once = cut(score_of(band_text(music)), [bars(3, 3)]).score
-  expect music_of(cut(once, [bars(2, 2)]).score) == "vln: f 2:C4; bar 4; vln: f 2:C4"
+  once = cut(score_of(band_text(music)), bars(3, 3)).score
+  expect music_of(cut(once, bars(2, 2)).score) == "vln: f 2:C4; bar 4; vln: f 2:C4"
 }
 
 test "passages may touch, overlap or come in any order" {
   lantern = score_of(lantern_text())
-  whole = cut(lantern, [bars(5, 7)])
-  expect cut(lantern, [bars(7, 7), bars(5, 6)]) == whole
-  expect cut(lantern, [bars(5, 6), bars(6, 7), bars(6, 6)]) == whole
+  whole = cut(lantern, bars(5, 7))
+  expect cut(lantern, ranges([(7, 7), (5, 6)])) == whole
+  expect cut(lantern, ranges([(5, 6), (6, 7), (6, 6)])) == whole
 }
 
 test "a later cut goes by the same bar numbers" {
-  once = cut(score_of(lantern_text()), [bars(5, 7)]).score
-  expect cut(once, [bars(4, 8)]).score.bars.map(each => each.number) == [1, 2, 3, 9, 10, 11, 12]
-  expect cut(once, [bars(6, 9)]) fails :no_such_bar(6)
-  expect cut(once, [bars(9, 13)]) fails :no_such_bar(13)
-  expect cut(once, [bars(1, 4), bars(8, 12)]) fails :nothing_left
+  once = cut(score_of(lantern_text()), bars(5, 7)).score
+  expect cut(once, bars(4, 8)).score.bars.map(each => each.number) == [1, 2, 3, 9, 10, 11, 12]
+  expect cut(once, bars(6, 9)) fails :no_such_bar(6)
+  expect cut(once, bars(9, 13)) fails :no_such_bar(13)
+  expect cut(once, ranges([(1, 4), (8, 12)])) fails :nothing_left
 }
 
 // The order of a score's slurs means nothing.
@@ -160,7 +163,9 @@ fn in_order(slurs: [Slur]) -> List<Slur> {
 fn single_bars(draft: Draft, choices: [Bool]) -> List<Passage> {
   var passages = List<Passage>()
   for at, bar in draft.bars {
-    if choices[at] { passages.push(bars(bar.number, bar.number)) }
+    if choices[at] {
+      passages.push(Passage { first: bar.number, last: bar.number })
+    }
   }
 
   passages
@@ -177,17 +182,17 @@ test "a cut matches a simple model" (recipe: Recipe, choices: [Bool; 16]) {
   for passages in [single_bars(draft, choices), random_passages(draft, recipe.seed)] {
     model = model_cut(draft, passages)
     if model.bars.is_empty() {
-      expect cut(draft.score(), passages) fails :nothing_left
+      expect cut(draft.score(), Selection { passages }) fails :nothing_left
       continue
     }
 
-    expect_same_music(cut(draft.score(), passages).score, model.score())
+    expect_same_music(cut(draft.score(), Selection { passages }).score, model.score())
   }
 }
 
 // Cuts the trumpet, and returns the music that's left, and then the repairs.
 fn tpt_out_of_bar_2(music: Str) -> Text {
-  outcome = cut(score_of(band_text(music)), [bars(2, 2)], player: 0)
+  outcome = cut(score_of(band_text(music)), bars(2, 2, player: 0))
   music_of(outcome.score) + outcome.repairs.map(repair => ", {repair.mend.name}").join("")
 }
 
@@ -220,10 +225,10 @@ test "a player comes back in with the markings that they had" {
 
 test "a player may be cut from bars where they're silent, or from every bar" {
   lantern = score_of(lantern_text())
-  expect cut(lantern, [bars(3, 7)], player: 0) == Outcome { score: lantern, repairs: [] }
-  silent = cut(lantern, [bars(1, 12)], player: 0).score
+  expect cut(lantern, bars(3, 7, player: 0)) == Outcome { score: lantern, repairs: [] }
+  silent = cut(lantern, bars(1, 12, player: 0)).score
   expect silent.bars.size == 12 and silent.bars.all(each => each.staves[0].voices.is_empty())
-  expect cut(lantern, [bars(1, 13)], player: 0) fails :no_such_bar(13)
+  expect cut(lantern, bars(1, 13, player: 0)) fails :no_such_bar(13)
 }
 
 test "cutting a player matches a simple model, and changes no other part" (
@@ -234,7 +239,7 @@ test "cutting a player matches a simple model, and changes no other part" (
   before = draft.score()
   player = recipe.player()
   for passages in [single_bars(draft, choices), random_passages(draft, recipe.seed)] {
-    after = cut(before, passages, player).score
+    after = cut(before, Selection { passages, player }).score
     expect_same_music(after, model_player_cut(draft, passages, player).score())
     for other in 0..recipe.players {
       if other == player { continue }

@@ -3,30 +3,23 @@ import ./bar { Bar, BarNumber, Staff, Words, cue_text }
 import ./cut { Outcome }
 import ./links { Spot }
 import ./score { Score }
-import ./selection { Passage, is_cut }
+import ./selection { Selection }
 import ./writer { signature_changes }
 
-// `outcome` is from cutting `passages` out of `original`, or from cutting `player` out of them.
-pub fn cut_report(
-  original: Score,
-  passages: [Passage],
-  outcome: Outcome,
-  player: Size? = none,
-) -> Text {
+// `outcome` is from cutting `selection` out of `original`.
+pub fn cut_report(original: Score, selection: Selection, outcome: Outcome) -> Text {
   // Each note that's cut has a line for its words.
   claim every spot: Spot {
-    if words_at(original, spot) is some(words)
-        and is_cut(passages, original.bars[spot.bar].number)
-        and (player is none or player == spot.player) {
+    if words_cut_at(original, selection, spot) is some(words) {
       result.contains(line(original.bars[spot.bar].number, of_words(original, spot, words)))
     }
   }
 
   var text = "cut "
-  if player is some(one) { text.add("{original.header.players[one]} from ") }
-  named = original.bars.count(bar => is_cut(passages, bar.number))
+  if selection.player is some(one) { text.add("{original.header.players[one]} from ") }
+  named = original.bars.count(bar => selection.names(bar.number))
   text.add("{named} of {original.bars.size} bars\n")
-  entries = entries_for(original, passages, outcome, player)
+  entries = entries_for(original, selection, outcome)
   for at, (number, entry) in entries {
     invariant every done in entries[..at] { text.contains(line(done.0, done.1)) }
 
@@ -40,6 +33,14 @@ pub spec fn words_at(score: Score, spot: Spot) -> Words? {
   (try links.event_at(score.bars, spot)).markings.words
 }
 
+// The words on the note at `spot`, if it has any and the cut takes it.
+spec fn words_cut_at(original: Score, selection: Selection, spot: Spot) -> Words? {
+  words = try words_at(original, spot)
+  is_cut = selection.names(original.bars[spot.bar].number)
+    and (selection.player is none or selection.player == spot.player)
+  if is_cut { words } else { none }
+}
+
 pub spec fn line(number: BarNumber, entry: [u8]) -> [u8] {
   "bar " + signed_decimal(number) + ": " + entry + "\n"
 }
@@ -51,21 +52,16 @@ pub spec fn of_words(score: Score, spot: Spot, words: [u8]) -> [u8] {
 }
 
 // Returns what there is to say about each bar, in order.
-fn entries_for(
-  original: Score,
-  passages: [Passage],
-  outcome: Outcome,
-  player: Size?,
-) -> List<(BarNumber, Text)> {
-  claim lists_words(result, original, passages, player, original.bars.size)
+fn entries_for(original: Score, selection: Selection, outcome: Outcome) -> List<(BarNumber, Text)> {
+  claim lists_words(result, original, selection, original.bars.size)
 
   var entries = List<(BarNumber, Text)>(), last_kept: Size? = none, kept_count = 0
   for at, bar in original.bars {
-    invariant lists_words(entries, original, passages, player, at)
+    invariant lists_words(entries, original, selection, at)
 
-    if is_cut(passages, bar.number) {
-      for loss in losses(original, at, player) { entries.push((bar.number, loss)) }
-      if player is none { continue }
+    if selection.names(bar.number) {
+      for loss in losses(original, selection, at) { entries.push((bar.number, loss)) }
+      if selection.player is none { continue }
     }
 
     if at > 0 and last_kept != at - 1 {
@@ -95,15 +91,11 @@ fn entries_for(
 spec fn lists_words(
   entries: [(BarNumber, Text)],
   original: Score,
-  passages: [Passage],
-  player: Size?,
+  selection: Selection,
   end: Int,
 ) -> Bool {
   every spot: Spot {
-    if spot.bar < end
-        and words_at(original, spot) is some(words)
-        and is_cut(passages, original.bars[spot.bar].number)
-        and (player is none or player == spot.player) {
+    if spot.bar < end and words_cut_at(original, selection, spot) is some(words) {
       any (number, entry) in entries {
         number == original.bars[spot.bar].number and entry == of_words(original, spot, words)
       }
@@ -111,19 +103,17 @@ spec fn lists_words(
   }
 }
 
-// Lists what goes with the bar at position `at`, or with `only` one player's voices in it.
-fn losses(original: Score, at: Size, only: Size?) -> List<Text> {
+// Lists what the cut takes from the bar at position `at`, which is one that it names.
+fn losses(original: Score, selection: Selection, at: Size) -> List<Text> {
   claim every spot: Spot {
-    if spot.bar == at
-        and words_at(original, spot) is some(words)
-        and (only is none or only == spot.player) {
+    if spot.bar == at and words_cut_at(original, selection, spot) is some(words) {
       any loss in result { loss == of_words(original, spot, words) }
     }
   }
 
   bar = original.bars[at]
   var lost = List<Text>()
-  if only is none {
+  if selection.player is none {
     if bar.mark is some(mark) { lost.push("rehearsal mark {mark} is cut") }
     if bar.cue is some(cue) { lost.push("{cue_text(cue)} is cut") }
   }
@@ -132,13 +122,12 @@ fn losses(original: Score, at: Size, only: Size?) -> List<Text> {
     invariant every spot: Spot {
       if spot.bar == at
           and spot.player < player
-          and words_at(original, spot) is some(words)
-          and (only is none or only == spot.player) {
+          and words_cut_at(original, selection, spot) is some(words) {
         any loss in lost { loss == of_words(original, spot, words) }
       }
     }
 
-    if only is some(one) and one != player { continue }
+    if selection.player is some(one) and one != player { continue }
     name = original.header.players[player]
     lost += words_on(staff).map(words => "words \"{words}\" for {name} are cut")
   }

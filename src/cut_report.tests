@@ -1,13 +1,14 @@
 import ./drafts { Draft, DraftBar, Place, Recipe }
 import ./previews { model_cut, model_player_cut, random_passages, remove_one, tied_over }
-import ./samples { band_text, lantern_text, score_of }
+import ./samples { band_text, bars, lantern_text, score_of }
+import ./selection { Passage }
 
-fn report_of(original: Score, passages: [Passage], player: Size? = none) -> Text {
-  cut_report(original, passages, cut.cut(original, passages, player), player)
+fn report_of(original: Score, selection: Selection) -> Text {
+  cut_report(original, selection, cut.cut(original, selection))
 }
 
 fn report_for(first: BarNumber, last: BarNumber, more_bars: Str = "") -> Text {
-  report_of(score_of(lantern_text() + more_bars), [Passage { first, last }])
+  report_of(score_of(lantern_text() + more_bars), bars(first, last))
 }
 
 test "changes that the cut took are restated" {
@@ -44,7 +45,7 @@ test "a cut at the start restates the whole signature" {
 test "each of two passages is compared with the bar that's left before it" {
   more = "bar 13 mark D key 0\nswitch reed to flute\nreed: 2.:G4~\nbar 14\nreed: 2.:G4"
   passages = [Passage { first: 12, last: 13 }, Passage { first: 5, last: 7 }]
-  expect report_of(score_of(lantern_text() + more), passages) == """
+  expect report_of(score_of(lantern_text() + more), Selection { passages }) == """
     cut 5 of 14 bars
     bar 4: horn: tie is joined across the cut
     bar 4: keys: slur is shortened
@@ -72,7 +73,7 @@ test "a cue that's cut is reported after its bar's rehearsal mark" {
 
 // Returns the report's entries, with semicolons between them.
 fn band_report(music: Str, first: BarNumber = 2, last: BarNumber = 2) -> Text {
-  report_of(score_of(band_text(music)), [Passage { first, last }]).lines()[1..].join("; ")
+  report_of(score_of(band_text(music)), bars(first, last)).lines()[1..].join("; ")
 }
 
 test "mutes are restated after all of the switches" {
@@ -101,13 +102,13 @@ test "markings are restated after mutes and before ties, by player and voice" {
 
 test "a player's report counts each named bar once, and no bar that's already gone" {
   passages = [Passage { first: 2, last: 8 }, Passage { first: 3, last: 4 }]
-  once = cut.cut(score_of(lantern_text()), [Passage { first: 5, last: 7 }]).score
-  expect report_of(once, passages, player: 1) == "cut horn from 4 of 9 bars\n"
+  once = cut.cut(score_of(lantern_text()), bars(5, 7)).score
+  expect report_of(once, Selection { passages, player: 1 }) == "cut horn from 4 of 9 bars\n"
 }
 
 test "a player's report has their markings and ties, and nothing that stays in the bar" {
   music = `tpt: 2:C4~; bar 2 mark B key 1# cue "Go"; tpt: 4:C4 f 4:C4~; bar 3; tpt: 2:C4`
-  expect report_of(score_of(band_text(music)), [Passage { first: 2, last: 2 }], player: 0) == """
+  expect report_of(score_of(band_text(music)), bars(2, 2, player: 0)) == """
     cut tpt from 1 of 3 bars
     bar 1: tpt: tie into the cut is dropped
     bar 3: restated f for tpt
@@ -248,7 +249,7 @@ test "the report matches a simple model" (recipe: Recipe) {
   after = model_cut(draft, passages)
   if after.bars.is_empty() { return }
   heading = "cut {draft.bars.size - after.bars.size} of {draft.bars.size} bars"
-  check_report(report_of(draft.score(), passages), heading, draft, after)
+  check_report(report_of(draft.score(), Selection { passages }), heading, draft, after)
 }
 
 test "a player's report matches a simple model" (recipe: Recipe) {
@@ -258,5 +259,5 @@ test "a player's report matches a simple model" (recipe: Recipe) {
   named = draft.bars.size - model_cut(draft, passages).bars.size
   heading = "cut {draft.players[player]} from {named} of {draft.bars.size} bars"
   after = model_player_cut(draft, passages, player)
-  check_report(report_of(draft.score(), passages, player), heading, draft, after)
+  check_report(report_of(draft.score(), Selection { passages, player }), heading, draft, after)
 }

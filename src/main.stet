@@ -10,7 +10,7 @@ import ./parts { part_text }
 import ./reader
 import ./score { Score }
 import ./score_file
-import ./selection { Passage }
+import ./selection { Passage, Selection }
 import ./switches { quick_switches }
 import ./writer
 
@@ -87,13 +87,13 @@ fn pack(source: cli.File, out: Path) {
 
 fn cut_bars(file: cli.File, passages: [Passage], player_name: Str?, out: Path) {
   original = load(file)
-  var player: Size? = none
+  var selection = Selection { passages }
   if player_name is some(name) {
-    player = original.header.players.find_where(each => each == name)
+    selection.player = original.header.players.find_where(each => each == name)
       else fail Refused { message: "{file.text()} has no player {name}" }
   }
 
-  outcome = cut.cut(original, passages, player) catch e {
+  outcome = cut.cut(original, selection) catch e {
     fail Refused {
       message: match e {
         :no_such_bar(number) => "{file.text()} has no bar {number}"
@@ -103,7 +103,7 @@ fn cut_bars(file: cli.File, passages: [Passage], player_name: Str?, out: Path) {
   }
 
   save(outcome.score, out)
-  io.write_stdout(cut_report(original, passages, outcome, player))
+  io.write_stdout(cut_report(original, selection, outcome))
 }
 
 // The folder appears whole or not at all, so nobody can be handed a part from an older version.

@@ -604,11 +604,12 @@ test "every player gets their own part, and every command's warnings" (recipe: R
   after = model_cut(draft, passages)
   if after.bars.is_empty() { return }
   expected = after.score()
+  selection = Selection { passages }
   scenarios.run(main, autostart: false, files: [("old.txt", draft.text())], () => {
     expect run_command("pack old.txt -o old.pit") == CommandResult { stderr: warnings_for(draft) }
     ranges = passages.map(passage => passage.text()).join(" ")
     expect run_command("cut old.pit {ranges} -o new.pit") == CommandResult {
-      stdout: cut_report(draft.score(), passages, cut.cut(draft.score(), passages)),
+      stdout: cut_report(draft.score(), selection, cut.cut(draft.score(), selection)),
       stderr: warnings_for(after),
     }
 

@@ -3,8 +3,7 @@ import ./drafts {
   Draft, DraftBar, DraftInstrument, DraftStaff, Recipe, Signs, Tone, played_with, tone_of,
 }
 import ./previews { model_warnings, versions }
-import ./samples { band_text, lantern_text, score_of }
-import ./selection { Passage }
+import ./samples { band_text, bars, lantern_text, score_of }
 
 fn part_of(music: Score, player: Size) -> Text { part_text(music, player, LinkIndex(music)) }
 
@@ -34,7 +33,7 @@ test "a doubler's part is transposed for each instrument in turn" {
 }
 
 test "a part shows the cut, and what's restated after it" {
-  after = cut.cut(score_of(lantern_text()), [Passage { first: 5, last: 7 }]).score
+  after = cut.cut(score_of(lantern_text()), bars(5, 7)).score
   expect part_of(after, 1) == """
     The Lantern Waltz
     Part for horn, at written pitch
@@ -61,7 +60,7 @@ test "each voice has a line" {
 
 test "a switch is left out once all of its notes are cut" {
   original = score_of(lantern_text() + "bar 13\nswitch reed to flute\nreed: 2.:D5")
-  after = cut.cut(original, [Passage { first: 8, last: 12 }]).score
+  after = cut.cut(original, bars(8, 12)).score
   expect part_of(original, 0).contains("clarinet") and not part_of(after, 0).contains("clarinet")
 }
 

@@ -3,7 +3,7 @@ import random
 import ./cut
 import ./drafts { Draft, DraftBar, DraftStaff, Recipe, Signs, played_with }
 import ./score { Score }
-import ./selection { Passage }
+import ./selection { Passage, Selection }
 
 // Returns up to four, in any order. They may overlap, or span a gap in the bar numbers.
 pub fn random_passages(draft: Draft, seed: u64) -> List<Passage> {
@@ -117,14 +117,14 @@ pub fn versions(recipe: Recipe) -> List<Version> {
     passages = random_passages(found[night].draft, recipe.seed)
     draft = model_cut(found[night].draft, passages)
     if draft.bars.is_empty() { break }
-    found.push(Version { draft, score: cut.cut(found[night].score, passages).score })
+    found.push(Version { draft, score: cut.cut(found[night].score, Selection { passages }).score })
   }
 
   passages = random_passages(first, recipe.seed)
   player = recipe.player()
   found.push(Version {
     draft: model_player_cut(first, passages, player),
-    score: cut.cut(found[0].score, passages, player).score,
+    score: cut.cut(found[0].score, Selection { passages, player }).score,
   })
 
   found

@@ -10,7 +10,7 @@ import ./links { Head, Spot, Tie }
 import ./pitch { Pitch, written_pitch }
 import ./rows { Row, has_no_notes, rows_for }
 import ./score { Score }
-import ./selection { Passage, is_cut }
+import ./selection { Selection }
 import ./switches { QuickSwitch, quick_switches }
 import ./timing
 import ./untouched
@@ -186,16 +186,14 @@ pub proof fn a_reminder_says_it_all(events: [Event], before: Manner, first: Size
 // Cutting one player never changes anybody else's part.
 pub proof fn a_cut_of_one_player_changes_no_other_part(
   score: Score,
-  passages: [Passage],
-  player: Size,
+  selection: Selection,
   after: Score,
   other: Size,
   width: Size,
 ) {
-  require player < score.header.players.size
-    and other < score.header.players.size
-    and other != player
-  require cut.cut(score, passages, player) returns outcome and outcome.score == after
+  require selection.player is some(one) and one < score.header.players.size and other != one
+  require other < score.header.players.size
+  require cut.cut(score, selection) returns outcome and outcome.score == after
   require rows_for(after.bars, other) returns _ and rows_for(score.bars, other) returns _
   require quick_switches(after, other) returns _ and quick_switches(score, other) returns _
   claim rows_for(after.bars, other) == rows_for(score.bars, other)
@@ -208,34 +206,33 @@ pub proof fn a_cut_of_one_player_changes_no_other_part(
 // No words are cut without a line in the report.
 pub proof fn words_are_kept_or_reported(
   score: Score,
-  passages: [Passage],
-  player: Size?,
+  selection: Selection,
   outcome: Outcome,
   spot: Spot,
   words: Words,
 ) {
-  require if player is some(one) { one < score.header.players.size }
-  require cut.cut(score, passages, player) returns made and made == outcome
-  require cut_report(score, passages, outcome, player) returns _
+  require if selection.player is some(one) { one < score.header.players.size }
+  require cut.cut(score, selection) returns made and made == outcome
+  require cut_report(score, selection, outcome) returns _
   require words_at(score, spot) == words
 
   spec number = score.bars[spot.bar].number
 
   claim (any at, bar in outcome.score.bars {
     bar.number == number and words_at(outcome.score, Spot { ..spot, bar: at }) == words
-  })
-    or cut_report(score, passages, outcome, player)
-      .contains(line(number, of_words(score, spot, words)))
+  }) or cut_report(score, selection, outcome).contains(line(number, of_words(score, spot, words)))
 
   // Find where the note's bar is now.
   left = score.bars.filter(
-    bar => passages.all(passage => bar.number < passage.first or bar.number > passage.last)
+    bar => selection.passages.all(
+      passage => bar.number < passage.first or bar.number > passage.last
+    )
   )
-  if player is not none {
-    prove if not is_cut(passages, number) or player != spot.player {
+  if selection.player is not none {
+    prove if not selection.names(number) or selection.player != spot.player {
       words_at(outcome.score, spot) == words
     }
-  } else if not is_cut(passages, number) {
+  } else if not selection.names(number) {
     at = left.find(score.bars[spot.bar]) else return
     prove outcome.score.bars[at].only_adds_to(score.bars[spot.bar])
     prove words_at(outcome.score, Spot { ..spot, bar: at }) == words

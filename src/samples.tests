@@ -1,6 +1,8 @@
 // Scores for the tests that are written by hand. drafts.tests has the generated ones.
+import ./bar { BarNumber }
 import ./reader
 import ./score { Score }
+import ./selection { Passage, Selection }
 import ./writer
 
 const lantern_bytes: [u8] = embed "../examples/lantern.txt"
@@ -39,6 +41,11 @@ pub fn music_of(music: Score) -> Text {
   lines[
     (lines.find_where(line => line.starts_with("bar ")) else panic("a score has a bar")) + 1..
   ].join("; ")
+}
+
+// Selects one passage, for everybody or for one player.
+pub fn bars(first: BarNumber, last: BarNumber, player: Size? = none) -> Selection {
+  Selection { passages: [Passage { first, last }], player }
 }
 
 pub fn score_of(text: Str) -> Score {

@@ -5,7 +5,7 @@ import ./lasting
 import ./links { Head, Spot }
 import ./restate { can_go_on, end_alike, restated_bar }
 import ./score { Score }
-import ./selection { Passage, is_cut }
+import ./selection { Selection }
 import ./untouched { are_same_for }
 
 // `kept_before[at]` is how many of the first `at` old bars survive. That's the new position of old
@@ -21,24 +21,23 @@ pub fn Survivors.moved(self, spot: Spot) -> Spot { Spot { ..spot, bar: @kept_bef
 
 pub fn Survivors.moved_head(self, head: Head) -> Head { Head { ..head, spot: @moved(head.spot) } }
 
-pub fn survivors_of(score: Score, passages: [Passage], player: Size?) -> Survivors {
-  require if player is some(one) { one < score.header.players.size }
+pub fn survivors_of(score: Score, selection: Selection) -> Survivors {
+  require if selection.player is some(one) { one < score.header.players.size }
   claim result.are_from(score) and result.are_played_as_in(score)
   claim every at, bar in score.bars {
-    (result.kept_before[at] < result.kept_before[at + 1])
-        == (player is not none or not is_cut(passages, bar.number))
-      and result.silenced[at] == if is_cut(passages, bar.number) { player } else { none }
+    (result.kept_before[at] < result.kept_before[at + 1]) == (not selection.takes_bar(bar.number))
+      and result.silenced[at] == selection.silenced_in(bar.number)
   }
 
-  claim if player is none {
-    only_add_to(result.bars, score.bars.filter(bar => not is_cut(passages, bar.number)))
+  claim if selection.player is none {
+    only_add_to(result.bars, score.bars.filter(bar => not selection.names(bar.number)))
   }
 
-  claim if player is not none {
+  claim if selection.player is not none {
     every at, count in result.kept_before { count == at }
   }
 
-  claim if player is some(one) {
+  claim if selection.player is some(one) {
     every other: Size {
       if other != one {
         result.spares(other) and are_same_for(result.bars, score.bars, other)
@@ -49,7 +48,7 @@ pub fn survivors_of(score: Score, passages: [Passage], player: Size?) -> Survivo
   claim every bar in result.bars { score.header.matches(bar) }
   claim every at in 1..result.bars.size { result.bars[at - 1].number < result.bars[at].number }
 
-  silenced = score.bars.map(bar => if is_cut(passages, bar.number) { player } else { none })
+  silenced = score.bars.map(bar => selection.silenced_in(bar.number))
   var bars = List<Bar>(), kept_before: List<Size> = [0]
   var was = List.filled(score.header.players.size, InForce()), now = copy was
   for at, bar in score.bars {
@@ -65,8 +64,7 @@ pub fn survivors_of(score: Score, passages: [Passage], player: Size?) -> Survivo
 
     invariant every done in 0..at {
       kept_before[done + 1]
-        == kept_before[done]
-          + if player is none and is_cut(passages, score.bars[done].number) { 0 } else { 1 }
+        == kept_before[done] + if selection.takes_bar(score.bars[done].number) { 0 } else { 1 }
     }
 
     invariant every done in 0..at {
@@ -77,15 +75,15 @@ pub fn survivors_of(score: Score, passages: [Passage], player: Size?) -> Survivo
       }
     }
 
-    invariant if player is none {
-      only_add_to(bars, score.bars[..at].filter(each => not is_cut(passages, each.number)))
+    invariant if selection.player is none {
+      only_add_to(bars, score.bars[..at].filter(each => not selection.names(each.number)))
     }
 
-    invariant if player is not none {
+    invariant if selection.player is not none {
       every done, count in kept_before { count == done }
     }
 
-    invariant if player is some(one) {
+    invariant if selection.player is some(one) {
       every other: Size {
         if other != one { are_same_for(bars, score.bars[..at], other) }
       }
@@ -96,14 +94,14 @@ pub fn survivors_of(score: Score, passages: [Passage], player: Size?) -> Survivo
     }
 
     prove every other, each in now {
-      if player is some(one) and other != one { each.agrees_with(was[other]) }
+      if selection.player is some(one) and other != one { each.agrees_with(was[other]) }
     } by {
-      if player is some(one) and other != one {
+      if selection.player is some(one) and other != one {
         untouched.same_markings_in_force(bars, score.bars[..at], other)
       }
     }
 
-    if player is none and is_cut(passages, bar.number) {
+    if selection.takes_bar(bar.number) {
       proof restate.a_cut_bar_can_be_made_up_for(bars, score.bars[..at], bar)
     } else {
       kept = restated_bar(bar, silenced[at], was, now)

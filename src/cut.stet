@@ -7,12 +7,13 @@ import ./links { Spot, is_same_head, is_same_spot, ties_into }
 import ./repairs { Repair, repaired_slurs, repaired_ties }
 import ./score { Score }
 import ./selection { Selection }
-import ./survivors { a_note_is_played_as_it_was, survivors_of }
+import ./survivors { Survivors, a_note_is_played_as_it_was, survivors_of }
 import ./untouched { is_same_for }
 
 pub type CutError = no_such_bar(BarNumber) | nothing_left
 
-pub data Outcome { score: Score, repairs: List<Repair> }
+// `old_positions` says where each of the new score's bars was in the old one.
+pub data Outcome { score: Score, old_positions: List<Size>, repairs: List<Repair> }
 
 pub fn cut(score: Score, selection: Selection) -> Outcome {
   require if selection.player is some(one) { one < score.header.players.size }
@@ -58,10 +59,12 @@ pub fn cut(score: Score, selection: Selection) -> Outcome {
   }
 
   // A cut is only refused if it names a bar that isn't there, or would leave none.
-  claim succeeds
-    == (selection.passages.all(
-      passage => has_bar(score, passage.first) and has_bar(score, passage.last)
-    ) and (selection.player is not none or score.bars.any(bar => not selection.names(bar.number))))
+  spec has_every_bar = selection.passages.all(
+    passage => has_bar(score, passage.first) and has_bar(score, passage.last)
+  )
+  spec leaves_a_bar =
+    selection.player is not none or score.bars.any(bar => not selection.names(bar.number))
+  claim succeeds == (has_every_bar and leaves_a_bar)
 
   // A tie or a slur that keeps both of its ends is never lost.
   claim if succeeds {
@@ -115,6 +118,13 @@ pub fn cut(score: Score, selection: Selection) -> Outcome {
   left = survivors_of(score, selection)
   if left.bars.is_empty() { fail CutError.nothing_left }
 
+  // The claims find a note by its bar's number, and the code finds it by position.
+  prove every was: Spot {
+    if survives(score, selection, was) {
+      left.keeps(was) and is_same_spot(score.bars, was, left.bars, left.moved(was))
+    }
+  }
+
   prove every was: Spot, now: Spot {
     if links.is_note_at(score.bars, was)
         and survives(score, selection, was)
@@ -135,7 +145,8 @@ pub fn cut(score: Score, selection: Selection) -> Outcome {
   var repairs = List<Repair>()
   ties = repaired_ties(score, left, edit repairs)
   slurs = repaired_slurs(score, left, edit repairs)
-  Outcome { score: Score(score.header, take left.bars, ties, slurs), repairs }
+  Survivors { bars, old_positions, .. } = take left
+  Outcome { score: Score(score.header, bars, ties, slurs), old_positions, repairs }
 }
 
 fn has_bar(score: Score, number: BarNumber) -> Bool { score.bars.any(bar => bar.number == number) }

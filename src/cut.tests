@@ -141,6 +141,7 @@ test "passages may touch, overlap or come in any order" {
 test "a later cut goes by the same bar numbers" {
   once = cut(score_of(lantern_text()), bars(5, 7)).score
   expect cut(once, bars(4, 8)).score.bars.map(each => each.number) == [1, 2, 3, 9, 10, 11, 12]
+  expect cut(once, bars(4, 8)).old_positions == [0, 1, 2, 5, 6, 7, 8]
   expect cut(once, bars(6, 9)) fails :no_such_bar(6)
   expect cut(once, bars(9, 13)) fails :no_such_bar(13)
   expect cut(once, ranges([(1, 4), (8, 12)])) fails :nothing_left
@@ -225,7 +226,8 @@ test "a player comes back in with the markings that they had" {
 
 test "a player may be cut from bars where they're silent, or from every bar" {
   lantern = score_of(lantern_text())
-  expect cut(lantern, bars(3, 7, player: 0)) == Outcome { score: lantern, repairs: [] }
+  expect cut(lantern, bars(3, 7, player: 0))
+    == Outcome { score: lantern, old_positions: List.filled_by(12, at => at), repairs: [] }
   silent = cut(lantern, bars(1, 12, player: 0)).score
   expect silent.bars.size == 12 and silent.bars.all(each => each.staves[0].voices.is_empty())
   expect cut(lantern, bars(1, 13, player: 0)) fails :no_such_bar(13)

@@ -55,27 +55,18 @@ pub spec fn of_words(score: Score, spot: Spot, words: [u8]) -> [u8] {
 fn entries_for(original: Score, selection: Selection, outcome: Outcome) -> List<(BarNumber, Text)> {
   claim lists_words(result, original, selection, original.bars.size)
 
-  var entries = List<(BarNumber, Text)>(), last_kept: Size? = none, kept_count = 0
+  var entries = List<(BarNumber, Text)>()
   for at, bar in original.bars {
     invariant lists_words(entries, original, selection, at)
 
-    if selection.names(bar.number) {
-      for loss in losses(original, selection, at) { entries.push((bar.number, loss)) }
-      if selection.player is none { continue }
-    }
+    if not selection.names(bar.number) { continue }
+    for loss in losses(original, selection, at) { entries.push((bar.number, loss)) }
+  }
 
-    if at > 0 and last_kept != at - 1 {
-      for change in lost_changes(original, last_kept, at) {
-        entries.push((bar.number, "restated {change}"))
-      }
+  for at, bar in outcome.score.bars {
+    for each in restatements(original, outcome, at) {
+      entries.push((bar.number, "restated {each}"))
     }
-
-    for gain in gained_markings(original, bar, outcome.score.bars[kept_count]) {
-      entries.push((bar.number, "restated {gain}"))
-    }
-
-    last_kept = at
-    kept_count += 1
   }
 
   for repair in outcome.repairs {
@@ -83,6 +74,7 @@ fn entries_for(original: Score, selection: Selection, outcome: Outcome) -> List<
     entries.push((outcome.score.bars[repair.spot.bar].number, "{name}: {repair.mend.text}"))
   }
 
+  // The sort is stable, so each bar has its losses, then what's restated, and then its repairs.
   entries.sort_by(((number, _)) => number)
   entries
 }
@@ -144,6 +136,15 @@ fn words_on(staff: Staff) -> List<Words> {
   }
 
   staff.voices.flat_map(events => events.filter_map(event => event.markings.words))
+}
+
+// Lists what the new score's bar at position `at` states that it didn't before.
+fn restatements(original: Score, outcome: Outcome, at: Size) -> List<Text> {
+  was_at = outcome.old_positions[at]
+  before = outcome.old_positions.get(at - 1)
+  gains = gained_markings(original, original.bars[was_at], outcome.score.bars[at])
+  follows_cut = was_at > 0 and before != was_at - 1
+  if follows_cut { lost_changes(original, before, was_at) + gains } else { gains }
 }
 
 // Lists what the bar at position `after` has to state, now that it follows `before`, and didn't

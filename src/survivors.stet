@@ -10,8 +10,14 @@ import ./untouched { are_same_for }
 
 // `kept_before[at]` is how many of the first `at` old bars survive. That's the new position of old
 // bar `at`, or of the next survivor if that one is cut. `silenced[at]` is the player, if any, whose
-// voices that bar has lost.
-pub data Survivors { bars: List<Bar>, kept_before: List<Size>, silenced: List<Size?> }
+// voices that bar has lost. `old_positions` leads the other way, from each of `bars` to its old
+// one.
+pub data Survivors {
+  bars: List<Bar>,
+  old_positions: List<Size>,
+  kept_before: List<Size>,
+  silenced: List<Size?>,
+}
 
 pub fn Survivors.keeps(self, spot: Spot) -> Bool {
   @kept_before[spot.bar] < @kept_before[spot.bar + 1] and @silenced[spot.bar] != spot.player
@@ -49,7 +55,7 @@ pub fn survivors_of(score: Score, selection: Selection) -> Survivors {
   claim every at in 1..result.bars.size { result.bars[at - 1].number < result.bars[at].number }
 
   silenced = score.bars.map(bar => selection.silenced_in(bar.number))
-  var bars = List<Bar>(), kept_before: List<Size> = [0]
+  var bars = List<Bar>(), old_positions = List<Size>(), kept_before: List<Size> = [0]
   var was = List.filled(score.header.players.size, InForce()), now = copy was
   for at, bar in score.bars {
     invariant are_after(was, score.bars[..at]) and are_after(now, bars)
@@ -116,6 +122,7 @@ pub fn survivors_of(score: Score, selection: Selection) -> Survivors {
       )
       follow_all(edit now, kept, proof_only(bars))
       bars.push(kept)
+      old_positions.push(at)
     }
 
     follow_all(edit was, bar, proof_only(score.bars[..at]))
@@ -123,7 +130,7 @@ pub fn survivors_of(score: Score, selection: Selection) -> Survivors {
     kept_before.push(bars.size)
   }
 
-  Survivors { bars, kept_before, silenced }
+  Survivors { bars, old_positions, kept_before, silenced }
 }
 
 // The rest of this file is only for proofs.

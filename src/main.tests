@@ -1,16 +1,21 @@
-// These tests run the real main on a simulated machine.
+// These tests run the real main on a simulated machine. Their scores are in examples/ and
+// test/scores/.
 import server/scenarios {
   CommandResult, check_all_or_nothing, check_concurrent, main_host, read_file, run_command,
   write_file,
 }
 import ./drafts { Draft, Recipe }
 import ./previews { model_cut, model_warnings, random_passages }
-import ./samples { lantern_text, sample }
+import ./samples { lantern_text, rooftop_text, sample }
 
-// Starts with the example in show.txt and show.pit.
-fn with_tool(scene: fn()) {
-  scenarios.run(main, autostart: false, files: [("show.txt", lantern_text())], () => {
-    expect run_command("pack show.txt -o show.pit") == CommandResult {}
+fn with_files(files: [(Str, [u8])], scene: fn()) {
+  scenarios.run(main, autostart: false, files: files, scene)
+}
+
+// Starts with a score in show.txt and show.pit. Packing it has to give just these `warnings`.
+fn with_packed(text: Str, warnings: Str = "", scene: fn()) {
+  with_files([("show.txt", text)], () => {
+    expect run_command("pack show.txt -o show.pit") == CommandResult { stderr: warnings }
     scene()
   })
 }
@@ -20,13 +25,13 @@ fn failed(exit_code: Int, message: Str) -> CommandResult {
 }
 
 test "show prints what was packed" with scenarios {
-  with_tool(() => {
+  with_packed(lantern_text(), () => {
     expect run_command("show show.pit") == CommandResult { stdout: lantern_text() }
   })
 }
 
 test "a wrong score exits with 1, and a wrong file or option with 2" with scenarios {
-  with_tool(() => {
+  with_packed(lantern_text(), () => {
     write_file("short.txt", lantern_text().replace("2.:B4", "2:B4"))
     expect run_command("pack short.txt -o x")
       == failed(1, "short.txt:44: the voice lasts 1/2, but the bar is 3/4")
@@ -39,7 +44,7 @@ test "a wrong score exits with 1, and a wrong file or option with 2" with scenar
 }
 
 test "cut saves a score in which the lost changes are restated" with scenarios {
-  with_tool(() => {
+  with_packed(lantern_text(), () => {
     result = run_command("cut show.pit 5-7 10 -o new.pit")
     expect result.exit_code == 0 and result.stdout.starts_with("cut 4 of 12 bars\n")
     expect run_command("show new.pit").stdout.ends_with("""
@@ -66,7 +71,7 @@ test "cut saves a score in which the lost changes are restated" with scenarios {
 }
 
 test "a cut that makes no sense saves nothing" with scenarios {
-  with_tool(() => {
+  with_packed(lantern_text(), () => {
     expect run_command("cut show.pit 5-13 -o x") == failed(1, "show.pit has no bar 13")
     expect run_command("cut show.pit 1-12 -o x") == failed(1, "that would cut every bar")
     expect run_command(
@@ -77,7 +82,7 @@ test "a cut that makes no sense saves nothing" with scenarios {
 }
 
 test "parts writes a file for each player" with scenarios {
-  with_tool(() => {
+  with_packed(lantern_text(), () => {
     expect run_command("parts show.pit -o monday") == CommandResult {}
     for name in ["reed", "horn", "keys"] {
       expect (try read_file("monday/{name}.txt")).contains("Part for {name},")
@@ -90,7 +95,7 @@ test "parts writes a file for each player" with scenarios {
 }
 
 test "parts refuses an empty folder, but makes a new one inside it" with scenarios {
-  with_tool(() => {
+  with_packed(lantern_text(), () => {
     main_host().edit_disk(disk => { disk.folders["monday"] = true })
     expect run_command("parts show.pit -o {each("monday", "monday/", "/here/monday")}")
       == failed(2, "monday: it already exists")
@@ -101,7 +106,7 @@ test "parts refuses an empty folder, but makes a new one inside it" with scenari
 }
 
 test "a switch that a cut has rushed is warned of, and marked in the part" with scenarios {
-  with_tool(() => {
+  with_packed(lantern_text(), () => {
     problem = "only 4.5s between flute in bar 2 and clarinet in bar 8, which needs 5s\n"
     warning = "pit: warning: reed has {problem}"
     result = run_command("cut show.pit 5-7 -o new.pit")
@@ -114,12 +119,8 @@ test "a switch that a cut has rushed is warned of, and marked in the part" with 
   })
 }
 
-const rooftop: [u8] = embed "../examples/rooftop.txt"
-
 test "a cut restates mutes and markings, and warns of a mute that it has rushed" with scenarios {
-  with_tool(() => {
-    write_file("rooftop.txt", rooftop)
-    expect run_command("pack rooftop.txt -o monday.pit") == CommandResult {}
+  with_packed(rooftop_text(), () => {
     problem =
       "only 0.5s between trumpet with cup mute in bar 1 and trumpet in bar 4, which needs 2s\n"
     report = """
@@ -132,30 +133,9 @@ test "a cut restates mutes and markings, and warns of a mute that it has rushed"
       bar 4: restated f > pizz for vln
 
       """
-    expect run_command("cut monday.pit 2-3 -o tuesday.pit")
+    expect run_command("cut show.pit 2-3 -o tuesday.pit")
       == CommandResult { stdout: report, stderr: "pit: warning: tpt has {problem}" }
-    expect run_command("show tuesday.pit").stdout == """
-      title Rooftop
-      instrument trumpet sounds Bb3 needs 4s mute 2s
-      instrument violin sounds C4 needs 0s
-      player tpt on trumpet
-      player vln on violin
-
-      bar 1 mark A meter 4/4 key 0 tempo 4=120
-        mute tpt cup
-        tpt: p "solo, freely" 2:C5 4:D5 4:r
-        vln: mp < 1:E4
-
-      bar 4 cue "Door slams"
-        mute tpt off
-        tpt: ff 1:E5
-        vln: 2:r f > pizz 2:C5
-
-      bar 5
-        tpt: ff 1:C5
-        vln: p arco 1:C4
-
-      """
+    expect run_command("show tuesday.pit").stdout == sample("rooftop-without-2-3")
     expect run_command("parts tuesday.pit -o parts").stderr == "pit: warning: tpt has {problem}"
     expect (try read_file("parts/tpt.txt")).contains(
       "mute off, cue \"Door slams\"\n    QUICK: {problem}"
@@ -163,34 +143,13 @@ test "a cut restates mutes and markings, and warns of a mute that it has rushed"
   })
 }
 
-const doubler = """
-  title Doubler
-  instrument bass sounds C3 needs 2s
-  instrument tuba sounds C4 needs 3s mute 6s
-  player low on bass
-
-  bar 1 meter 3/4 key 0 tempo 4=60
-    low: 2.:C2
-
-  bar 2
-
-  bar 3
-
-  bar 4
-    switch low to tuba
-    mute low straight
-    low: 2.:G1
-
-  """
-
 test "a mute that comes with a switch is warned of, and marked in the part" with scenarios {
-  with_tool(() => {
-    write_file("doubler.txt", doubler)
-    expect run_command("pack doubler.txt -o monday.pit") == CommandResult {}  // exactly enough
+  // Until the cut, the player has exactly enough time.
+  with_packed(sample("doubler"), () => {
     problem =
       "only 3.0s between bass in bar 1 and tuba with straight mute in bar 4, which needs 6s\n"
     warning = "pit: warning: low has {problem}"
-    expect run_command("cut monday.pit 3 -o tuesday.pit")
+    expect run_command("cut show.pit 3 -o tuesday.pit")
       == CommandResult { stdout: "cut 1 of 4 bars\n", stderr: warning }
     expect run_command("parts tuesday.pit -o parts") == CommandResult { stderr: warning }
     expect (try read_file("parts/low.txt")).contains(
@@ -199,41 +158,8 @@ test "a mute that comes with a switch is warned of, and marked in the part" with
   })
 }
 
-const doubles = """
-  title Doubles
-  instrument bass sounds C3 needs 0s
-  instrument tuba sounds C4 needs 0s
-  instrument cello sounds C4 needs 0s
-  player low on bass
-  player vc on cello
-
-  bar 1 meter 2/4 key 0 tempo 4=120
-    low: p < 2:C2
-    vc: mf 2:G3~
-    vc: mf < 2:C3
-
-  bar 2
-    low: p pizz 2:D2
-    vc: 4:G3 pizz 4:G3~
-    vc: f < 2:D3
-
-  bar 3
-    switch low to tuba
-    low: 2:G1
-    vc: 2:G3
-
-  bar 4
-    switch low to bass
-    low: 2:E2
-    vc: 2:A3
-    vc: 2:E3
-
-  """
-
 test "a cut restates markings for each voice and instrument" with scenarios {
-  with_tool(() => {
-    write_file("doubles.txt", doubles)
-    expect run_command("pack doubles.txt -o monday.pit") == CommandResult {}
+  with_packed(sample("doubles"), () => {
     report = """
       cut 1 of 4 bars
       bar 1: vc: tie into the cut is dropped
@@ -244,70 +170,23 @@ test "a cut restates markings for each voice and instrument" with scenarios {
       bar 4: restated f < for vc
 
       """
-    expect run_command("cut monday.pit 2 -o tuesday.pit") == CommandResult { stdout: report }
-    expect run_command("show tuesday.pit").stdout == """
-      title Doubles
-      instrument bass sounds C3 needs 0s
-      instrument tuba sounds C4 needs 0s
-      instrument cello sounds C4 needs 0s
-      player low on bass
-      player vc on cello
-
-      bar 1 meter 2/4 key 0 tempo 4=120
-        low: p < 2:C2
-        vc: mf 2:G3
-        vc: mf < 2:C3
-
-      bar 3
-        switch low to tuba
-        low: p 2:G1
-        vc: pizz 2:G3
-
-      bar 4
-        switch low to bass
-        low: pizz 2:E2
-        vc: 2:A3
-        vc: f < 2:E3
-
-      """
+    expect run_command("cut show.pit 2 -o tuesday.pit") == CommandResult { stdout: report }
+    expect run_command("show tuesday.pit").stdout == sample("doubles-without-2")
   })
 }
 
 test "a tie across a change of mute, or a marking on a rest, is refused with its line"
     with scenarios {
-  with_tool(() => {
-    write_file(
-      "held.txt",
-      """
-        title Held
-        instrument trumpet sounds Bb3 needs 4s mute 2s
-        player tpt on trumpet
-        bar 1 meter 2/4 key 0 tempo 4=120
-          tpt: 2:C5~
-        bar 2
-          mute tpt cup
-          tpt: 2:C5
-        """,
-    )
+  with_files([("held.txt", sample("held")), ("hush.txt", sample("hush"))], () => {
     expect run_command("pack held.txt -o held.pit")
       == failed(1, "held.txt:5: a tie can't cross a change of mute, or between pizz and arco")
-    write_file(
-      "hush.txt",
-      """
-        title Hush
-        instrument violin sounds C4 needs 0s
-        player vln on violin
-        bar 1 meter 2/4 key 0 tempo 4=120
-          vln: pp 4:r 4:C5
-        """,
-    )
     expect run_command("pack hush.txt -o hush.pit")
       == failed(1, "hush.txt:5: a marking can't stand before a rest")
   })
 }
 
 test "a comment that hides a line of music is refused with its line" with scenarios {
-  with_tool(() => {
+  with_files([], () => {
     opening = """
       title Tune
       instrument flute sounds C4 needs 0s
@@ -325,49 +204,15 @@ test "a comment that hides a line of music is refused with its line" with scenar
   })
 }
 
-const underscore = """
-  title Underscore
-  instrument trumpet sounds Bb3 needs 4s mute 2s
-  instrument flute sounds C4 needs 3s
-  instrument clarinet sounds Bb3 needs 5s
-  player tpt on trumpet
-  player reed on flute
+// The underscore sample has both of these warnings until it's cut.
+const rushed_tpt = "pit: warning: tpt has only 0.0s between trumpet in bar 2"
+  + " and trumpet with cup mute in bar 3, which needs 2s\n"
 
-  bar 1 mark A meter 2/4 key 0 tempo 4=120
-    tpt: mf 4:C5 4:D5~
-    reed: p 4:G5( 4:A5
-
-  bar 2 mark B cue "Anna speaks"
-    tpt: 4:D5 "solo" 4:E5
-    tpt: 2:r
-    reed: 2:B5
-
-  bar 3 meter 3/4
-    mute tpt cup
-    tpt: 2:F5( 4:G5~
-    reed: 2.:C6)
-
-  bar 4
-    tpt: 4:G5 4:F5 4:E5)
-    switch reed to clarinet
-    reed: 2.:E4
-
-  bar 5
-    tpt: f 2.:C5
-
-  """
-
-// Starts with that score in monday.pit.
-fn with_underscore(scene: fn()) {
-  scenarios.run(main, autostart: false, files: [("underscore.txt", underscore)], () => {
-    result = run_command("pack underscore.txt -o monday.pit")
-    expect result.exit_code == 0 and result.stdout == ""
-    scene()
-  })
-}
+const rushed_reed =
+  "pit: warning: reed has only 0.0s between flute in bar 3 and clarinet in bar 4, which needs 5s\n"
 
 test "one player is cut from a passage, and then another from every bar" with scenarios {
-  with_underscore(() => {
+  with_packed(sample("underscore"), rushed_tpt + rushed_reed, () => {
     report = """
       cut tpt from 2 of 5 bars
       bar 1: tpt: tie into the cut is dropped
@@ -376,95 +221,17 @@ test "one player is cut from a passage, and then another from every bar" with sc
       bar 4: tpt: slur is shortened
 
       """
-    problem = "only 0.0s between flute in bar 3 and clarinet in bar 4, which needs 5s"
-    expect run_command("cut monday.pit 2-3 --player tpt -o tuesday.pit")
-      == CommandResult { stdout: report, stderr: "pit: warning: reed has {problem}\n" }
-    expect run_command("show tuesday.pit").stdout == """
-      title Underscore
-      instrument trumpet sounds Bb3 needs 4s mute 2s
-      instrument flute sounds C4 needs 3s
-      instrument clarinet sounds Bb3 needs 5s
-      player tpt on trumpet
-      player reed on flute
-
-      bar 1 mark A meter 2/4 key 0 tempo 4=120
-        tpt: mf 4:C5 4:D5
-        reed: p 4:G5( 4:A5
-
-      bar 2 mark B cue "Anna speaks"
-        reed: 2:B5
-
-      bar 3 meter 3/4
-        mute tpt cup
-        reed: 2.:C6)
-
-      bar 4
-        tpt: 4:G5( 4:F5 4:E5)
-        switch reed to clarinet
-        reed: 2.:E4
-
-      bar 5
-        tpt: f 2.:C5
-
-      """
+    expect run_command("cut show.pit 2-3 --player tpt -o tuesday.pit")
+      == CommandResult { stdout: report, stderr: rushed_reed }
+    expect run_command("show tuesday.pit").stdout == sample("underscore-without-tpt-in-2-3")
     expect run_command("cut tuesday.pit 1-3 3-5 --player reed -o wednesday.pit")
       == CommandResult { stdout: "cut reed from 5 of 5 bars\n" }
-    expect run_command("show wednesday.pit").stdout == """
-      title Underscore
-      instrument trumpet sounds Bb3 needs 4s mute 2s
-      instrument flute sounds C4 needs 3s
-      instrument clarinet sounds Bb3 needs 5s
-      player tpt on trumpet
-      player reed on flute
-
-      bar 1 mark A meter 2/4 key 0 tempo 4=120
-        tpt: mf 4:C5 4:D5
-
-      bar 2 mark B cue "Anna speaks"
-
-      bar 3 meter 3/4
-        mute tpt cup
-
-      bar 4
-        tpt: 4:G5( 4:F5 4:E5)
-        switch reed to clarinet
-
-      bar 5
-        tpt: f 2.:C5
-
-      """
+    expect run_command("show wednesday.pit").stdout == sample("underscore-without-reed-too")
   })
 }
 
-const strings = """
-  title Strings
-  instrument violin sounds C4 needs 0s
-  player vln2 on violin
-  player vln on violin
-
-  bar 1 meter 2/4 key 0 tempo 4=120
-    vln2: "warmly" 2:E4
-    vln: p 2:G4
-
-  bar 2 mark B cue "Anna enters"
-    vln: "8va to the end" 4:A4 f "lean" 4:B4
-    vln: "lean" 2:D4
-    vln2: 4:F4 "at the tip" 4:G4
-
-  bar 3
-    vln2: "hold" 2:D4
-    vln: 2:C5
-
-  bar 4
-    vln2: 2:C4
-    vln: 2:E5
-
-  """
-
 test "words go with their notes, and the report lists them" with scenarios {
-  with_tool(() => {
-    write_file("strings.txt", strings)
-    expect run_command("pack strings.txt -o monday.pit") == CommandResult {}
+  with_packed(sample("strings"), () => {
     whole = """
       cut 2 of 4 bars
       bar 2: rehearsal mark B is cut
@@ -477,7 +244,7 @@ test "words go with their notes, and the report lists them" with scenarios {
       bar 4: restated f for vln
 
       """
-    expect run_command("cut monday.pit 2-3 -o tuesday.pit") == CommandResult { stdout: whole }
+    expect run_command("cut show.pit 2-3 -o tuesday.pit") == CommandResult { stdout: whole }
     thinned = """
       cut vln from 2 of 4 bars
       bar 2: words "8va to the end" for vln are cut
@@ -486,55 +253,35 @@ test "words go with their notes, and the report lists them" with scenarios {
       bar 4: restated f for vln
 
       """
-    expect run_command("cut monday.pit 2-3 --player vln -o thinner.pit")
+    expect run_command("cut show.pit 2-3 --player vln -o thinner.pit")
       == CommandResult { stdout: thinned }
-    expect run_command("show thinner.pit").stdout == """
-      title Strings
-      instrument violin sounds C4 needs 0s
-      player vln2 on violin
-      player vln on violin
-
-      bar 1 meter 2/4 key 0 tempo 4=120
-        vln2: "warmly" 2:E4
-        vln: p 2:G4
-
-      bar 2 mark B cue "Anna enters"
-        vln2: 4:F4 "at the tip" 4:G4
-
-      bar 3
-        vln2: "hold" 2:D4
-
-      bar 4
-        vln2: 2:C4
-        vln: f 2:E5
-
-      """
+    expect run_command("show thinner.pit").stdout == sample("strings-without-vln-in-2-3")
   })
 }
 
 test "a cut of a missing player or bar, or of two players, saves nothing" with scenarios {
-  with_underscore(() => {
+  with_packed(sample("underscore"), rushed_tpt + rushed_reed, () => {
     for name in ["oboe", "Tpt"] {
-      expect run_command("cut monday.pit 2 --player {name} -o thursday.pit")
-        == failed(1, "monday.pit has no player {name}")
+      expect run_command("cut show.pit 2 --player {name} -o thursday.pit")
+        == failed(1, "show.pit has no player {name}")
     }
 
-    expect run_command("cut monday.pit 2-6 --player tpt -o thursday.pit")
-      == failed(1, "monday.pit has no bar 6")
+    expect run_command("cut show.pit 2-6 --player tpt -o thursday.pit")
+      == failed(1, "show.pit has no bar 6")
     for second in ["reed", "tpt"] {
-      twice = run_command("cut monday.pit 2 --player tpt --player {second} -o thursday.pit")
+      twice = run_command("cut show.pit 2 --player tpt --player {second} -o thursday.pit")
       expect twice.exit_code == 2 and twice.stdout == "" and twice.stderr.contains("given twice")
     }
 
-    expect run_command("pack underscore.txt --player tpt -o thursday.pit").exit_code == 2
+    expect run_command("pack show.txt --player tpt -o thursday.pit").exit_code == 2
     expect read_file("thursday.pit") is none
-    result = run_command("cut monday.pit 2 --player reed -o thursday.pit")
+    result = run_command("cut show.pit 2 --player reed -o thursday.pit")
     expect result.exit_code == 0 and result.stdout == "cut reed from 1 of 5 bars\n"
   })
 }
 
 test "a second -o replaces the first, but is refused in a cut of one player" with scenarios {
-  with_tool(() => {
+  with_packed(lantern_text(), () => {
     expect run_command("cut show.pit 2 --player reed -o first -o second").exit_code == 2
     expect run_command("cut show.pit 2 -o first -o second").exit_code == 0
     expect read_file("first") is none and run_command("show second").exit_code == 0
@@ -542,7 +289,7 @@ test "a second -o replaces the first, but is refused in a cut of one player" wit
 }
 
 test "a player's part counts the bars that they're cut from as rests" with scenarios {
-  with_tool(() => {
+  with_packed(lantern_text(), () => {
     expect run_command("cut show.pit 8-10 --player reed -o new.pit").exit_code == 0
     expect run_command("parts new.pit -o new") == CommandResult {}
     part = read_file("new/reed.txt") else panic("reed has a part")
@@ -552,8 +299,7 @@ test "a player's part counts the bars that they're cut from as rests" with scena
 
 test "a scene change is cut and made into parts, and what's refused afterward changes nothing"
     with scenarios {
-  scenarios.run(main, autostart: false, files: [("scene.txt", sample("scene"))], () => {
-    expect run_command("pack scene.txt -o monday.pit") == CommandResult {}
+  with_packed(sample("scene"), () => {
     report = """
       cut 2 of 4 bars
       bar 1: vc: tie is joined across the cut
@@ -566,12 +312,12 @@ test "a scene change is cut and made into parts, and what's refused afterward ch
       """
     problem = "only 1.6s between flute in bar 1 and clarinet in bar 4, which needs 5s"
     warning = "pit: warning: reed has {problem}\n"
-    expect run_command("cut monday.pit 2-3 -o spare.pit -o tuesday.pit")
+    expect run_command("cut show.pit 2-3 -o spare.pit -o tuesday.pit")
       == CommandResult { stdout: report, stderr: warning }
     expect run_command("show tuesday.pit") == CommandResult { stdout: sample("scene-without-2-3") }
     expect run_command("parts tuesday.pit -o tuesday") == CommandResult { stderr: warning }
 
-    expect run_command("parts monday.pit -o tuesday") == failed(2, "tuesday: it already exists")
+    expect run_command("parts show.pit -o tuesday") == failed(2, "tuesday: it already exists")
     expect run_command("cut tuesday.pit 3-4 -o wednesday.pit")
       == failed(1, "tuesday.pit has no bar 3")
     expect run_command("cut tuesday.pit 1-4 -o wednesday.pit")
@@ -580,7 +326,7 @@ test "a scene change is cut and made into parts, and what's refused afterward ch
       == failed(2, "--out was given twice (see --help)")
 
     expect main_host().edit_disk(disk => disk.files.keys().sorted())
-      == ["monday.pit", "scene.txt", "tuesday.pit", "tuesday/reed.txt", "tuesday/vc.txt"]
+      == ["show.pit", "show.txt", "tuesday.pit", "tuesday/reed.txt", "tuesday/vc.txt"]
     expect read_file("tuesday/reed.txt") == sample("scene-part-for-reed")
     expect read_file("tuesday/vc.txt") == sample("scene-part-for-vc")
   })
@@ -605,10 +351,9 @@ test "every player gets their own part, and every command's warnings" (recipe: R
   if after.bars.is_empty() { return }
   expected = after.score()
   selection = Selection { passages }
-  scenarios.run(main, autostart: false, files: [("old.txt", draft.text())], () => {
-    expect run_command("pack old.txt -o old.pit") == CommandResult { stderr: warnings_for(draft) }
+  with_packed(draft.text(), warnings_for(draft), () => {
     ranges = passages.map(passage => passage.text()).join(" ")
-    expect run_command("cut old.pit {ranges} -o new.pit") == CommandResult {
+    expect run_command("cut show.pit {ranges} -o new.pit") == CommandResult {
       stdout: cut_report(draft.score(), selection, cut.cut(draft.score(), selection)),
       stderr: warnings_for(after),
     }
@@ -622,7 +367,7 @@ test "every player gets their own part, and every command's warnings" (recipe: R
 }
 
 test "no command overwrites a file" with scenarios {
-  with_tool(() => {
+  with_packed(lantern_text(), () => {
     expect run_command("pack show.txt -o show.txt") == failed(2, "show.txt: it already exists")
     expect run_command("cut show.pit 2 -o show.pit") == failed(2, "show.pit: it already exists")
     expect run_command("parts show.pit -o show.pit") == failed(2, "show.pit: it already exists")
@@ -639,9 +384,11 @@ table Writing | arguments: Str {
 }
 
 test "whatever fails, the output is whole or absent" with scenarios {
-  with_tool(() => check_all_or_nothing(each(Writing.all).arguments))
+  with_packed(lantern_text(), () => check_all_or_nothing(each(Writing.all).arguments))
 }
 
 test "two commands with the same output act as if one ran after the other" with scenarios {
-  with_tool(() => check_concurrent(each(Writing.all).arguments, each(Writing.all).arguments))
+  with_packed(lantern_text(), () => {
+    check_concurrent(each(Writing.all).arguments, each(Writing.all).arguments)
+  })
 }

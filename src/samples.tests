@@ -6,10 +6,12 @@ import ./selection { Passage, Selection }
 import ./writer
 
 const lantern_bytes: [u8] = embed "../examples/lantern.txt"
+const rooftop_bytes: [u8] = embed "../examples/rooftop.txt"
+const score_files = embed "../test/scores/"
 
 pub fn lantern_text() -> Text { lantern_bytes.utf8_lossy() }
 
-const score_files = embed "../test/scores/"
+pub fn rooftop_text() -> Text { rooftop_bytes.utf8_lossy() }
 
 // Returns the score or the part in test/scores/NAME.txt.
 pub fn sample(name: Str) -> Text {

@@ -2,7 +2,7 @@ import ./drafts { Draft, Recipe }
 import ./links { Slur }
 import ./parts { part_text }
 import ./previews { model_cut, model_player_cut, random_passages }
-import ./samples { band_text, bars, lantern_text, music_of, score_of }
+import ./samples { band_text, bars, lantern_text, music_of, score_of, tpt }
 import ./selection { Passage }
 import ./writer
 
@@ -10,56 +10,60 @@ fn ranges(ends: [(BarNumber, BarNumber)]) -> Selection {
   Selection { passages: ends.map(((first, last)) => Passage { first, last }) }
 }
 
-// Writes a flute's bars of 2/4, which `music` has with " | " between them.
-fn flute(music: Str) -> Text {
-  var text = "title T\ninstrument flute sounds C4 needs 1s\nplayer reed on flute\n"
-  for at, notes in music.split_text(" | ").list() {
-    text.add("bar {at + 1} meter 2/4 key 0 tempo 4=60\nreed: {notes}\n")
-  }
-
-  text
+// Cuts bar 2, or one player from it. Returns the music that's left, and then the repairs.
+fn without_bar_2(music: Str, player: Size? = none) -> Text {
+  outcome = cut(score_of(band_text(music)), bars(2, 2, player))
+  music_of(outcome.score) + outcome.repairs.map(repair => ", {repair.mend.name}").join("")
 }
 
-// Returns the notes that are left, and then the repairs.
-fn without_bar_2(music: Str) -> Text {
-  outcome = cut(score_of(flute(music)), bars(2, 2))
-  notes = writer.score_text(outcome.score).lines().filter_map(line => line.strip_prefix("  reed: "))
-  "{notes.join(" | ")}{outcome.repairs.map(repair => ", {repair.mend.name}").join("")}"
+test "a tie into the cut is joined to one out of it on the same pitch, and any other is dropped" {
+  expect without_bar_2("vln: 2:C4~; bar 2; vln: 2:C4~; bar 3; vln: 2:C4")
+    == "vln: 2:C4~; bar 3; vln: 2:C4, tie_joined"
+  expect without_bar_2("vln: 2:G#4~; bar 2; vln: 2:G#4~; bar 3; vln: 2:Ab4")
+    == "vln: 2:G#4~; bar 3; vln: 2:Ab4, tie_joined"
+  expect without_bar_2("vln: 2:C4~; bar 2; vln: 4:C4 4:D4~; bar 3; vln: 2:D4")
+    == "vln: 2:C4; bar 3; vln: 2:D4, tie_out_dropped, tie_in_dropped"
+  expect without_bar_2("vln: 2:C4~; bar 2; vln: 4:C4 4:C5~; bar 3; vln: 2:C5")
+    == "vln: 2:C4; bar 3; vln: 2:C5, tie_out_dropped, tie_in_dropped"
+  expect without_bar_2("vln: 2:C4~; bar 2; vln: 2:C4; bar 3; vln: 2:C4")
+    == "vln: 2:C4; bar 3; vln: 2:C4, tie_out_dropped"
+  expect without_bar_2("vln: 2:C4; bar 2; vln: 2:C4~; bar 3; vln: 2:C4")
+    == "vln: 2:C4; bar 3; vln: 2:C4, tie_in_dropped"
+  expect without_bar_2("vln: 2:C4~; bar 2; vln: 2:C4") == "vln: 2:C4, tie_out_dropped"
+  expect without_bar_2("vln: 2:C4~+E4~; bar 2; vln: 2:C4+E4~; bar 3; vln: 2:E4+G4")
+    == "vln: 2:C4+E4~; bar 3; vln: 2:E4+G4, tie_out_dropped, tie_joined"
 }
 
-test without_bar_2 {
-  "2:C4~ | 2:C4~ | 2:C4"               => "2:C4~ | 2:C4, tie_joined"
-  "2:G#4~ | 2:G#4~ | 2:Ab4"            => "2:G#4~ | 2:Ab4, tie_joined"
-  "2:C4~ | 4:C4 4:D4~ | 2:D4"          => "2:C4 | 2:D4, tie_out_dropped, tie_in_dropped"
-  "2:C4~ | 4:C4 4:C5~ | 2:C5"          => "2:C4 | 2:C5, tie_out_dropped, tie_in_dropped"
-  "2:C4~ | 2:C4 | 2:C4"                => "2:C4 | 2:C4, tie_out_dropped"
-  "2:C4 | 2:C4~ | 2:C4"                => "2:C4 | 2:C4, tie_in_dropped"
-  "2:C4~ | 2:C4"                       => "2:C4, tie_out_dropped"
-  "2:C4~+E4~ | 2:C4+E4~ | 2:E4+G4"     => "2:C4+E4~ | 2:E4+G4, tie_out_dropped, tie_joined"
-  "2:C4( | 2:D4 | 2:E4)"               => "2:C4( | 2:E4)"
-  "8:B3 8:C4( 8:D4 8:r | 2:E4)"        => "8:B3 8:C4( 8:D4) 8:r, slur_shortened"
-  "2:B3 | 2:C4( | 8:r 8:D4 8:E4) 8:F4" => "2:B3 | 8:r 8:D4( 8:E4) 8:F4, slur_shortened"
-  "4:B3 4:C4( | 2:D4) | 2:E4"          => "4:B3 4:C4 | 2:E4, slur_dropped"
-  "2:B3 | 4:C4( 4:D4) | 2:E4"          => "2:B3 | 2:E4"
+test "a slur keeps those of its notes that survive, if there are two" {
+  expect without_bar_2("vln: 2:C4(; bar 2; vln: 2:D4; bar 3; vln: 2:E4)")
+    == "vln: 2:C4(; bar 3; vln: 2:E4)"
+  expect without_bar_2("vln: 8:B3 8:C4( 8:D4 8:r; bar 2; vln: 2:E4)")
+    == "vln: 8:B3 8:C4( 8:D4) 8:r, slur_shortened"
+  expect without_bar_2("vln: 2:B3; bar 2; vln: 2:C4(; bar 3; vln: 8:r 8:D4 8:E4) 8:F4")
+    == "vln: 2:B3; bar 3; vln: 8:r 8:D4( 8:E4) 8:F4, slur_shortened"
+  expect without_bar_2("vln: 4:B3 4:C4(; bar 2; vln: 2:D4); bar 3; vln: 2:E4")
+    == "vln: 4:B3 4:C4; bar 3; vln: 2:E4, slur_dropped"
+  expect without_bar_2("vln: 2:B3; bar 2; vln: 4:C4( 4:D4); bar 3; vln: 2:E4")
+    == "vln: 2:B3; bar 3; vln: 2:E4"
 }
 
 test "each of two notes in unison needs its own tie out of the cut" {
-  expect without_bar_2("2:D4~+D4~ | 2:D4~+D4 | 2:D4+D4")
-    == "2:D4~+D4 | 2:D4+D4, tie_joined, tie_out_dropped"
-  expect without_bar_2("2:D4~+D4~ | 2:D4~+D4~ | 2:D4+D4")
-    == "2:D4~+D4~ | 2:D4+D4, tie_joined, tie_joined"
+  expect without_bar_2("vln: 2:D4~+D4~; bar 2; vln: 2:D4~+D4; bar 3; vln: 2:D4+D4")
+    == "vln: 2:D4~+D4; bar 3; vln: 2:D4+D4, tie_joined, tie_out_dropped"
+  expect without_bar_2("vln: 2:D4~+D4~; bar 2; vln: 2:D4~+D4~; bar 3; vln: 2:D4+D4")
+    == "vln: 2:D4~+D4~; bar 3; vln: 2:D4+D4, tie_joined, tie_joined"
 }
 
 test "each tie that a unison loses is reported" {
-  expect without_bar_2("2:D4~+D4 | 2:D4~+D4~ | 2:D4+D4")
-    == "2:D4~+D4 | 2:D4+D4, tie_joined, tie_in_dropped"
-  expect without_bar_2("2:D4 | 2:G#4~+Ab4~ | 2:G#4+Ab4")
-    == "2:D4 | 2:G#4+Ab4, tie_in_dropped, tie_in_dropped"
+  expect without_bar_2("vln: 2:D4~+D4; bar 2; vln: 2:D4~+D4~; bar 3; vln: 2:D4+D4")
+    == "vln: 2:D4~+D4; bar 3; vln: 2:D4+D4, tie_joined, tie_in_dropped"
+  expect without_bar_2("vln: 2:D4; bar 2; vln: 2:G#4~+Ab4~; bar 3; vln: 2:G#4+Ab4")
+    == "vln: 2:D4; bar 3; vln: 2:G#4+Ab4, tie_in_dropped, tie_in_dropped"
 }
 
 // The notation's ties end on the first note of a unison, but a binary score's may end on either.
 test "a tie is joined to whichever note of a unison was tied out of the cut" {
-  typed = score_of(flute("2:D4~ | 2:D4~ | 2:D4+D4"))
+  typed = score_of(band_text("vln: 2:D4~; bar 2; vln: 2:D4~; bar 3; vln: 2:D4+D4"))
   var ties = typed.ties
   ties[1].end.pitch = 1
   original = try Score.checked(typed.header, typed.bars, ties, typed.slurs)
@@ -67,17 +71,13 @@ test "a tie is joined to whichever note of a unison was tied out of the cut" {
 }
 
 test "a tie is only joined to one in its own voice" {
-  music = "2:C4\nreed: 2:C4~ | 2:C4~\nreed: 2:C4 | 2:C4\nreed: 2:C4"
-  expect without_bar_2(music) == "2:C4 | 2:C4 | 2:C4 | 2:C4, tie_out_dropped, tie_in_dropped"
-}
-
-fn band_without_bar_2(music: Str) -> Text {
-  outcome = cut(score_of(band_text(music)), bars(2, 2))
-  music_of(outcome.score) + outcome.repairs.map(repair => ", {repair.mend.name}").join("")
+  music = "vln: 2:C4; vln: 2:C4~; bar 2; vln: 2:C4~; vln: 2:C4; bar 3; vln: 2:C4; vln: 2:C4"
+  expect without_bar_2(music)
+    == "vln: 2:C4; vln: 2:C4; bar 3; vln: 2:C4; vln: 2:C4, tie_out_dropped, tie_in_dropped"
 }
 
 test "a tie isn't joined across a change of mute" {
-  expect band_without_bar_2("tpt: 2:C4~; bar 2; tpt: 2:C4; bar 3; mute tpt cup; tpt: 2:C4")
+  expect without_bar_2("tpt: 2:C4~; bar 2; tpt: 2:C4; bar 3; mute tpt cup; tpt: 2:C4")
     == "tpt: 2:C4; bar 3; mute tpt cup; tpt: 2:C4, tie_out_dropped"
   music = "tpt: 2:C4~; bar 2; tpt: 2:C4; bar 3; mute tpt cup; tpt: 2:C4~; bar 4; tpt: 2:C4"
   expect music_of(cut(score_of(band_text(music)), bars(2, 3)).score)
@@ -85,19 +85,17 @@ test "a tie isn't joined across a change of mute" {
 }
 
 test "a tie is only joined if both notes are pizz, or both arco" {
-  expect band_without_bar_2("vln: 2:C4~; bar 2; vln: 4:C4 pizz 4:C4~; bar 3; vln: 2:C4")
+  expect without_bar_2("vln: 2:C4~; bar 2; vln: 4:C4 pizz 4:C4~; bar 3; vln: 2:C4")
     == "vln: 2:C4; bar 3; vln: pizz 2:C4, tie_out_dropped, tie_in_dropped"
-  expect band_without_bar_2("vln: pizz 2:C4~; bar 2; vln: 4:C4 arco 4:C4~; bar 3; vln: arco 2:C4")
+  expect without_bar_2("vln: pizz 2:C4~; bar 2; vln: 4:C4 arco 4:C4~; bar 3; vln: arco 2:C4")
     == "vln: pizz 2:C4; bar 3; vln: arco 2:C4, tie_out_dropped, tie_in_dropped"
-  expect band_without_bar_2(
-    "vln: pizz 2:C4~; bar 2; vln: 4:C4 arco 8:C4 f pizz 8:C4~; bar 3; vln: 2:C4"
-  ) == "vln: pizz 2:C4~; bar 3; vln: f 2:C4, tie_joined"
+  expect without_bar_2("vln: pizz 2:C4~; bar 2; vln: 4:C4 arco 8:C4 f pizz 8:C4~; bar 3; vln: 2:C4")
+    == "vln: pizz 2:C4~; bar 3; vln: f 2:C4, tie_joined"
 }
 
 // Returns what bar 3's note has once bar 2 is cut, given the markings of all three.
 fn restated(first: Str, second: Str, third: Str) -> Text {
-  music =
-    band_without_bar_2("vln: {first} 2:C4; bar 2; vln: {second} 2:C4; bar 3; vln: {third} 2:C4")
+  music = without_bar_2("vln: {first} 2:C4; bar 2; vln: {second} 2:C4; bar 3; vln: {third} 2:C4")
   (music.cut_text("bar 3; vln: ").1 else panic("bar 3 is left")).trim_suffix("2:C4").trim()
 }
 
@@ -120,7 +118,7 @@ test restated {
 test "a marking is restated on the first note that needs it, in its voice and on its instrument" {
   music = "bar 2; vln: pizz 2:C4; vln: f 2:C4; bar 3; switch vln to flugel; vln: 2:C4; vln: 2:r; "
     + "bar 4; switch vln to violin; vln: 4:r 8:C4 8:C4; vln: 2:C4"
-  expect band_without_bar_2(music)
+  expect without_bar_2(music)
     == "bar 3; switch vln to flugel; vln: 2:C4; vln: 2:r; "
       + "bar 4; switch vln to violin; vln: 4:r pizz 8:C4 8:C4; vln: f 2:C4"
 }
@@ -191,36 +189,32 @@ test "a cut matches a simple model" (recipe: Recipe, choices: [Bool; 16]) {
   }
 }
 
-// Cuts the trumpet, and returns the music that's left, and then the repairs.
-fn tpt_out_of_bar_2(music: Str) -> Text {
-  outcome = cut(score_of(band_text(music)), bars(2, 2, player: 0))
-  music_of(outcome.score) + outcome.repairs.map(repair => ", {repair.mend.name}").join("")
-}
-
 test "a player's voices go, rests too, and all else in the bar stays" {
   bar_2 = `bar 2 mark B cue "Go"; switch tpt to flugel; mute tpt cup`
-  expect tpt_out_of_bar_2("{bar_2}; tpt: \"solo\" 2:C4; tpt: 2:r; vln: 2:C4; bar 3; tpt: 2:D4")
-    == "{bar_2}; vln: 2:C4; bar 3; tpt: 2:D4"
+  expect without_bar_2(
+    "{bar_2}; tpt: \"solo\" 2:C4; tpt: 2:r; vln: 2:C4; bar 3; tpt: 2:D4",
+    player: tpt,
+  ) == "{bar_2}; vln: 2:C4; bar 3; tpt: 2:D4"
 }
 
 test "no tie is joined across a player's silence, and other players keep theirs" {
   music = "tpt: 2:C4~; vln: 2:C4~; bar 2; tpt: 2:C4~; vln: 2:C4~; bar 3; tpt: 2:C4; vln: 2:C4"
-  expect tpt_out_of_bar_2(music)
+  expect without_bar_2(music, player: tpt)
     == "tpt: 2:C4; vln: 2:C4~; bar 2; vln: 2:C4~; bar 3; tpt: 2:C4; vln: 2:C4"
       + ", tie_out_dropped, tie_in_dropped"
 }
 
 test "a slur keeps its notes on both sides of a player's silence" {
-  expect tpt_out_of_bar_2("tpt: 2:C4(; bar 2; tpt: 2:D4; bar 3; tpt: 2:E4)")
+  expect without_bar_2("tpt: 2:C4(; bar 2; tpt: 2:D4; bar 3; tpt: 2:E4)", player: tpt)
     == "tpt: 2:C4(; bar 2; bar 3; tpt: 2:E4)"
-  expect tpt_out_of_bar_2("tpt: 4:C4( 4:D4; bar 2; tpt: 4:E4) 4:F4(; bar 3; tpt: 2:G4)")
+  expect without_bar_2("tpt: 4:C4( 4:D4; bar 2; tpt: 4:E4) 4:F4(; bar 3; tpt: 2:G4)", player: tpt)
     == "tpt: 4:C4( 4:D4); bar 2; bar 3; tpt: 2:G4, slur_shortened, slur_dropped"
-  expect tpt_out_of_bar_2("bar 2; tpt: 4:C4( 4:D4)") == "bar 2"
+  expect without_bar_2("bar 2; tpt: 4:C4( 4:D4)", player: tpt) == "bar 2"
 }
 
 test "a player comes back in with the markings that they had" {
   music = "tpt: p 2:C4; bar 2; tpt: f > pizz 2:C4; vln: mp 2:C4; bar 3; tpt: 4:r 4:C4; vln: 2:C4"
-  expect tpt_out_of_bar_2(music)
+  expect without_bar_2(music, player: tpt)
     == "tpt: p 2:C4; bar 2; vln: mp 2:C4; bar 3; tpt: 4:r f > pizz 4:C4; vln: 2:C4"
 }
 

@@ -1,6 +1,6 @@
 import ./drafts { Draft, DraftBar, Place, Recipe }
 import ./previews { model_cut, model_player_cut, random_passages, remove_one, tied_over }
-import ./samples { band_text, bars, lantern_text, score_of }
+import ./samples { band_text, bars, lantern_text, score_of, tpt }
 import ./selection { Passage }
 
 fn report_of(original: Score, selection: Selection) -> Text {
@@ -108,7 +108,7 @@ test "a player's report counts each named bar once, and no bar that's already go
 
 test "a player's report has their markings and ties, and nothing that stays in the bar" {
   music = `tpt: 2:C4~; bar 2 mark B key 1# cue "Go"; tpt: 4:C4 f 4:C4~; bar 3; tpt: 2:C4`
-  expect report_of(score_of(band_text(music)), bars(2, 2, player: 0)) == """
+  expect report_of(score_of(band_text(music)), bars(2, 2, player: tpt)) == """
     cut tpt from 1 of 3 bars
     bar 1: tpt: tie into the cut is dropped
     bar 3: restated f for tpt

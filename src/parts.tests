@@ -3,7 +3,7 @@ import ./drafts {
   Draft, DraftBar, DraftInstrument, DraftStaff, Recipe, Signs, Tone, played_with, tone_of,
 }
 import ./previews { model_warnings, versions }
-import ./samples { band_text, bars, lantern_text, score_of }
+import ./samples { band_text, bars, lantern_text, reed, score_of, tpt }
 
 fn part_of(music: Score, player: Size) -> Text { part_text(music, player, LinkIndex(music)) }
 
@@ -64,25 +64,14 @@ test "a switch is left out once all of its notes are cut" {
   expect part_of(original, 0).contains("clarinet") and not part_of(after, 0).contains("clarinet")
 }
 
-// Returns the second player's part, without its heading.
-fn reed_part(music: Str) -> Text {
-  header = """
-    title T
-    instrument flute sounds C4 needs 3s
-    instrument clarinet sounds Bb3 needs 5s
-    player other on flute
-    player reed on clarinet
-    """
-  part_of(score_of("{header}\n{music}"), 1).lines()[3..].join("\n")
+// Returns the part of one of the band's players, without its heading.
+fn band_part(text: Str, player: Size) -> Text {
+  part_of(score_of(text), player).lines()[3..].join("\n")
 }
 
 test "each voice is transposed, and has its own ties and slurs" {
-  music = """
-    bar 1 meter 3/4 key 0 tempo 4=60
-    reed: 4:C5~ 4:C5( 4:E5)
-    reed: 4:E4( 4:F4~) 4:F4
-    """
-  expect reed_part(music) == """
+  music = "reed: 4:C5~ 4:C5( 4:E5); reed: 4:E4( 4:F4~) 4:F4"
+  expect band_part(band_text(music, opening: "meter 3/4 key 0 tempo 4=60"), reed) == """
         on clarinet, meter 3/4, key 2#, tempo 4=60
     1 | 4:D5~ 4:D5( 4:F#5)
       | 4:F#4( 4:G4~) 4:G4
@@ -90,18 +79,13 @@ test "each voice is transposed, and has its own ties and slurs" {
 }
 
 test "a part has each note's markings" {
-  music = "bar 1 meter 2/4 key 0 tempo 4=60\nreed: \"solo\" < p 4:C5 f 4:D5"
-  expect reed_part(music).ends_with(`1 | p < "solo" 4:D5 f 4:E5`)
+  music = `reed: "solo" < p 4:C5 f 4:D5`
+  expect band_part(band_text(music), reed).ends_with(`1 | p < "solo" 4:D5 f 4:E5`)
 }
 
 test "notes follow the key of their own bar when it's respelled" {
-  music = """
-    bar 1 meter 2/4 key 4# tempo 4=60
-    reed: 4:B3 4:F#4
-    bar 2 key 5#
-    reed: 4:B3 4:F#4
-    """
-  expect reed_part(music) == """
+  music = "reed: 4:B3 4:F#4; bar 2 key 5#; reed: 4:B3 4:F#4"
+  expect band_part(band_text(music, opening: "meter 2/4 key 4# tempo 4=60"), reed) == """
         on clarinet, meter 2/4, key 6#, tempo 4=60
     1 | 4:C#4 4:G#4
 
@@ -111,17 +95,9 @@ test "notes follow the key of their own bar when it's respelled" {
 }
 
 test "a switch between neighboring bars is marked, even across a cut" {
-  music = """
-    bar 1 meter 2/4 key 0 tempo 4=60
-    reed: 2:C4
-    bar 2
-    switch reed to flute
-    reed: 4:C4 4:r
-    bar 9
-    switch reed to clarinet
-    reed: 2:C4
-    """
-  expect reed_part(music) == """
+  music = "reed: 2:C4; bar 2; switch reed to flute; reed: 4:C4 4:r; "
+    + "bar 9; switch reed to clarinet; reed: 2:C4"
+  expect band_part(band_text(music), reed) == """
         on clarinet, meter 2/4, key 2#, tempo 4=60
     1 | 2:D4
 
@@ -138,14 +114,8 @@ test "a switch between neighboring bars is marked, even across a cut" {
 }
 
 test "a cue comes last in its heading, and breaks a group of silent bars" {
-  music = """
-    bar 1 meter 2/4 key 0 tempo 4=60
-    bar 2
-    bar 3 cue "Door slams"
-    bar 4
-    bar 5 cue "Lights" mark B meter 3/4
-    """
-  expect reed_part(music) == """
+  music = `bar 2; bar 3 cue "Door slams"; bar 4; bar 5 cue "Lights" mark B meter 3/4`
+  expect band_part(band_text(music), reed) == """
           on clarinet, meter 2/4, key 2#, tempo 4=60
     1-2 | rest 2 bars
 
@@ -157,16 +127,11 @@ test "a cue comes last in its heading, and breaks a group of silent bars" {
     """
 }
 
-// Returns the trumpeter's part, without its heading.
-fn trumpet_part(music: Str) -> Text {
-  part_of(score_of(band_text(music)), 0).lines()[3..].join("\n")
-}
-
 test "a change of mute is announced right after the last note, and only if it's played" {
   music = "mute tpt cup; tpt: 2:C4; bar 2; mute tpt hat; bar 3; mute tpt off; tpt: 2:C4; "
     + "bar 4; switch tpt to flugel; mute tpt cup; tpt: 2:C4; "
     + "bar 5; switch tpt to trumpet; tpt: 4:r 4:C4; bar 6; mute tpt cup"
-  expect trumpet_part(music) == """
+  expect band_part(band_text(music), tpt) == """
         on trumpet, cup mute, meter 2/4, key 0, tempo 4=60
     1 | 2:C4
 
@@ -186,18 +151,18 @@ test "a change of mute is announced right after the last note, and only if it's 
 }
 
 test "a player who never plays isn't told of a mute" {
-  expect not trumpet_part("mute tpt cup; bar 2").contains("mute")
+  expect not band_part(band_text("mute tpt cup; bar 2"), tpt).contains("mute")
 }
 
 test "a mute that came off with a switch that's never played is announced" {
   music =
     "mute tpt cup; tpt: 2:C4; bar 2; switch tpt to flugel; bar 3; switch tpt to trumpet; tpt: 2:C4"
-  expect trumpet_part(music).contains("1 | 2:C4\n\n    mute off\n    QUICK: ")
+  expect band_part(band_text(music), tpt).contains("1 | 2:C4\n\n    mute off\n    QUICK: ")
 }
 
 // Returns the trumpeter's lines of notes, with semicolons between them.
 fn trumpet_notes(music: Str) -> Text {
-  rows = printed_rows(part_of(score_of(band_text(music)), 0))
+  rows = printed_rows(part_of(score_of(band_text(music)), tpt))
   rows.flat_map(row => row.music).filter(line => not line.starts_with("rest")).join("; ")
 }
 

@@ -122,21 +122,21 @@ test "a cue keeps its spaces, and a quote in a title or a mark doesn't begin wor
   expect read.bars.map(each => each.signature.key) == [0, 2]
 }
 
-// The music begins on line 10.
+// The music begins on line 17.
 fn mistake_in_band(music: Str) -> Text { mistake_in(band_text(music)) }
 
-const tie_changes_tone = "10: a tie can't cross a change of mute, or between pizz and arco"
+const tie_changes_tone = "17: a tie can't cross a change of mute, or between pizz and arco"
 
 test mistake_in_band {
-  "mute vln cup"                                 => "10: violin takes no mutes"
+  "mute vln cup"                                 => "17: violin takes no mutes"
   "mute vln off"                                 => "none"
-  "switch tpt to violin; mute tpt cup"           => "11: violin takes no mutes"
+  "switch tpt to violin; mute tpt cup"           => "18: violin takes no mutes"
   "switch vln to trumpet; mute vln cup"          => "none"
-  "mute tpt Cup"                                 => "10: Cup isn't a name: use a to z, digits and hyphens"
-  "mute tuba cup"                                => "10: there's no player named tuba"
-  "mute tpt"                                     => "10: expected `mute PLAYER NAME` or `mute PLAYER off`"
-  "tpt: 2:r; mute tpt cup"                       => "11: a mute has to come before the player's notes in its bar"
-  "mute tpt off; switch tpt to flugel"           => "11: a switch has to come before the player's mute in its bar"
+  "mute tpt Cup"                                 => "17: Cup isn't a name: use a to z, digits and hyphens"
+  "mute tuba cup"                                => "17: there's no player named tuba"
+  "mute tpt"                                     => "17: expected `mute PLAYER NAME` or `mute PLAYER off`"
+  "tpt: 2:r; mute tpt cup"                       => "18: a mute has to come before the player's notes in its bar"
+  "mute tpt off; switch tpt to flugel"           => "18: a switch has to come before the player's mute in its bar"
   "vln: 2:r; mute tpt cup; switch flg to violin" => "none"
   "tpt: 2:C4~; bar 2; mute tpt cup; tpt: 2:C4"   => tie_changes_tone
   "mute tpt cup; tpt: 2:C4~; bar 2; mute tpt cup; tpt: 2:C4" => "none"
@@ -145,21 +145,21 @@ test mistake_in_band {
 test "of two mistakes in a bar, the one that's read first is reported" {
   too_late = "a switch has to come before the player's"
   expect mistake_in_band("mute tpt cup; tpt: 2:r; switch tpt to flugel")
-    == "12: {too_late} notes in its bar"
-  expect mistake_in_band("tpt: 2:r; switch tpt to harp") == "11: {too_late} notes in its bar"
-  expect mistake_in_band("mute tpt cup; switch tpt to harp") == "11: {too_late} mute in its bar"
+    == "19: {too_late} notes in its bar"
+  expect mistake_in_band("tpt: 2:r; switch tpt to harp") == "18: {too_late} notes in its bar"
+  expect mistake_in_band("mute tpt cup; switch tpt to harp") == "18: {too_late} mute in its bar"
   expect mistake_in_band("vln: 2:r; mute vln Cup")
-    == "11: a mute has to come before the player's notes in its bar"
-  expect mistake_in_band("switch hp to harp") == "10: there's no player named hp"
+    == "18: a mute has to come before the player's notes in its bar"
+  expect mistake_in_band("switch hp to harp") == "17: there's no player named hp"
   expect mistake_in_band("mute hp cup now")
-    == "10: expected `mute PLAYER NAME` or `mute PLAYER off`"
-  expect mistake_in_band("bar 2 key D; hp: 2:r") == "10: D isn't a key like 2#, 3b or 0"
+    == "17: expected `mute PLAYER NAME` or `mute PLAYER off`"
+  expect mistake_in_band("bar 2 key D; hp: 2:r") == "17: D isn't a key like 2#, 3b or 0"
 }
 
 test "a voice's length is checked once its bar has been read, in the order of the players" {
-  expect mistake_in_band("tpt: 4:r; hp: 2:r") == "11: there's no player named hp"
+  expect mistake_in_band("tpt: 4:r; hp: 2:r") == "18: there's no player named hp"
   expect mistake_in_band("vln: 4:r; tpt: 2:r; tpt: 8:r; bar 2; hp: 2:r")
-    == "12: the voice lasts 1/8, but the bar is 2/4"
+    == "19: the voice lasts 1/8, but the bar is 2/4"
 }
 
 test "a tie can't go between pizz and arco" {

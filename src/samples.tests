@@ -20,19 +20,31 @@ pub fn sample(name: Str) -> Text {
   contents.utf8_lossy()
 }
 
-// Two players who have mutes, and a third who has none. Semicolons separate the lines of `music`,
-// which begins in bar 1, and each bar lasts 2s.
-pub fn band_text(music: Str) -> Text {
+// The positions of some of the band's players.
+pub const tpt = 0
+pub const reed = 3
+pub const low = 4
+
+// Writes a small score for one band. Semicolons separate the lines of `music`, which begins in
+// bar 1. `opening` is the rest of that bar's heading, and by default a bar lasts 2s.
+pub fn band_text(music: Str, opening: Str = "meter 2/4 key 0 tempo 4=60") -> Text {
   """
     title Band
     instrument trumpet sounds C4 needs 1s mute 3s
     instrument flugel sounds C4 needs 2s mute 5s
     instrument violin sounds C4 needs 0s
+    instrument flute sounds C4 needs 3s
+    instrument clarinet sounds Bb3 needs 5s
+    instrument oboe sounds C4 needs 4s
+    instrument horn sounds C4 needs 7s mute 1s
+    instrument tuba sounds C4 needs 3s mute 6s
     player tpt on trumpet
     player flg on flugel
     player vln on violin
+    player reed on clarinet
+    player low on horn
 
-    bar 1 meter 2/4 key 0 tempo 4=60
+    bar 1 {opening}
     {music.replace("; ", "\n")}
     """
 }

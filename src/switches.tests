@@ -1,34 +1,39 @@
 import ./drafts { Recipe }
 import ./previews { Warning, model_warnings, versions }
-import ./samples { band_text, score_of }
+import ./samples { band_text, low, reed, score_of, tpt }
 
-// Returns the time for each switch that's too quick. Semicolons separate the lines of `music`.
+// Returns the time for each of the reed player's switches that's too quick. The oboe needs 4s.
 fn times_in(music: Str) -> List<Duration> {
-  text = """
-    title T
-    instrument flute sounds C4 needs 1s
-    instrument oboe sounds C4 needs 4s
-    player reed on flute
-    bar 1 meter 4/4 key 0 tempo 4=60
-    {music.replace("; ", "\n").replace("oboe", "switch reed to oboe")}
-    """
-  quick_switches(score_of(text), 0).map(quick => quick.time)
+  text = band_text(music, opening: "meter 4/4 key 0 tempo 4=60")
+  quick_switches(score_of(text), reed).map(quick => quick.time)
 }
 
-test times_in {
-  "reed: 1:C4; bar 2; oboe; reed: 1:C4"                                     => [0s]
-  "reed: 2:C4 2:r; bar 2; oboe; reed: 4:r 2.:C4"                            => [3s]
-  "reed: 2:C4 2:r; bar 2; oboe; reed: 2:r 2:C4"                             => []  // exactly enough
-  "reed: 2:C4 2:r; reed: 2.:C4 4:r; reed: 1:r; bar 2; oboe; reed: 2:r 2:C4" => [3s]
-  "reed: 1:C4; bar 2 tempo 4.=80; bar 3; oboe; reed: 1:C4"                  => [2s]
-  "reed: 1:C4; bar 2 meter 4/4 tempo 4=180; bar 3; bar 4; bar 5; oboe; reed: 1:C4" => []  // thirds
-  "bar 2 tempo 4=240; oboe; reed: 1:C4"                                     => []  // Nothing was played before.
-  "reed: 1:C4; bar 2 tempo 4=999; oboe; bar 3; switch reed to flute; reed: 1:C4" => []
+test "a switch is timed by the rests and silent bars around it, at their own tempos" {
+  expect times_in("reed: 1:C4; bar 2; switch reed to oboe; reed: 1:C4") == [0s]
+  expect times_in("reed: 2:C4 2:r; bar 2; switch reed to oboe; reed: 4:r 2.:C4") == [3s]
+  expect times_in(
+    "reed: 2:C4 2:r; reed: 2.:C4 4:r; reed: 1:r; bar 2; switch reed to oboe; reed: 2:r 2:C4"
+  ) == [3s]
+  expect times_in("reed: 1:C4; bar 2 tempo 4.=80; bar 3; switch reed to oboe; reed: 1:C4") == [2s]
+}
+
+test "exactly enough time isn't warned of, even if it's made of thirds of a second" {
+  expect times_in("reed: 2:C4 2:r; bar 2; switch reed to oboe; reed: 2:r 2:C4").is_empty()
+  expect times_in(
+    "reed: 1:C4; bar 2 meter 4/4 tempo 4=180; bar 3; bar 4; bar 5; switch reed to oboe; reed: 1:C4"
+  ).is_empty()
+}
+
+test "a switch needs no time before the first note, or if it's never played" {
+  expect times_in("bar 2 tempo 4=240; switch reed to oboe; reed: 1:C4").is_empty()
+  expect times_in(
+    "reed: 1:C4; bar 2 tempo 4=999; switch reed to oboe; bar 3; switch reed to clarinet; reed: 1:C4"
+  ).is_empty()
 }
 
 // The trumpet takes 3s to mute. The flugel takes 2s to pick up, and 5s to mute.
 fn trumpet_times(music: Str) -> List<Duration> {
-  quick_switches(score_of(band_text("tpt: 2:C4; bar 2; {music}")), 0).map(quick => quick.time)
+  quick_switches(score_of(band_text("tpt: 2:C4; bar 2; {music}")), tpt).map(quick => quick.time)
 }
 
 test trumpet_times {
@@ -42,16 +47,10 @@ test trumpet_times {
 }
 
 // Returns the time that's named in the warning for two notes in a row, each after its own lines.
+// The horn takes 7s to pick up and 1s to mute, and the tuba 3s and 6s.
 fn time_needed(first: Str, second: Str) -> Text {
-  text = """
-    title T
-    instrument horn sounds C4 needs 7s mute 1s
-    instrument tuba sounds C4 needs 3s mute 6s
-    player low on horn
-    bar 1 meter 4/4 key 0 tempo 4=60; {first}; low: 1:C4; bar 2; {second}; low: 1:C4
-    """
-  music = score_of(text.replace("; ", "\n"))
-  quick_switches(music, 0)[0].text(music).cut_last(' ').1 else panic("a warning has a space")
+  music = score_of(band_text("{first}; low: 2:C4; bar 2; {second}; low: 2:C4"))
+  quick_switches(music, low)[0].text(music).cut_last(' ').1 else panic("a warning has a space")
 }
 
 test time_needed {
@@ -64,7 +63,8 @@ test time_needed {
 }
 
 test "the longest bar at the slowest tempo can be timed" {
-  slow = "reed: 1:C4; bar 2 meter 255/1 tempo 5765760=1; bar 3 meter 4/4; oboe; reed: 1:C4"
+  slow = "reed: 1:C4; bar 2 meter 255/1 tempo 5765760=1; bar 3 meter 4/4; "
+    + "switch reed to oboe; reed: 1:C4"
   expect times_in(slow).is_empty()
 }
 

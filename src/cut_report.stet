@@ -144,23 +144,23 @@ fn restatements(original: Score, outcome: Outcome, at: Size) -> List<Text> {
   before = outcome.old_positions.get(at - 1)
   gains = gained_markings(original, original.bars[was_at], outcome.score.bars[at])
   follows_cut = was_at > 0 and before != was_at - 1
-  if follows_cut { lost_changes(original, before, was_at) + gains } else { gains }
+  if follows_cut { restated_changes(original, before, was_at) + gains } else { gains }
 }
 
 // Lists what the bar at position `after` has to state, now that it follows `before`, and didn't
 // have to state when it followed the last bar of the cut.
-fn lost_changes(original: Score, before: Size?, after: Size) -> List<Text> {
+fn restated_changes(original: Score, before: Size?, after: Size) -> List<Text> {
   bar = original.bars[after]
   last_cut = original.bars[after - 1]
   own = signature_changes(last_cut.signature, bar.signature)
-  var lost = signature_changes(before.map(at => original.bars[at].signature), bar.signature)
-  lost.retain(change => not own.has(change))
+  var restated = signature_changes(before.map(at => original.bars[at].signature), bar.signature)
+  restated.retain(change => not own.has(change))
   for player, staff in bar.staves {
     // If the cut opens the score, the player is holding what they used to begin with.
     held = original.bars[before else 0].staves[player].instrument
     if staff.instrument != held and staff.instrument == last_cut.staves[player].instrument {
       name = original.header.players[player]
-      lost.push("the switch to {original.instrument(after, player).name} for {name}")
+      restated.push("the switch to {original.instrument(after, player).name} for {name}")
     }
   }
 
@@ -168,11 +168,11 @@ fn lost_changes(original: Score, before: Size?, after: Size) -> List<Text> {
     setup = staff.setup()
     if setup.states_mute(before.map(at => original.bars[at].staves[player].setup()))
         and not setup.states_mute(last_cut.staves[player].setup()) {
-      lost.push("{setup.mute_text()} for {original.header.players[player]}")
+      restated.push("{setup.mute_text()} for {original.header.players[player]}")
     }
   }
 
-  lost
+  restated
 }
 
 // Has an entry for each note of the bar that gained any, by player, voice and time.

@@ -8,9 +8,9 @@ import ./links { Spot }
 import ./markings { Markings }
 import ./notation { only_if }
 import ./pitch { written_key, written_pitch }
+import ./quick_changes { QuickChange }
 import ./rows { Row, has_no_notes }
 import ./score { Score }
-import ./switches { QuickSwitch }
 import ./timing
 
 // `width` is that of the column of bar numbers.
@@ -18,7 +18,7 @@ pub spec fn part(
   score: Score,
   player: Size,
   rows: [Row],
-  quicks: [QuickSwitch],
+  quicks: [QuickChange],
   width: Size,
 ) -> [u8] {
   if player >= score.header.players.size { return "" }
@@ -33,7 +33,7 @@ pub spec fn row_text(
   score: Score,
   player: Size,
   row: Row,
-  quicks: [QuickSwitch],
+  quicks: [QuickChange],
   width: Size,
 ) -> [u8] {
   if row.end > score.bars.size or player >= score.header.players.size { return "" }
@@ -47,7 +47,7 @@ pub spec fn words_above(
   score: Score,
   player: Size,
   at: Size,
-  quick: QuickSwitch?,
+  quick: QuickChange?,
   margin: [u8],
 ) -> [u8] {
   require at < score.bars.size and player < score.header.players.size
@@ -71,11 +71,11 @@ spec fn cut_line(score: Score, at: Size, margin: [u8]) -> [u8] {
     + "\n"
 }
 
-pub spec fn quick_line(score: Score, quick: QuickSwitch) -> [u8] {
+pub spec fn quick_line(score: Score, quick: QuickChange) -> [u8] {
   "QUICK: " + warning(score, quick) + "\n"
 }
 
-pub spec fn warning(score: Score, quick: QuickSwitch) -> [u8] {
+pub spec fn warning(score: Score, quick: QuickChange) -> [u8] {
   if max(quick.last_bar, quick.next_bar) >= score.bars.size
       or quick.player >= score.header.players.size {
     return ""

@@ -7,11 +7,11 @@ import system
 import ./cut
 import ./cut_report { cut_report }
 import ./parts { part_text }
+import ./quick_changes { quick_changes }
 import ./reader
 import ./score { Score }
 import ./score_file
 import ./selection { Passage, Selection }
-import ./switches { quick_switches }
 import ./writer
 
 // Files are only ever written by calls that refuse to replace what's there.
@@ -63,9 +63,9 @@ fn load(file: cli.File) -> Score {
   score_file.decode(contents) catch e { fail Refused { message: "{file.text()}: {e.message}" } }
 }
 
-fn warn_of_quick_switches(score: Score) {
+fn warn_of_quick_changes(score: Score) {
   for player, name in score.header.players {
-    for quick in quick_switches(score, player) {
+    for quick in quick_changes(score, player) {
       io.print_error("pit: warning: {name} has {quick.text(score)}")
     }
   }
@@ -73,7 +73,7 @@ fn warn_of_quick_switches(score: Score) {
 
 fn save(score: Score, out: Path) {
   io.save_new(out, score_file.encode(score))
-  warn_of_quick_switches(score)
+  warn_of_quick_changes(score)
 }
 
 fn pack(source: cli.File, out: Path) {
@@ -85,7 +85,7 @@ fn pack(source: cli.File, out: Path) {
   save(score, out)
 }
 
-fn cut_bars(file: cli.File, passages: [Passage], player_name: Str?, out: Path) {
+fn make_cut(file: cli.File, passages: [Passage], player_name: Str?, out: Path) {
   original = load(file)
   var selection = Selection { passages }
   if player_name is some(name) {
@@ -116,19 +116,19 @@ fn save_parts(score: Score, out: Path) {
     }
   })
 
-  warn_of_quick_switches(score)
+  warn_of_quick_changes(score)
 }
 
 fn run(command: Command) {
   match command {
     :pack(source, options) => pack(source, options.out.path())
     :show(file) => io.with_stdout(add => add(writer.score_text(load(file))))
-    :cut(file, passages, options) => cut_bars(file, passages, options.player, options.out.path())
+    :cut(file, passages, options) => make_cut(file, passages, options.player, options.out.path())
     :parts(file, options) => save_parts(load(file), options.out.path())
   }
 }
 
-fn report(exit_code: u8, message: Str) -> u8 {
+fn print_failure(exit_code: u8, message: Str) -> u8 {
   io.report(exit_code, "pit: {system.unquoted_line(message)}")
 }
 
@@ -146,9 +146,9 @@ fn main() -> u8 {
   command = read_command() catch e { return cli.report(e) }
   run(command) catch failure {
     return match failure {
-      Refused(refused) => report(1, refused.message)
-      io.Error(problem) => report(2, problem.unquoted())
-      error.Error(problem) => report(2, problem.operator_message())
+      Refused(refused) => print_failure(1, refused.message)
+      io.Error(problem) => print_failure(2, problem.unquoted())
+      error.Error(problem) => print_failure(2, problem.operator_message())
     }
   }
 

@@ -3,10 +3,10 @@ import ./bar { Setup, Signature, cue_text }
 import ./layout
 import ./links { Spot }
 import ./pitch { written_key, written_pitch }
+import ./quick_changes { QuickChange, quick_changes }
 import ./reminders { Reminded, reminded_voices }
 import ./rows { Row, rows_for }
 import ./score { Score }
-import ./switches { QuickSwitch, quick_switches }
 import ./writer { LinkIndex, signature_changes, voice_text }
 
 pub fn part_text(score: Score, player: Size, index: LinkIndex) -> Text {
@@ -18,7 +18,7 @@ pub fn part_text(score: Score, player: Size, index: LinkIndex) -> Text {
       score,
       player,
       rows_for(score.bars, player),
-      quick_switches(score, player),
+      quick_changes(score, player),
       columns,
     )
   }
@@ -26,12 +26,12 @@ pub fn part_text(score: Score, player: Size, index: LinkIndex) -> Text {
   rows = rows_for(score.bars, player)
   held = setups_to_hold(score, player)
   reminded = reminded_voices(score, player, held.setups)
-  warnings = Map.of(quick_switches(score, player), quick => (quick.last_bar + 1, quick))
+  warnings = Map.of(quick_changes(score, player), quick => (quick.last_bar + 1, quick))
   width = rows.map(row => label(score, row).size).max() else panic("a score has a bar")
   margin = " ".repeat(width + 3)
   var text = "{score.header.title}\nPart for {score.header.players[player]}, at written pitch\n"
   spec heading = text
-  spec quicks = quick_switches(score, player)
+  spec quicks = quick_changes(score, player)
   for done, row in rows {
     invariant text
       == heading
@@ -53,7 +53,7 @@ fn add_words_above(
   score: Score,
   held: Held,
   at: Size,
-  warning: QuickSwitch?,
+  warning: QuickChange?,
   margin: Str,
 ) {
   proved require held.is_for(score)

@@ -8,10 +8,10 @@ import ./lasting { after_events, after_markings, manner_at }
 import ./layout
 import ./links { Head, Spot, Tie }
 import ./pitch { Pitch, written_pitch }
+import ./quick_changes { QuickChange, quick_changes }
 import ./rows { Row, has_no_notes, rows_for }
 import ./score { Score }
 import ./selection { Selection }
-import ./switches { QuickSwitch, quick_switches }
 import ./timing
 import ./untouched
 
@@ -50,7 +50,7 @@ pub proof fn a_rushed_mute_is_warned_of(score: Score, player: Size, last: Size, 
   require to.mute != if from.instrument == to.instrument { from.mute } else { none }
 
   claim score.instrument(next, player).seconds_to_mute is not none
-  claim if quick_switches(score, player) returns quicks {
+  claim if quick_changes(score, player) returns quicks {
     if score.instrument(next, player).seconds_to_mute is some(seconds)
         and timing.between_notes(score, player, last, next) < 1_000_000 * seconds {
       any quick in quicks { quick.last_bar == last and quick.next_bar == next }
@@ -66,18 +66,18 @@ pub proof fn a_rushed_switch_is_warned_of(score: Score, player: Size, last: Size
   require score.bars[last].staves[player].instrument != score.bars[next].staves[player].instrument
   require timing.between_notes(score, player, last, next)
     < 1_000_000 * score.instrument(next, player).seconds_to_switch
-  claim if quick_switches(score, player) returns quicks {
+  claim if quick_changes(score, player) returns quicks {
     any quick in quicks { quick.last_bar == last and quick.next_bar == next }
   }
 }
 
 // Every warning is printed in the part, however close together the two instruments play.
-pub proof fn no_warning_is_left_out(score: Score, player: Size, quick: QuickSwitch, width: Size) {
+pub proof fn no_warning_is_left_out(score: Score, player: Size, quick: QuickChange, width: Size) {
   require player < score.header.players.size
-  require quick_switches(score, player).has(quick)
+  require quick_changes(score, player).has(quick)
   claim any row in rows_for(score.bars, player) {
     row.start == quick.last_bar + 1
-      and layout.row_text(score, player, row, quick_switches(score, player), width)
+      and layout.row_text(score, player, row, quick_changes(score, player), width)
         .contains(layout.quick_line(score, quick))
   }
 }
@@ -195,10 +195,10 @@ pub proof fn a_cut_of_one_player_changes_no_other_part(
   require other < score.header.players.size
   require cut.cut(score, selection) returns outcome and outcome.score == after
   require rows_for(after.bars, other) returns _ and rows_for(score.bars, other) returns _
-  require quick_switches(after, other) returns _ and quick_switches(score, other) returns _
+  require quick_changes(after, other) returns _ and quick_changes(score, other) returns _
   claim rows_for(after.bars, other) == rows_for(score.bars, other)
-  claim layout.part(after, other, rows_for(after.bars, other), quick_switches(after, other), width)
-    == layout.part(score, other, rows_for(score.bars, other), quick_switches(score, other), width)
+  claim layout.part(after, other, rows_for(after.bars, other), quick_changes(after, other), width)
+    == layout.part(score, other, rows_for(score.bars, other), quick_changes(score, other), width)
 
   untouched.same_part(after, score, other, width)
 }

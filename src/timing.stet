@@ -1,5 +1,6 @@
-// What it means to have too little time for a switch or a change of mute. switches.stet is proved
-// against these definitions, and none of them is built into the program. Times are in microseconds.
+// What it means to have too little time for a switch or a change of mute. quick_changes.stet is
+// proved against these definitions, and none of them is built into the program. Times are in
+// microseconds.
 import ./bar { Bar, Event, Staff }
 import ./rhythm { Tempo }
 import ./rows { has_no_notes }

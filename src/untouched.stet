@@ -6,9 +6,9 @@ import ./layout
 import ./links { Head, Spot }
 import ./notation
 import ./pitch { ConcertPitch, Pitch, written_pitch }
+import ./quick_changes { QuickChange, quick_changes }
 import ./rows { Row, has_no_notes, rows_for }
 import ./score { Score }
-import ./switches { QuickSwitch, quick_switches }
 import ./timing
 
 // The two scores can only differ in what other players have.
@@ -116,7 +116,7 @@ proof fn same_row_text(
   was: Score,
   player: Size,
   row: Row,
-  quicks: [QuickSwitch],
+  quicks: [QuickChange],
   width: Size,
 ) {
   require player < was.header.players.size and is_same_for(now, was, player)
@@ -177,11 +177,11 @@ proof fn same_warnings(
   now: Score,
   was: Score,
   player: Size,
-  these: [QuickSwitch],
-  those: [QuickSwitch],
+  these: [QuickChange],
+  those: [QuickChange],
 ) {
   require player < was.header.players.size and is_same_for(now, was, player)
-  require these == quick_switches(now, player) and those == quick_switches(was, player)
+  require these == quick_changes(now, player) and those == quick_changes(was, player)
   claim every quick in these { those.has(quick) } by {
     same_time(now, was, player, quick.last_bar, quick.next_bar)
   }
@@ -190,10 +190,10 @@ proof fn same_warnings(
 pub proof fn same_part(now: Score, was: Score, player: Size, width: Size) {
   require player < was.header.players.size and is_same_for(now, was, player)
   require rows_for(now.bars, player) returns _ and rows_for(was.bars, player) returns _
-  require quick_switches(now, player) returns _ and quick_switches(was, player) returns _
+  require quick_changes(now, player) returns _ and quick_changes(was, player) returns _
   claim rows_for(now.bars, player) == rows_for(was.bars, player)
-  claim layout.part(now, player, rows_for(now.bars, player), quick_switches(now, player), width)
-    == layout.part(was, player, rows_for(was.bars, player), quick_switches(was, player), width)
+  claim layout.part(now, player, rows_for(now.bars, player), quick_changes(now, player), width)
+    == layout.part(was, player, rows_for(was.bars, player), quick_changes(was, player), width)
 
   new_rows = rows_for(now.bars, player)
   old_rows = rows_for(was.bars, player)
@@ -206,8 +206,8 @@ pub proof fn same_part(now: Score, was: Score, player: Size, width: Size) {
   same_row(was, now, player, old_rows, new_rows, old_rows.size - 1)
 
   // Both lists have the same warnings, in order.
-  new_quicks = quick_switches(now, player)
-  old_quicks = quick_switches(was, player)
+  new_quicks = quick_changes(now, player)
+  old_quicks = quick_changes(was, player)
   same_warnings(now, was, player, new_quicks, old_quicks)
   same_warnings(was, now, player, old_quicks, new_quicks)
   same_members_sorted(new_quicks, old_quicks, (early, late) => early.last_bar < late.last_bar)

@@ -6,14 +6,14 @@ import ./rows { has_no_notes }
 import ./score { Score }
 import ./timing
 
-pub data QuickSwitch {
+pub data QuickChange {
   player: Size,
   last_bar: Size,  // the position of the bar with the last note on the old instrument or mute
   next_bar: Size,  // and of the one with the first note on the new
   time: Duration,  // from the end of that last note to the start of the first
 }
 
-pub spec fn QuickSwitch.is_true(self, score: Score, player: Size) -> Bool {
+pub spec fn QuickChange.is_true(self, score: Score, player: Size) -> Bool {
   @player == player
     and timing.is_rushed(score, player, @last_bar, @next_bar)
     and @time.micros() == timing.between_notes(score, player, @last_bar, @next_bar)
@@ -21,7 +21,7 @@ pub spec fn QuickSwitch.is_true(self, score: Score, player: Size) -> Bool {
 
 // This goes by the notes, since those decide when a player's hands are free, wherever the score
 // marks the switch.
-pub fn quick_switches(score: Score, player: Size) -> List<QuickSwitch> {
+pub fn quick_changes(score: Score, player: Size) -> List<QuickChange> {
   require player < score.header.players.size
 
   // Nobody is left to find out in the pit.
@@ -39,7 +39,7 @@ pub fn quick_switches(score: Score, player: Size) -> List<QuickSwitch> {
     every early in 0..late { result[early].last_bar < result[late].last_bar }
   }
 
-  var found = List<QuickSwitch>(), last_played: Size? = none, silence = 0s
+  var found = List<QuickChange>(), last_played: Size? = none, silence = 0s
   for at, bar in score.bars {
     invariant if last_played is some(last) {
       last < at
@@ -76,7 +76,7 @@ pub fn quick_switches(score: Score, player: Size) -> List<QuickSwitch> {
       time = silence + time_before_notes(tempo, staff)
       if time
           < Duration.from_seconds(seconds_needed(score, score.bars[last].staves[player], staff)) {
-        found.push(QuickSwitch { player, last_bar: last, next_bar: at, time })
+        found.push(QuickChange { player, last_bar: last, next_bar: at, time })
       }
     }
 
@@ -128,7 +128,7 @@ fn closing_rest(voice: Voice) -> Int {
 }
 
 // The time is rounded down, so that it never reads as if it were enough.
-pub fn QuickSwitch.text(self, score: Score) -> Text {
+pub fn QuickChange.text(self, score: Score) -> Text {
   claim result == layout.warning(score, self)
 
   from = score.bars[@last_bar].staves[@player]

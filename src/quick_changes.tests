@@ -5,7 +5,7 @@ import ./samples { band_text, low, reed, score_of, tpt }
 // Returns the time for each of the reed player's switches that's too quick. The oboe needs 4s.
 fn times_in(music: Str) -> List<Duration> {
   text = band_text(music, opening: "meter 4/4 key 0 tempo 4=60")
-  quick_switches(score_of(text), reed).map(quick => quick.time)
+  quick_changes(score_of(text), reed).map(quick => quick.time)
 }
 
 test "a switch is timed by the rests and silent bars around it, at their own tempos" {
@@ -33,7 +33,7 @@ test "a switch needs no time before the first note, or if it's never played" {
 
 // The trumpet takes 3s to mute. The flugel takes 2s to pick up, and 5s to mute.
 fn trumpet_times(music: Str) -> List<Duration> {
-  quick_switches(score_of(band_text("tpt: 2:C4; bar 2; {music}")), tpt).map(quick => quick.time)
+  quick_changes(score_of(band_text("tpt: 2:C4; bar 2; {music}")), tpt).map(quick => quick.time)
 }
 
 test trumpet_times {
@@ -50,7 +50,7 @@ test trumpet_times {
 // The horn takes 7s to pick up and 1s to mute, and the tuba 3s and 6s.
 fn time_needed(first: Str, second: Str) -> Text {
   music = score_of(band_text("{first}; low: 2:C4; bar 2; {second}; low: 2:C4"))
-  quick_switches(music, low)[0].text(music).cut_last(' ').1 else panic("a warning has a space")
+  quick_changes(music, low)[0].text(music).cut_last(' ').1 else panic("a warning has a space")
 }
 
 test time_needed {
@@ -71,7 +71,7 @@ test "the longest bar at the slowest tempo can be timed" {
 test "the warnings match a simple model, before and after cuts" (recipe: Recipe) {
   for version in versions(recipe) {
     for player in 0..recipe.players {
-      found = quick_switches(version.score, player).map(quick => Warning {
+      found = quick_changes(version.score, player).map(quick => Warning {
         last_bar: quick.last_bar,
         next_bar: quick.next_bar,
         time: quick.time,

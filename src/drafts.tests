@@ -5,23 +5,23 @@ import ./samples { score_of }
 import ./score { Score }
 
 // `letter` counts from C, and `sharps` is negative for flats.
-pub data Tone { letter: Int, sharps: Int, octave: Int }
+pub data DraftPitch { letter: Int, sharps: Int, octave: Int }
 
-pub fn Tone.sound(self) -> Int { 12 * @octave + [0, 2, 4, 5, 7, 9, 11][@letter] + @sharps }
+pub fn DraftPitch.sound(self) -> Int { 12 * @octave + [0, 2, 4, 5, 7, 9, 11][@letter] + @sharps }
 
-pub fn Tone.text(self) -> Text {
+pub fn DraftPitch.text(self) -> Text {
   "{"CDEFGAB"[@letter..@letter + 1]}{"#".repeat(@sharps)}{"b".repeat(-@sharps)}{@octave}"
 }
 
-pub fn tone_of(text: Str) -> Tone {
-  Tone {
+pub fn pitch_of(text: Str) -> DraftPitch {
+  DraftPitch {
     letter: "CDEFGAB".find_bytes(text[..1]) else panic("{text} has no letter"),
     sharps: text.count("#") - text.count("b"),
     octave: text[1..].trim_chars(ascii_set("#b")).to_int() else panic("{text} has no octave"),
   }
 }
 
-pub data NoteHead { tone: Tone, is_tied: Bool = false }
+pub data NoteHead { pitch: DraftPitch, is_tied: Bool = false }
 
 // The markings that are written on a note. `words` has its quotes.
 pub data Signs {
@@ -70,7 +70,7 @@ pub table Pace | symbol: Str | steps_per_minute: Int {
   uneven       | "2=97"      | 1164
 }
 
-pub data DraftInstrument { name: Text, sounds: Tone, seconds: Int, mute_seconds: Int? }
+pub data DraftInstrument { name: Text, sounds: DraftPitch, seconds: Int, mute_seconds: Int? }
 pub data DraftStaff { instrument: DraftInstrument, mute: Text?, voices: List<List<Note>> }
 
 pub fn DraftStaff.has_same_setup(self, other: DraftStaff) -> Bool {
@@ -126,8 +126,8 @@ fn kept_or_one_of<T: Copy>(edit rng: Rng, take before: T?, items: [T]) -> T {
   if rng.chance(0.8) and before is some(kept) { kept } else { one_of(edit rng, items) }
 }
 
-fn random_tone(edit rng: Rng) -> Tone {
-  Tone { letter: rng.below(7), sharps: rng.below(5) - 2, octave: rng.below(10) }
+fn random_pitch(edit rng: Rng) -> DraftPitch {
+  DraftPitch { letter: rng.below(7), sharps: rng.below(5) - 2, octave: rng.below(10) }
 }
 
 // Some of these look like other notation.
@@ -136,8 +136,8 @@ fn random_words(edit rng: Rng) -> Text {
 }
 
 fn random_instrument(edit rng: Rng, name: Str) -> DraftInstrument {
-  usual = ["C4", "C4", "C5", "Bb3", "A3", "F3", "Eb2"].map(tone_of)
-  sounds = if rng.chance(0.75) { one_of(edit rng, usual) } else { random_tone(edit rng) }
+  usual = ["C4", "C4", "C5", "Bb3", "A3", "F3", "Eb2"].map(pitch_of)
+  sounds = if rng.chance(0.75) { one_of(edit rng, usual) } else { random_pitch(edit rng) }
   mute_seconds = if rng.chance(0.6) { rng.below(9) } else { none }
   DraftInstrument { name, sounds, seconds: rng.below(9), mute_seconds }
 }
@@ -186,7 +186,7 @@ fn random_voice(edit rng: Rng, time: Time) -> List<Note> {
     value = one_of(edit rng, Value.all.filter(each => each.steps <= steps_left).first_items(4))
     var heads = List<NoteHead>()
     for _ in 0..one_of(edit rng, [0, 0, 1, 1, 1, 2, 3]) {
-      heads.push(NoteHead { tone: random_note_tone(edit rng) })
+      heads.push(NoteHead { pitch: random_note_pitch(edit rng) })
     }
 
     signs = if heads.is_empty() { Signs {} } else { random_signs(edit rng) }
@@ -235,9 +235,9 @@ pub fn played_with(bars: [DraftBar], at: Int, player: Int, voice: Int, event: In
 }
 
 // Most notes have one of two sounds, so that neighbors can often be tied.
-fn random_note_tone(edit rng: Rng) -> Tone {
-  if rng.chance(0.25) { return random_tone(edit rng) }
-  tone_of(["C4", "C4", "B#3", "G#4", "Ab4"][rng.below(5)])
+fn random_note_pitch(edit rng: Rng) -> DraftPitch {
+  if rng.chance(0.25) { return random_pitch(edit rng) }
+  pitch_of(["C4", "C4", "B#3", "G#4", "Ab4"][rng.below(5)])
 }
 
 // This is about as long as brings a reminder.
@@ -260,9 +260,9 @@ fn add_ties(edit rng: Rng, edit bars: List<DraftBar>, player: Int, voice: Int) {
       technique = played_with(bars, at, player, voice, event).technique
       if (notes[event + 1].signs.technique else technique) != technique { continue }
       for edit head in bars[at].staves[player].voices[voice][event].heads {
-        sound = head.tone.sound()
+        sound = head.pitch.sound()
         head.is_tied =
-          notes[event + 1].heads.any(next => next.tone.sound() == sound) and rng.chance(0.75)
+          notes[event + 1].heads.any(next => next.pitch.sound() == sound) and rng.chance(0.75)
       }
     }
   }
@@ -348,7 +348,7 @@ pub fn Draft.text(self) -> Text {
 }
 
 pub fn Note.text(self) -> Text {
-  heads = @heads.map(head => head.tone.text() + if head.is_tied { "~" } else { "" })
+  heads = @heads.map(head => head.pitch.text() + if head.is_tied { "~" } else { "" })
   "{@value.symbol}:{if heads.is_empty() { "r" } else { heads.join("+") }}"
 }
 

@@ -39,11 +39,11 @@ pub spec fn row_text(
   if row.end > score.bars.size or player >= score.header.players.size { return "" }
   margin = " ".bytes.repeat(width + 3)
   quick = quicks.first_where(each => each.last_bar + 1 == row.start)
-  words_above(score, player, row.start, quick, margin)
+  lines_above(score, player, row.start, quick, margin)
     + numbered(label(score, row), music(score, player, row), width)
 }
 
-pub spec fn words_above(
+pub spec fn lines_above(
   score: Score,
   player: Size,
   at: Size,
@@ -214,7 +214,7 @@ pub spec fn voice_line(score: Score, start: Spot) -> [u8] {
   sounds = score.header.instruments[staff.instrument].sounds
   events = printed_voice(score, start.player, start.bar, start.voice)
   notation
-    .words(score, start, events, concert => written_pitch(concert, bar.signature.key, sounds))
+    .of_events(score, start, events, concert => written_pitch(concert, bar.signature.key, sounds))
     .join(" ")
 }
 

@@ -37,19 +37,19 @@ pub fn Spot.next(self, bars: [Bar]) -> Spot {
   }
 }
 
-// A tie holds one sound into the very next event of its voice, on the same instrument and with
-// the same tone. The two ends may be spelled differently, as across a change of key.
+// A tie holds one sound into the very next event of its voice, with the same instrument, mute, and
+// pizz or arco. The two ends may be spelled differently, as across a change of key.
 pub fn Tie.fits(self, bars: [Bar]) -> Bool {
   first = pitch_at(bars, @start) else return false
   second = pitch_at(bars, @end) else return false
   first.semitones() == second.semitones()
     and @end.spot == @start.spot.next(bars)
     and instrument_at(bars, @start.spot) == instrument_at(bars, @end.spot)
-    and not changes_tone(bars, @start.spot)
+    and not changes_mute_or_technique(bars, @start.spot)
 }
 
 // Whether the note after `spot` in its voice has another mute, or changes between pizz and arco.
-pub fn changes_tone(bars: [Bar], spot: Spot) -> Bool {
+pub fn changes_mute_or_technique(bars: [Bar], spot: Spot) -> Bool {
   require event_at(bars, spot) is not none
   claim if is_note_at(bars, spot.next(bars))
       and instrument_at(bars, spot) == instrument_at(bars, spot.next(bars)) {

@@ -50,7 +50,7 @@ spec fn of_event(score: Score, spot: Spot, event: Event, shown: fn(ConcertPitch)
 }
 
 // Has the text of each event of the voice that begins at `start`.
-pub spec fn words(
+pub spec fn of_events(
   score: Score,
   start: Spot,
   voice: [Event],
@@ -70,8 +70,8 @@ spec fn of_key(key: Int) -> [u8] {
   }
 }
 
-pub spec fn only_if(condition: Bool, word: [u8]) -> [[u8]] {
-  if condition { [word] } else { [] }
+pub spec fn only_if(condition: Bool, text: [u8]) -> [[u8]] {
+  if condition { [text] } else { [] }
 }
 
 // Has each part of `now` that isn't in force already.

@@ -39,7 +39,7 @@ pub fn part_text(score: Score, player: Size, index: LinkIndex) -> Text {
 
     spec before = text
     prove warnings.get(row.start) == quicks.first_where(each => each.last_bar + 1 == row.start)
-    add_words_above(edit text, score, held, row.start, warnings.get(row.start), margin)
+    add_lines_above(edit text, score, held, row.start, warnings.get(row.start), margin)
     add_music(edit text, label(score, row), music_lines(score, player, row, index, reminded), width)
     prove text == before + layout.row_text(score, player, row, quicks, width)
   }
@@ -48,7 +48,7 @@ pub fn part_text(score: Score, player: Size, index: LinkIndex) -> Text {
   text
 }
 
-fn add_words_above(
+fn add_lines_above(
   edit text: Text,
   score: Score,
   held: Held,
@@ -57,7 +57,7 @@ fn add_words_above(
   margin: Str,
 ) {
   proved require held.is_for(score)
-  claim text == old text + layout.words_above(score, held.player, at, warning, margin)
+  claim text == old text + layout.lines_above(score, held.player, at, warning, margin)
 
   bar = score.bars[at]
   if score.bars.get(at - 1) is some(before) and not bar.directly_follows(before) {

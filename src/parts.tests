@@ -1,6 +1,6 @@
 import ./cut
 import ./drafts {
-  Draft, DraftBar, DraftInstrument, DraftStaff, Recipe, Signs, Tone, played_with, tone_of,
+  Draft, DraftBar, DraftInstrument, DraftPitch, DraftStaff, Recipe, Signs, pitch_of, played_with,
 }
 import ./previews { model_warnings, versions }
 import ./samples { band_text, bars, lantern_text, reed, score_of, tpt }
@@ -185,7 +185,7 @@ test "eight silent bars bring a reminder, in however many groups, and cut bars d
   expect trumpet_notes("{seven}; bar 22; bar 23; tpt: 2:C4") == "mf > pizz 2:C4; mf > pizz 2:C4"
 }
 
-// A row as it's printed: the lines of words above it, its bar numbers and its lines of music.
+// A row as it's printed: the lines above it, its bar numbers and its lines of music.
 data PrintedRow { above: List<Text>, label: Text, music: List<Text> }
 
 fn printed_rows(part: Str) -> List<PrintedRow> {
@@ -206,26 +206,26 @@ fn printed_rows(part: Str) -> List<PrintedRow> {
   rows
 }
 
-data PrintedNote { signs: Signs, word: Text }
+data PrintedNote { signs: Signs, token: Text }
 
 // A note's markings have to be in order, with at most one of each kind.
 fn printed_notes(line: Str) -> List<PrintedNote> {
   var notes = List<PrintedNote>(), signs = Signs {}, seen = List<Text>(), rest = line
   while not rest.is_empty() {
     quoted = if rest.starts_with("\"") { 1 + rest[1..].find_or_end('"') } else { 0 }
-    word = rest[..quoted + rest[quoted..].find_or_end(' ')]
-    rest = rest[word.size..].trim_prefix(" ")
-    if word[0].is_digit() {
+    token = rest[..quoted + rest[quoted..].find_or_end(' ')]
+    rest = rest[token.size..].trim_prefix(" ")
+    if token[0].is_digit() {
       expect replace(edit seen, []) == signs.list()
-      notes.push(PrintedNote { signs: replace(edit signs, Signs {}), word })
+      notes.push(PrintedNote { signs: replace(edit signs, Signs {}), token })
       continue
     }
 
-    seen.push(word)
-    match word {
-      "<" | ">" => signs.hairpin = word
-      "pizz" | "arco" => signs.technique = word
-      else => if quoted > 0 { signs.words = word } else { signs.dynamic = word }
+    seen.push(token)
+    match token {
+      "<" | ">" => signs.hairpin = token
+      "pizz" | "arco" => signs.technique = token
+      else => if quoted > 0 { signs.words = token } else { signs.dynamic = token }
     }
   }
 
@@ -237,8 +237,10 @@ fn plays(bar: DraftBar, player: Int) -> Bool {
   bar.staves[player].voices.any(notes => notes.any(note => not note.heads.is_empty()))
 }
 
-// How many sharps the major key on this tone has.
-fn sharps_in_key_of(tone: Tone) -> Int { [0, 2, 4, -1, 1, 3, 5][tone.letter] + 7 * tone.sharps }
+// How many sharps the major key on this pitch has.
+fn sharps_in_key_of(pitch: DraftPitch) -> Int {
+  [0, 2, 4, -1, 1, 3, 5][pitch.letter] + 7 * pitch.sharps
+}
 
 fn key_for(instrument: DraftInstrument, concert: Int) -> Int {
   var key = concert - sharps_in_key_of(instrument.sounds)
@@ -318,7 +320,7 @@ fn signs_to_print(draft: Draft, player: Int, at: Int, voice: Int, event: Int) ->
 fn check_notes(draft: Draft, position: Int, player: Int, lines: [Text]) {
   bar = draft.bars[position]
   staff = bar.staves[player]
-  interval = staff.instrument.sounds.sound() - tone_of("C4").sound()
+  interval = staff.instrument.sounds.sound() - pitch_of("C4").sound()
   key = key_for(staff.instrument, bar.key)
   expect lines.size == staff.voices.size
   for voice, notes in staff.voices {
@@ -326,21 +328,21 @@ fn check_notes(draft: Draft, position: Int, player: Int, lines: [Text]) {
     expect printed.size == notes.size
     for event, note in notes {
       expect printed[event].signs == signs_to_print(draft, player, position, voice, event)
-      chord = (printed[event].word.cut(':').1 else "").split('+').list()
+      chord = (printed[event].token.cut(':').1 else "").split('+').list()
       var as_written = note
       for at, edit head in as_written.heads {
-        written = tone_of(chord[at].trim_chars(ascii_set("~()")))
-        expect written.sound() + interval == head.tone.sound()
+        written = pitch_of(chord[at].trim_chars(ascii_set("~()")))
+        expect written.sound() + interval == head.pitch.sound()
 
         // It's the same degree of the written key, or the nearest that needs no triple sign.
-        var degree = sharps_in_key_of(head.tone) - bar.key
-        while degree + key > sharps_in_key_of(tone_of("B##4")) { degree -= 12 }
-        while degree + key < sharps_in_key_of(tone_of("Fbb4")) { degree += 12 }
+        var degree = sharps_in_key_of(head.pitch) - bar.key
+        while degree + key > sharps_in_key_of(pitch_of("B##4")) { degree -= 12 }
+        while degree + key < sharps_in_key_of(pitch_of("Fbb4")) { degree += 12 }
         expect sharps_in_key_of(written) - key == degree
-        head.tone = written
+        head.pitch = written
       }
 
-      expect printed[event].word == as_written.text() + draft.slur_signs(bar, player, voice, event)
+      expect printed[event].token == as_written.text() + draft.slur_signs(bar, player, voice, event)
     }
   }
 }

@@ -24,7 +24,7 @@ fn survives(number: u32, passages: [Passage]) -> Bool {
 // Returns the sound of each of a voice's heads that's tied over the line at the end of the bar.
 pub fn tied_over(bar: DraftBar, player: Int, voice: Int) -> List<Int> {
   notes = bar.staves[player].voices.get(voice) else return []
-  notes[notes.size - 1].heads.filter(head => head.is_tied).map(head => head.tone.sound())
+  notes[notes.size - 1].heads.filter(head => head.is_tied).map(head => head.pitch.sound())
 }
 
 // Returns false if there's none.
@@ -52,7 +52,7 @@ pub fn model_cut(draft: Draft, passages: [Passage]) -> Draft {
         }
 
         for edit head in notes[notes.size - 1].heads {
-          head.is_tied = head.is_tied and remove_one(edit awaited, head.tone.sound())
+          head.is_tied = head.is_tied and remove_one(edit awaited, head.pitch.sound())
         }
       }
     }

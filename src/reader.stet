@@ -8,7 +8,7 @@ import ./score { Header, Instrument, Name, Score, Title }
 
 pub data Mistake { line: Size, message: Text }
 
-type Line { number: Size, text: Str, words: List<Str> }
+type Line { number: Size, text: Str, tokens: List<Str> }
 
 fn Line.mistake(self, take message: Text) -> Mistake { Mistake { line: @number, message } }
 
@@ -28,7 +28,7 @@ type Reader {
 
 pub fn read_score(text: Str) -> Score {
   lines = significant_lines(text)
-  bar_starts = List.filled_by(lines.size, at => at).filter(at => lines[at].words[0] == "bar")
+  bar_starts = List.filled_by(lines.size, at => at).filter(at => lines[at].tokens[0] == "bar")
   first = bar_starts.first()
     else fail Mistake { line: lines.last()?.number else 1, message: "the score has no bars" }
 
@@ -40,7 +40,7 @@ pub fn read_score(text: Str) -> Score {
   ties = reader.pending.tie_starts.map(((start, line)) => {
     links.tie_from(reader.bars, start, _ => true) else fail Mistake {
       line,
-      message: if links.changes_tone(reader.bars, start.spot) {
+      message: if links.changes_mute_or_technique(reader.bars, start.spot) {
         "a tie can't cross a change of mute, or between pizz and arco"
       } else {
         "a tie needs the same pitch next, in its voice and on its instrument"
@@ -68,7 +68,7 @@ fn significant_lines(text: Str) -> List<Line> {
         }
       }
     } else if not trimmed.is_empty() {
-      lines.push(Line { number: at + 1, text: trimmed, words: split_words(trimmed) })
+      lines.push(Line { number: at + 1, text: trimmed, tokens: split_tokens(trimmed) })
     }
   }
 
@@ -84,29 +84,29 @@ fn has_text_after_break(comment: Str) -> Bool {
 
 const blanks = ascii_set(" \t\n\r\u{c}")
 
-// Text in double quotes is one word, whatever spaces it has. But a rehearsal mark may begin with a
-// quote and never close it, so that ends at the next space as usual.
-fn split_words(line: Str) -> List<Str> {
+// Text in double quotes is one token, whatever spaces it has. But a rehearsal mark may begin with
+// a quote and never close it, so that ends at the next space as usual.
+fn split_tokens(line: Str) -> List<Str> {
   if not line.has('"') { return line.words().list() }
-  var words = List<Str>(), rest = line
+  var tokens = List<Str>(), rest = line
   while not rest.is_empty() {
-    is_quoted = rest.starts_with("\"") and words.last() != "mark"
+    is_quoted = rest.starts_with("\"") and tokens.last() != "mark"
     quoted = if is_quoted { 1 + rest[1..].find_or_end('"') } else { 0 }
     end = quoted + (rest[quoted..].bytes.find_in(blanks) else rest.size - quoted)
-    words.push(rest[..end])
+    tokens.push(rest[..end])
     rest = rest[end..].trim_start()
   }
 
-  words
+  tokens
 }
 
 fn read_header(first: Line, rest: [Line]) -> Reader {
-  ["title", _, ..] = first.words else fail first.mistake("expected a title, as in: title Overture")
+  ["title", _, ..] = first.tokens else fail first.mistake("expected a title, as in: title Overture")
   title = Title.of(first.text.trim_prefix("title").trim())
     else fail first.mistake("the title has a control character")
   var header = Header { title, instruments: [], players: [] }, in_hand = List<Setup>()
   for line in rest {
-    match line.words {
+    match line.tokens {
       ["instrument", name, "sounds", sounds, "needs", seconds, ..] => {
         if header.instruments.any(other => other.name == name) {
           fail line.mistake("there's already an instrument named {name}")
@@ -136,7 +136,7 @@ fn read_instrument(line: Line, name: Str, sounds: Str, seconds: Str) -> Instrume
     name: read_name(line, name),
     sounds: read_pitch(line, sounds),
     seconds_to_switch: read_seconds(line, seconds),
-    seconds_to_mute: match line.words[6..] {
+    seconds_to_mute: match line.tokens[6..] {
       [] => none
       ["mute", time] => read_seconds(line, time)
       else => fail line.mistake(
@@ -146,14 +146,14 @@ fn read_instrument(line: Line, name: Str, sounds: Str, seconds: Str) -> Instrume
   }
 }
 
-fn read_seconds(line: Line, word: Str) -> u16 {
-  parse_seconds(word) else fail line.mistake("{word} isn't a time like 5s")
+fn read_seconds(line: Line, token: Str) -> u16 {
+  parse_seconds(token) else fail line.mistake("{token} isn't a time like 5s")
 }
 
 fn parse_seconds(text: Str) -> u16? { u16.of(try (try text.strip_suffix("s")).parse_digits(10)) }
 
-fn read_name(line: Line, word: Str) -> Name {
-  Name.of(word) else fail line.mistake("{word} isn't a name: use a to z, digits and hyphens")
+fn read_name(line: Line, token: Str) -> Name {
+  Name.of(token) else fail line.mistake("{token} isn't a name: use a to z, digits and hyphens")
 }
 
 fn read_words(line: Line, quoted: Str) -> Words {
@@ -165,8 +165,8 @@ fn parse_words(quoted: Str) -> Words? {
   Words.of(try (try quoted.strip_prefix("\"")).strip_suffix("\""))
 }
 
-fn read_pitch(line: Line, word: Str) -> pitch.ConcertPitch {
-  pitch.parse_pitch(word) else fail line.mistake("{word} isn't a pitch like F#4")
+fn read_pitch(line: Line, token: Str) -> pitch.ConcertPitch {
+  pitch.parse_pitch(token) else fail line.mistake("{token} isn't a pitch like F#4")
 }
 
 fn find_instrument(header: Header, line: Line, name: Str) -> Size {
@@ -185,7 +185,7 @@ fn Reader.read_bar(edit self, heading: Line, body: [Line]) {
     @in_hand.map(held => Staff { instrument: held.instrument, mute: held.mute, voices: [] })
   var voice_lines = Map<(Size, Size), Size>(), has_mute_line = Set<Size>()
   for line in body {
-    if line.words is ["switch", name, "to", instrument] {
+    if line.tokens is ["switch", name, "to", instrument] {
       player = find_player(@header, line, name)
       if not staves[player].voices.is_empty() {
         fail line.mistake("a switch has to come before the player's notes in its bar")
@@ -203,9 +203,9 @@ fn Reader.read_bar(edit self, heading: Line, body: [Line]) {
       continue
     }
 
-    if line.words[0] == "mute" {
+    if line.tokens[0] == "mute" {
       [_, name, mute] =
-        line.words else fail line.mistake("expected `mute PLAYER NAME` or `mute PLAYER off`")
+        line.tokens else fail line.mistake("expected `mute PLAYER NAME` or `mute PLAYER off`")
       player = find_player(@header, line, name)
       if not staves[player].voices.is_empty() {
         fail line.mistake("a mute has to come before the player's notes in its bar")
@@ -216,7 +216,7 @@ fn Reader.read_bar(edit self, heading: Line, body: [Line]) {
       continue
     }
 
-    name = line.words[0].strip_suffix(":")
+    name = line.tokens[0].strip_suffix(":")
       else fail line.mistake("expected `PLAYER: NOTES`, `switch PLAYER to INSTRUMENT` or a bar")
     player = find_player(@header, line, name)
     voice = staves[player].voices.size
@@ -237,15 +237,15 @@ fn Reader.read_bar(edit self, heading: Line, body: [Line]) {
   @bars.push(bar)
 }
 
-fn read_mute(line: Line, word: Str, instrument: Instrument) -> Mute? {
-  if word == "off" { return none }
+fn read_mute(line: Line, token: Str, instrument: Instrument) -> Mute? {
+  if token == "off" { return none }
   if instrument.seconds_to_mute is none { fail line.mistake("{instrument.name} takes no mutes") }
-  read_name(line, word)
+  read_name(line, token)
 }
 
 fn read_heading(line: Line, previous: (read Bar)?) -> (BarNumber, Mark?, Words?, Signature) {
   number =
-    parse_bar_number(line.words.get(1) else "") else fail line.mistake("expected a bar number")
+    parse_bar_number(line.tokens.get(1) else "") else fail line.mistake("expected a bar number")
   if previous is some(bar) and number <= bar.number {
     fail line.mistake("bar {number} can't come after bar {bar.number}")
   }
@@ -256,19 +256,19 @@ fn read_heading(line: Line, previous: (read Bar)?) -> (BarNumber, Mark?, Words?,
   var key = previous?.signature.key
   var tempo = previous?.signature.tempo
   var seen = Set<Str>()
-  for pair in line.words[2..].chunks(2) {
+  for pair in line.tokens[2..].chunks(2) {
     if seen.has(pair[0]) { fail line.mistake("{pair[0]} is given twice") }
     seen.add(pair[0])
     match pair {
-      ["mark", word] =>
-        mark = Mark.of(word) else fail line.mistake("the mark has a control character")
-      ["meter", word] =>
-        meter = rhythm.parse_meter(word) else fail line.mistake("{word} isn't a meter like 6/8")
-      ["key", word] =>
-        key = pitch.parse_key(word) else fail line.mistake("{word} isn't a key like 2#, 3b or 0")
-      ["tempo", word] =>
-        tempo = rhythm.parse_tempo(word) else fail line.mistake("{word} isn't a tempo like 4=120")
-      ["cue", word] => cue = read_words(line, word)
+      ["mark", token] =>
+        mark = Mark.of(token) else fail line.mistake("the mark has a control character")
+      ["meter", token] =>
+        meter = rhythm.parse_meter(token) else fail line.mistake("{token} isn't a meter like 6/8")
+      ["key", token] =>
+        key = pitch.parse_key(token) else fail line.mistake("{token} isn't a key like 2#, 3b or 0")
+      ["tempo", token] =>
+        tempo = rhythm.parse_tempo(token) else fail line.mistake("{token} isn't a tempo like 4=120")
+      ["cue", token] => cue = read_words(line, token)
       else => fail line.mistake(
         "expected mark, meter, key or tempo, each with a value, or a cue with its words"
       )
@@ -283,31 +283,31 @@ fn read_heading(line: Line, previous: (read Bar)?) -> (BarNumber, Mark?, Words?,
 
 fn Reader.read_voice(edit self, line: Line, player: Size, voice: Size) -> List<Event> {
   var events = List<Event>(), written = Markings {}
-  for word in line.words[1..] {
-    if read_marking(line, word, edit written) { continue }
+  for token in line.tokens[1..] {
+    if read_marking(line, token, edit written) { continue }
     spot = Spot { bar: @bars.size, player, voice, event: events.size }
-    events.push(@read_event(line, word, spot, replace(edit written, Markings {})))
+    events.push(@read_event(line, token, spot, replace(edit written, Markings {})))
   }
 
   if not written.is_empty() { fail line.mistake("a marking needs a note after it") }
   events
 }
 
-// Returns false if the word isn't a marking.
-fn read_marking(line: Line, word: Str, edit written: Markings) -> Bool {
-  if word[0].is_digit() { return false }
-  if Dynamic.from_name(word) is some(dynamic) {
+// Returns false if the token isn't a marking.
+fn read_marking(line: Line, token: Str, edit written: Markings) -> Bool {
+  if token[0].is_digit() { return false }
+  if Dynamic.from_name(token) is some(dynamic) {
     if written.dynamic is not none { fail line.mistake("a note can only have one dynamic") }
     written.dynamic = dynamic
-  } else if Hairpin.all.first_where(each => each.sign == word) is some(hairpin) {
+  } else if Hairpin.all.first_where(each => each.sign == token) is some(hairpin) {
     if written.hairpin is not none { fail line.mistake("a note can only have one hairpin") }
     written.hairpin = hairpin
-  } else if Technique.from_name(word) is some(technique) {
+  } else if Technique.from_name(token) is some(technique) {
     if written.technique is not none { fail line.mistake("a note can only have one pizz or arco") }
     written.technique = technique
-  } else if word.starts_with("\"") {
+  } else if token.starts_with("\"") {
     if written.words is not none { fail line.mistake("a note can only have one set of words") }
-    written.words = read_words(line, word)
+    written.words = read_words(line, token)
   } else {
     return false
   }
@@ -315,15 +315,16 @@ fn read_marking(line: Line, word: Str, edit written: Markings) -> Bool {
   true
 }
 
-// Reads a word such as 4:r, 8.:F#5( or 2:C4~+E4.
+// Reads a token such as 4:r, 8.:F#5( or 2:C4~+E4.
 fn Reader.read_event(
   edit self,
   line: Line,
-  word: Str,
+  token: Str,
   spot: Spot,
   take written: Markings,
 ) -> Event {
-  (length_text, some(rest)) = word.cut(':') else fail line.mistake("{word} isn't a note like 4:C5")
+  (length_text, some(rest)) =
+    token.cut(':') else fail line.mistake("{token} isn't a note like 4:C5")
   length = rhythm.parse_length(length_text)
     else fail line.mistake("{length_text} isn't a length like 4 or 8.")
   without_starts = rest.trim_end_chars("(")

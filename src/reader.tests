@@ -125,7 +125,7 @@ test "a cue keeps its spaces, and a quote in a title or a mark doesn't begin wor
 // The music begins on line 17.
 fn mistake_in_band(music: Str) -> Text { mistake_in(band_text(music)) }
 
-const tie_changes_tone = "17: a tie can't cross a change of mute, or between pizz and arco"
+const tie_across_change = "17: a tie can't cross a change of mute, or between pizz and arco"
 
 test mistake_in_band {
   "mute vln cup"                                 => "17: violin takes no mutes"
@@ -138,7 +138,7 @@ test mistake_in_band {
   "tpt: 2:r; mute tpt cup"                       => "18: a mute has to come before the player's notes in its bar"
   "mute tpt off; switch tpt to flugel"           => "18: a switch has to come before the player's mute in its bar"
   "vln: 2:r; mute tpt cup; switch flg to violin" => "none"
-  "tpt: 2:C4~; bar 2; mute tpt cup; tpt: 2:C4"   => tie_changes_tone
+  "tpt: 2:C4~; bar 2; mute tpt cup; tpt: 2:C4"   => tie_across_change
   "mute tpt cup; tpt: 2:C4~; bar 2; mute tpt cup; tpt: 2:C4" => "none"
 }
 
@@ -164,7 +164,7 @@ test "a voice's length is checked once its bar has been read, in the order of th
 
 test "a tie can't go between pizz and arco" {
   expect mistake_in_band(each("vln: 4:C4~ pizz 4:C4", "vln: pizz 2:C4~; bar 2; vln: arco 2:C4"))
-    == tie_changes_tone
+    == tie_across_change
   expect mistake_in_band("vln: 4:C4~ f > arco 4:C4") == "none"
 }
 

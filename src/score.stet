@@ -85,7 +85,7 @@ pub proof fn a_tie_never_joins_different_pitches(score: Score, tie: Tie) {
   claim sound_of(score, tie.start) == sound_of(score, tie.end)
 }
 
-pub proof fn a_tie_never_crosses_a_change_of_tone(score: Score, tie: Tie) {
+pub proof fn a_tie_never_changes_mute_or_technique(score: Score, tie: Tie) {
   require score.ties.has(tie)
   claim score.bars[tie.start.spot.bar].staves[tie.start.spot.player].mute
     == score.bars[tie.end.spot.bar].staves[tie.end.spot.player].mute

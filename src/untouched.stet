@@ -81,7 +81,7 @@ proof fn same_reminders(now: Score, was: Score, player: Size, at: Int, voice: Si
   same_reminders(now, was, player, at - 1, voice)
 }
 
-proof fn same_words(
+proof fn same_event_texts(
   now: Score,
   was: Score,
   start: Spot,
@@ -89,7 +89,8 @@ proof fn same_words(
   shown: fn(ConcertPitch) -> Pitch,
 ) {
   require is_same_for(now, was, start.player)
-  claim notation.words(now, start, events, shown) == notation.words(was, start, events, shown)
+  claim notation.of_events(now, start, events, shown)
+    == notation.of_events(was, start, events, shown)
 
   prove every at, event in events {
     notation.heads(now, Spot { ..start, event: at }, event, shown)
@@ -108,7 +109,7 @@ proof fn same_voice_line(now: Score, was: Score, start: Spot) {
   key = was.bars[start.bar].signature.key
   sounds = was.instrument(start.bar, start.player).sounds
   events = layout.printed_voice(was, start.player, start.bar, start.voice)
-  same_words(now, was, start, events, concert => written_pitch(concert, key, sounds))
+  same_event_texts(now, was, start, events, concert => written_pitch(concert, key, sounds))
 }
 
 proof fn same_row_text(

@@ -42,11 +42,11 @@ pub fn voice_text(
   index: LinkIndex,
   shown: fn(ConcertPitch) -> Pitch,
 ) -> Text {
-  claim result == notation.words(index.score, start, voice, shown).join(" ")
+  claim result == notation.of_events(index.score, start, voice, shown).join(" ")
 
   var text = ""
   for at, event in voice {
-    invariant text == notation.words(index.score, start, voice, shown)[..at].join(" ")
+    invariant text == notation.of_events(index.score, start, voice, shown)[..at].join(" ")
 
     spot = Spot { ..start, event: at }
     if at > 0 { text.add(" ") }
@@ -118,9 +118,9 @@ pub fn score_text(score: Score) -> Text {
 }
 
 fn heading(before: Signature?, bar: Bar) -> Text {
-  var words: List<Text> = ["bar {bar.number}"]
-  if bar.mark is some(mark) { words.push("mark {mark}") }
-  words += signature_changes(before, bar.signature)
-  if bar.cue is some(cue) { words.push(cue_text(cue)) }
-  words.join(" ")
+  var pieces: List<Text> = ["bar {bar.number}"]
+  if bar.mark is some(mark) { pieces.push("mark {mark}") }
+  pieces += signature_changes(before, bar.signature)
+  if bar.cue is some(cue) { pieces.push(cue_text(cue)) }
+  pieces.join(" ")
 }

@@ -1,9 +1,9 @@
 import ./drafts { Draft, Recipe }
 import ./links { Slur }
 import ./parts { part_text }
-import ./previews { model_cut, model_player_cut, random_passages }
 import ./samples { band_text, bars, lantern_text, music_of, score_of, tpt }
 import ./selection { Passage }
+import ./slow_models { model_cut, model_player_cut, random_passages }
 import ./writer
 
 fn ranges(ends: [(BarNumber, BarNumber)]) -> Selection {

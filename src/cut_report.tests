@@ -1,7 +1,7 @@
 import ./drafts { Draft, DraftBar, Place, Recipe }
-import ./previews { model_cut, model_player_cut, random_passages, remove_one, tied_over }
 import ./samples { band_text, bars, lantern_text, score_of, tpt }
 import ./selection { Passage }
+import ./slow_models { model_cut, model_player_cut, random_passages, remove_one, tied_over }
 
 fn report_of(original: Score, selection: Selection) -> Text {
   cut_report(original, selection, cut.cut(original, selection))

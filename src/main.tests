@@ -5,8 +5,8 @@ import server/scenarios {
   write_file,
 }
 import ./drafts { Draft, Recipe }
-import ./previews { model_cut, model_warnings, random_passages }
 import ./samples { lantern_text, rooftop_text, sample }
+import ./slow_models { model_cut, model_warnings, random_passages }
 
 fn with_files(files: [(Str, [u8])], scene: fn()) {
   scenarios.run(main, autostart: false, files: files, scene)

@@ -2,8 +2,8 @@ import ./cut
 import ./drafts {
   Draft, DraftBar, DraftInstrument, DraftPitch, DraftStaff, Recipe, Signs, pitch_of, played_with,
 }
-import ./previews { model_warnings, versions }
 import ./samples { band_text, bars, lantern_text, reed, score_of, tpt }
+import ./slow_models { model_warnings, versions }
 
 fn part_of(music: Score, player: Size) -> Text { part_text(music, player, LinkIndex(music)) }
 

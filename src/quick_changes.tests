@@ -1,6 +1,6 @@
 import ./drafts { Recipe }
-import ./previews { Warning, model_warnings, versions }
 import ./samples { band_text, low, reed, score_of, tpt }
+import ./slow_models { Warning, model_warnings, versions }
 
 // Returns the time for each of the reed player's switches that's too quick. The oboe needs 4s.
 fn times_in(music: Str) -> List<Duration> {

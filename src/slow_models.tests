@@ -1,4 +1,6 @@
-// Generated cuts, and models of what they do to a draft and of the warnings that it should get.
+// Slow, plain models of what a cut does to a draft and of the warnings that it should get, and the
+// generated cuts that they're tried on. They're kept apart from the code that they check, so that
+// one slip can't change both.
 import random
 import ./cut
 import ./drafts { Draft, DraftBar, DraftStaff, Recipe, Signs, played_with }

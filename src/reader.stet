@@ -26,6 +26,19 @@ type Reader {
   pending: Pending = Pending {},
 }
 
+type Heading { number: BarNumber, mark: Mark?, cue: Words?, signature: Signature }
+
+// Within a bar, each player's lines have to come in this order. Mistakes use these names.
+type Stage = switch | mute | notes
+
+// A bar whose lines are still being read.
+type OpenBar {
+  heading: Heading,
+  staves: List<Staff>,
+  stages: List<Stage>,                           // how far each player's lines have got
+  voice_lines: Map<(Size, Size), Size> = Map(),  // by player and voice
+}
+
 pub fn read_score(text: Str) -> Score {
   lines = significant_lines(text)
   bar_starts = List.filled_by(lines.size, at => at).filter(at => lines[at].tokens[0] == "bar")
@@ -179,53 +192,67 @@ fn find_player(header: Header, line: Line, name: Str) -> Size {
     else fail line.mistake("there's no player named {name}")
 }
 
-fn Reader.read_bar(edit self, heading: Line, body: [Line]) {
-  (number, mark, cue, signature) = read_heading(heading, @bars.last())
-  var staves =
-    @in_hand.map(held => Staff { instrument: held.instrument, mute: held.mute, voices: [] })
-  var voice_lines = Map<(Size, Size), Size>(), has_mute_line = Set<Size>()
+fn Reader.read_bar(edit self, first: Line, body: [Line]) {
+  var open = OpenBar(read_heading(first, @bars.last()), @in_hand)
   for line in body {
-    if line.tokens is ["switch", name, "to", instrument] {
-      player = find_player(@header, line, name)
-      if not staves[player].voices.is_empty() {
-        fail line.mistake("a switch has to come before the player's notes in its bar")
-      }
-
-      if has_mute_line.has(player) {
-        fail line.mistake("a switch has to come before the player's mute in its bar")
-      }
-
-      next = find_instrument(@header, line, instrument)
-      if next != staves[player].instrument {
-        staves[player] = Staff { instrument: next, voices: [] }
-      }
-
-      continue
+    match line.tokens {
+      ["switch", name, "to", instrument] => open.read_switch(@header, line, name, instrument)
+      ["mute", name, mute] => open.read_mute(@header, line, name, mute)
+      ["mute", ..] => fail line.mistake("expected `mute PLAYER NAME` or `mute PLAYER off`")
+      else => @read_notes(edit open, line)
     }
-
-    if line.tokens[0] == "mute" {
-      [_, name, mute] =
-        line.tokens else fail line.mistake("expected `mute PLAYER NAME` or `mute PLAYER off`")
-      player = find_player(@header, line, name)
-      if not staves[player].voices.is_empty() {
-        fail line.mistake("a mute has to come before the player's notes in its bar")
-      }
-
-      staves[player].mute = read_mute(line, mute, @header.instruments[staves[player].instrument])
-      has_mute_line.add(player)
-      continue
-    }
-
-    name = line.tokens[0].strip_suffix(":")
-      else fail line.mistake("expected `PLAYER: NOTES`, `switch PLAYER to INSTRUMENT` or a bar")
-    player = find_player(@header, line, name)
-    voice = staves[player].voices.size
-    voice_lines[(player, voice)] = line.number
-    staves[player].voices.push(@read_voice(line, player, voice))
   }
 
-  @in_hand = staves.map(staff => staff.setup())
-  bar = Bar.new(number, mark, signature, staves, cue) catch misfit {
+  @in_hand = open.staves.map(staff => staff.setup())
+  @bars.push(open.close())
+}
+
+fn OpenBar.new(take heading: Heading, in_hand: [Setup]) -> OpenBar {
+  OpenBar {
+    heading,
+    staves: in_hand.map(held => Staff { instrument: held.instrument, mute: held.mute, voices: [] }),
+    stages: List.filled(in_hand.size, Stage.switch),
+  }
+}
+
+// Moves a player on to `stage`, and refuses to go back to an earlier one.
+fn OpenBar.advance(edit self, line: Line, player: Size, stage: Stage) {
+  reached = @stages[player]
+  if Int(stage) < Int(reached) {
+    fail line.mistake("a {stage.name} has to come before the player's {reached.name} in its bar")
+  }
+
+  @stages[player] = stage
+}
+
+fn OpenBar.read_switch(edit self, header: Header, line: Line, name: Str, instrument: Str) {
+  player = find_player(header, line, name)
+  @advance(line, player, :switch)
+  next = find_instrument(header, line, instrument)
+  if next != @staves[player].instrument { @staves[player] = Staff { instrument: next, voices: [] } }
+}
+
+fn OpenBar.read_mute(edit self, header: Header, line: Line, name: Str, mute: Str) {
+  player = find_player(header, line, name)
+  @advance(line, player, :mute)
+  @staves[player].mute = read_mute_name(line, mute, header.instruments[@staves[player].instrument])
+}
+
+fn Reader.read_notes(edit self, edit open: OpenBar, line: Line) {
+  name = line.tokens[0].strip_suffix(":")
+    else fail line.mistake("expected `PLAYER: NOTES`, `switch PLAYER to INSTRUMENT` or a bar")
+  player = find_player(@header, line, name)
+  open.advance(line, player, :notes)
+  voice = open.staves[player].voices.size
+  open.voice_lines[(player, voice)] = line.number
+  open.staves[player].voices.push(@read_voice(line, player, voice))
+}
+
+// Refuses a voice that doesn't fill the bar.
+fn OpenBar.close(take self) -> Bar {
+  OpenBar { heading, staves, voice_lines, .. } = take self
+  Heading { number, mark, cue, signature } = take heading
+  Bar.new(number, mark, signature, staves, cue) catch misfit {
     line = voice_lines.get((misfit.player, misfit.voice)) else panic("every voice has a line")
     length = rhythm.fraction_text(misfit.ticks)
     fail Mistake {
@@ -233,17 +260,15 @@ fn Reader.read_bar(edit self, heading: Line, body: [Line]) {
       message: "the voice lasts {length}, but the bar is {signature.meter.text()}",
     }
   }
-
-  @bars.push(bar)
 }
 
-fn read_mute(line: Line, token: Str, instrument: Instrument) -> Mute? {
+fn read_mute_name(line: Line, token: Str, instrument: Instrument) -> Mute? {
   if token == "off" { return none }
   if instrument.seconds_to_mute is none { fail line.mistake("{instrument.name} takes no mutes") }
   read_name(line, token)
 }
 
-fn read_heading(line: Line, previous: (read Bar)?) -> (BarNumber, Mark?, Words?, Signature) {
+fn read_heading(line: Line, previous: (read Bar)?) -> Heading {
   number =
     parse_bar_number(line.tokens.get(1) else "") else fail line.mistake("expected a bar number")
   if previous is some(bar) and number <= bar.number {
@@ -276,7 +301,12 @@ fn read_heading(line: Line, previous: (read Bar)?) -> (BarNumber, Mark?, Words?,
   }
 
   match (meter, key, tempo) {
-    (some(m), some(k), some(t)) => (number, mark, cue, Signature { meter: m, key: k, tempo: t })
+    (some(m), some(k), some(t)) => Heading {
+      number,
+      mark,
+      cue,
+      signature: Signature { meter: m, key: k, tempo: t },
+    }
     else => fail line.mistake("the first bar needs a meter, a key and a tempo")
   }
 }

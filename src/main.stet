@@ -132,15 +132,17 @@ fn print_failure(exit_code: u8, message: Str) -> u8 {
   io.report(exit_code, "pit: {system.unquoted_line(message)}")
 }
 
-// A repeated option usually replaces the earlier one, but a second --player mustn't.
+// If an option is given twice, the last one holds, as with `-o a -o b`. But a cut of one player
+// refuses any option that's given twice, whether that's --player or -o.
 fn read_command() -> Command {
   command = cli.read<Command>("pit")
-  if command is :cut(_, _, options) and options.player is not none {
-    return cli.read<Command>("pit", reject_repeats: true)
-  }
-
+  is_cut_of_one_player = command is :cut(_, _, options) and options.player is not none
+  if is_cut_of_one_player { refuse_repeated_options() }
   command
 }
+
+// The first reading keeps no trace of a repeat, so this reads the command line again, strictly.
+fn refuse_repeated_options() { _ = cli.read<Command>("pit", reject_repeats: true) }
 
 fn main() -> u8 {
   command = read_command() catch e { return cli.report(e) }

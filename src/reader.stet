@@ -31,12 +31,14 @@ type Heading { number: BarNumber, mark: Mark?, cue: Words?, signature: Signature
 // Within a bar, each player's lines have to come in this order. Mistakes use these names.
 type Stage = switch | mute | notes
 
+type VoiceLine { player: Size, voice: Size, number: Size }
+
 // A bar whose lines are still being read.
 type OpenBar {
   heading: Heading,
   staves: List<Staff>,
-  stages: List<Stage>,                           // how far each player's lines have got
-  voice_lines: Map<(Size, Size), Size> = Map(),  // by player and voice
+  stages: List<Stage>,  // how far each player's lines have got
+  voice_lines: List<VoiceLine> = [],
 }
 
 pub fn read_score(text: Str) -> Score {
@@ -244,7 +246,7 @@ fn Reader.read_notes(edit self, edit open: OpenBar, line: Line) {
   player = find_player(@header, line, name)
   open.advance(line, player, :notes)
   voice = open.staves[player].voices.size
-  open.voice_lines[(player, voice)] = line.number
+  open.voice_lines.push(VoiceLine { player, voice, number: line.number })
   open.staves[player].voices.push(@read_voice(line, player, voice))
 }
 
@@ -253,10 +255,12 @@ fn OpenBar.close(take self) -> Bar {
   OpenBar { heading, staves, voice_lines, .. } = take self
   Heading { number, mark, cue, signature } = take heading
   Bar.new(number, mark, signature, staves, cue) catch misfit {
-    line = voice_lines.get((misfit.player, misfit.voice)) else panic("every voice has a line")
+    line = voice_lines.first_where(
+      each => each.player == misfit.player and each.voice == misfit.voice
+    ) else panic("every voice has a line")
     length = rhythm.fraction_text(misfit.ticks)
     fail Mistake {
-      line,
+      line: line.number,
       message: "the voice lasts {length}, but the bar is {signature.meter.text()}",
     }
   }

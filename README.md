@@ -1,47 +1,89 @@
 # pit
 
-Cuts bars from a musical's binary score, or one player from a passage, and writes a new part for
-each player, at written pitch. It repairs ties and slurs across the cut, restates the keys, meters,
-tempos, instruments, mutes and markings that the cut took with it, groups silent bars, and warns of
-switches and changes of mute that are too quick.
+pit is a command for the copyist of a musical. During previews a show can lose sixteen bars
+overnight, and every player in the pit needs a new part by the next performance. You tell pit which
+bars to cut, or which player to take out of them. It mends the score across the cut, tells you what
+it changed, and writes each player's part at the pitch that their instrument reads.
 
-## Running it
-`stet build` writes the program to tmp/main.
+## Making a cut
+This score, examples/scene.txt, has four bars for a reed player and a cellist:
 
-    tmp/main pack examples/lantern.txt -o tmp/monday.pit    # text notation to a binary score
-    tmp/main cut tmp/monday.pit 5-7 10 -o tmp/tuesday.pit   # cuts bars 5 to 7, and bar 10
-    tmp/main parts tmp/tuesday.pit -o tmp/tuesday           # a file for each player
-    tmp/main show tmp/tuesday.pit                           # the score as text again
+    title Scene Change
+    instrument flute sounds C4 needs 3s
+    instrument clarinet sounds Bb3 needs 5s
+    instrument cello sounds C4 needs 0s
+    player reed on flute
+    player vc on cello
 
-`cut` prints what it restated and repaired, and the rehearsal marks, cues and words that it took.
-Each cut note that has words gets a line, such as `bar 2: words "8va to the end" for vln are cut`,
-even if the same words come again. tmp/tuesday/reed.txt then has:
+    bar 1 mark A meter 2/4 key 0 tempo 4=60
+      reed: 4:C5 4:r
+      vc: 4:C3 4:G#3~
 
-          [A], on flute, meter 4/4, key 1b, tempo 4=120
-      1 | 4:F5( 4:G5 4:A5) 12:Bb5 12:A5 12:G5
-      2 | 2.:F5 4:r
+    bar 2 meter 3/4 key 3b tempo 4=90
+      switch reed to clarinet
+      vc: 2.:G#3~
 
-          switch to clarinet, key 1#
-          QUICK: only 4.5s between flute in bar 2 and clarinet in bar 8, which needs 5s
-    3-4 | rest 2 bars
+    bar 3
+      vc: 2.:Ab3~(
 
-          CUT from the end of bar 4 to bar 8
+    bar 4
+      reed: 4:r 2:Eb4
+      vc: 4:Ab3) 2:Bb3
 
-          meter 3/4, key 4#
-      8 | 4:E4( 4.:G#4 8:B4)
+Run `stet build` in this folder, which writes the program to tmp/main. The commands below then pack
+the text into a binary score, cut bars 2 and 3, and write a file for each player.
 
-To take out one player and leave the bars in, give `cut` the option `--player`, once:
+    $ tmp/main pack examples/scene.txt -o tmp/monday.pit
+    $ tmp/main cut tmp/monday.pit 2-3 -o tmp/tuesday.pit
+    pit: warning: reed has only 1.6s between flute in bar 1 and clarinet in bar 4, which needs 5s
+    cut 2 of 4 bars
+    bar 1: vc: tie is joined across the cut
+    bar 4: restated meter 3/4
+    bar 4: restated key 3b
+    bar 4: restated tempo 4=90
+    bar 4: restated the switch to clarinet for reed
+    bar 4: vc: slur is dropped, since only one of its notes is left
+    $ tmp/main parts tmp/tuesday.pit -o tmp/tuesday
+    pit: warning: reed has only 1.6s between flute in bar 1 and clarinet in bar 4, which needs 5s
+    $ cat tmp/tuesday/reed.txt
+    Scene Change
+    Part for reed, at written pitch
 
-    tmp/main cut tmp/monday.pit 8-10 --player reed -o tmp/thinner.pit
+        [A], on flute, meter 2/4, key 0, tempo 4=60
+    1 | 4:C5 4:r
 
-Their voices in those bars go, with all that's written on them, and their part counts the bars as
-rests. Rehearsal marks, cues, switches and mute lines stay. Ties and slurs are repaired as for any
-cut, but no tie is joined across the silence. If a dynamic, a hairpin, or a pizz or arco went with
-the notes, it's restated where the player next needs it.
+        CUT from the end of bar 1 to bar 4
+
+        switch to clarinet, meter 3/4, key 1b, tempo 4=90
+        QUICK: only 1.6s between flute in bar 1 and clarinet in bar 4, which needs 5s
+    4 | 4:r 2:F4
+
+The warning says that the cut has left the reed player too little time to pick up the clarinet. A
+rushed change of mute gets one too. The other lines from `cut` are its report. Bar 2 held a new
+meter, key, tempo and instrument, so bar 4 now has to state them. Lost mutes and markings are
+restated in the same way, and a cut adds the fewest markings that it can.
+
+Rehearsal marks and cues go with their bars, and words go with their notes. The report lists them
+all, with a line for each note that had words, such as `bar 2: words "solo" for vc are cut`.
+
+A part is plain text, and not engraved music. It counts silent bars in groups, and marks each cut
+except one at the very start or end.
+
+## The commands
+| Command | What it does |
+|-|-|
+| `pack TEXT -o SCORE` | It makes a binary score from the notation below. |
+| `show SCORE` | It prints a binary score in that notation. |
+| `cut SCORE 5-7 10 -o NEW` | It cuts bars 5 to 7, and bar 10. |
+| `cut SCORE 5-7 --player reed -o NEW` | It takes one player out of those bars, and leaves the bars in. |
+| `parts SCORE -o FOLDER` | It writes a file for each player. |
+
+A player who's cut loses their voices in those bars, with all that's written on them, and their part
+counts the bars as rests. Rehearsal marks, cues, switches and mute lines stay. Ties and slurs are
+repaired as for any cut, but no tie is joined across the silence. If a dynamic, a hairpin, or a pizz
+or arco went with the notes, it's restated where the player next needs it.
 
 If `-o` is given twice, the last one holds. But with `--player`, no option may be given twice.
-
-A part is plain text, and not engraved music.
 
 Nothing is overwritten, so `-o` has to name a new file or a new folder. `parts` refuses a folder
 that exists, even if it's empty. To put the parts in a shared folder, name a new one inside it.
@@ -53,7 +95,7 @@ Warnings go to standard error. The exit code is 0 even if there are some, 1 if t
 is wrong, and 2 for a wrong command line, or a file that can't be read or written.
 
 ## The notation
-A score is at concert pitch. examples/lantern.txt is a whole one, and examples/rooftop.txt has
+A score is at concert pitch. examples/lantern.txt is a longer one, and examples/rooftop.txt has
 markings, mutes and cues.
 
 | Line | What it says |
@@ -98,75 +140,57 @@ The binary score has the notes by bar, player and voice, and separate lists of t
 src/score_file.stet gives its layout. Scores that were saved before there were markings still open,
 but that older program can't open the ones that this one saves.
 
-## What's proved, and what's tested
-These are proved, for every score and every cut.
+## What is proved
+`stet prove` proves these for every score and every cut.
 
-In a score:
-- Every voice fills its bar exactly. A tie never joins different pitches, or crosses a change of
-  mute or between pizz and arco. These are checked whenever a file is read, and a cut is proved to
-  keep them.
-- A score reads back from its binary form unchanged.
-
-In a cut:
-- A cut of whole bars removes just those that it names. The others keep their numbers, marks, cues,
-  notes, markings, key, meter, tempo, instruments and mutes, and gain no words.
-- A cut of one player leaves them no voices in the named bars. They keep every note and marking
-  outside those bars. Every bar keeps its number, mark, cue, key, meter, tempo, instruments and
-  mutes.
-- Cutting one player never changes anybody else's part.
+- Every voice fills its bar exactly, and no tie joins different pitches, crosses a change of mute or
+  goes between pizz and arco. That's checked whenever a file is read, and a cut is proved to keep
+  it true.
+- A score reads back from its binary form unchanged. Files and folders are only written by calls
+  that refuse to replace one.
+- A cut takes just the bars that it names, or just one player's voices in them. What's left keeps
+  its bar numbers, rehearsal marks, cues, notes, markings, keys, meters, tempos, instruments and
+  mutes, and gains no words. Cutting one player never changes anybody else's part.
+- Once its bars and its player have been found, a cut is refused only if it would leave no bars.
 - Every note that's left is played with the dynamic, hairpin, and pizz or arco that it had before.
-- A note's words are still on it afterward, or else the report has a line with those words, the bar
-  and the player. That each note gets a line of its own, in order, is only tested.
+  Any note's words are still on it, or else the report has them, with the bar and the player.
 - Every tie and slur whose two ends survive is kept. A note that was released is still released,
   one that was struck is still struck, and no note has more ties into it than before.
-- A cut is refused only if it names a bar or a player that can't be found, or would leave no bars.
-  Finding them is only tested.
-
-In a part:
-- Every bar is counted once. A group of silent bars hides no note, and breaks at every rehearsal
-  mark, cue, cut, and change of meter, key or tempo.
-- Each rehearsal mark, cue, and change of meter, written key or tempo is stated at its bar. So is
-  each cut between two bars, but not one at the very start or end.
-- Each bar that the player plays has all of their voices. Each note sounds at the score's pitch on
-  the instrument that the part last named. It has its own length, its ties, and a sign for each
-  slur that starts or ends on it.
-- The two ends of a tie are written at the same pitch, though they may be spelled differently.
-- A written key sounds as the concert key, and a note of the bar's key is spelled as a note of the
-  written key.
+- A part counts every bar once. It states each rehearsal mark, cue, cut between two bars, and change
+  of meter, written key or tempo at its bar, and no group of silent bars hides one of those or a
+  note.
+- A part has each of the player's notes, with its length, its ties and a sign for each end of a
+  slur. Each note and each key sounds as the score has it, on the instrument that the part last
+  named. A note of the bar's key is spelled as a note of the written key, and both ends of a tie are
+  written at one pitch, though they may be spelled differently.
 - A player who follows their part from the top plays each note with the score's dynamic, hairpin,
-  mute, and pizz or arco. Each voice's first note after an announced switch, or after eight silent
-  bars, shows its dynamic, its hairpin and any pizz.
+  mute, and pizz or arco, and gets the reminders described above.
 - A switch or a change of mute has a QUICK line exactly when the silence around it is shorter than
-  the instrument needs. The line follows the last bar that's played before the change. A switch
-  that comes with a mute needs the longer of the new instrument's two times, and any other switch
-  needs only its own.
+  the instrument needs. A switch that comes with a mute needs the longer of the new instrument's two
+  times.
 
-Where the proofs stop:
-- A voice means a player's first line in each bar, or their second, and so on.
-- The proofs go by definitions, and it's only tested that those give the right music. A part's text
-  is just what src/layout.stet and src/notation.stet define, apart from the width of its margin.
-  src/links.stet defines which note a tie leads to, and src/lasting.stet how long a marking lasts.
-  src/timing.stet defines the length of a silence, with each bar rounded up to a microsecond.
-  src/promises.stet has what must never happen to a player.
-- They don't cover the command line, or what's saved and printed. It is proved that files and
-  folders are only written by calls that refuse to replace one, even an empty folder.
-- They don't rule out a run that panics, runs out of memory or never finishes.
+The proofs go by written definitions. src/layout.stet and src/notation.stet define a part's text,
+apart from the width of its margin. src/links.stet defines which note a tie leads to,
+src/lasting.stet how long a marking lasts, and src/timing.stet the length of a silence, with each
+bar rounded up to a microsecond. src/promises.stet says what must never happen to a player. The
+proofs don't cover the command line or what reaches the disk and the screen, and they don't rule out
+a run that panics, runs out of memory or never finishes.
 
-Only tested, with examples and on generated scores:
-- That a tie is joined across a cut whenever it can be, what becomes of a slur that loses an end,
-  and that a cut adds no other slur, against a simple model.
-- That a cut adds the fewest markings, against a model that tries every set of them on each note.
-- The rest of the cut's report, against a simple model.
-- How a transposed note from outside the key is spelled.
-- That each player's file holds their own part, and each warning reaches standard error.
-- That a comment never hides a line of music.
-- Reading the notation, and that `show` writes a score that reads back the same.
+## What is only tested
+`stet test --scripts` tests these with examples, and on generated scores of up to 16 bars and three
+players, mostly against slow, simple models:
 
-The generated scores have up to 16 bars, three players and three voices each, any pitch, key and
-transposition, chords, triplets, nested and touching slurs, markings, mutes, cues, long rests, and
-gaps in the bar numbers. Their parts and warnings are also checked against models, before a cut,
-after one or two, and after a cut of one player.
+- Those definitions give the right music, and a note from outside the key is spelled rightly.
+- A cut joins a tie whenever it can, shortens or drops a slur that loses an end, adds no other slur,
+  and adds the fewest markings.
+- The rest of the report is right, and each cut note's words get a line of their own, in order.
+- The notation is read rightly, no comment hides a line of music, and what `show` prints reads back
+  as the same score.
+- Each player's file holds their own part, and each warning reaches standard error.
 
-Only tested with examples: that a part's columns line up, that a damaged file is refused, that an
-older program's score opens, that a folder which is refused stays as it was, and that no file is
-overwritten or left half written, even by a crash or by two runs at once.
+These are tested with examples alone:
+
+- The command line is read rightly, and the bars and the player that it names are found or refused.
+- A damaged file is refused, an older program's score opens, and a part's columns line up.
+- No file is overwritten or left half written, even by a crash or by two runs at once, and a folder
+  that's refused stays as it was.

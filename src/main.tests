@@ -5,7 +5,7 @@ import server/scenarios {
   write_file,
 }
 import ./drafts { Draft, Recipe }
-import ./samples { lantern_text, rooftop_text, sample }
+import ./samples { lantern_text, sample }
 import ./slow_models { model_cut, model_warnings, random_passages }
 
 fn with_files(files: [(Str, [u8])], scene: fn()) {
@@ -120,7 +120,7 @@ test "a switch that a cut has rushed is warned of, and marked in the part" with 
 }
 
 test "a cut restates mutes and markings, and warns of a mute that it has rushed" with scenarios {
-  with_packed(rooftop_text(), () => {
+  with_packed(sample("rooftop"), () => {
     problem =
       "only 0.5s between trumpet with cup mute in bar 1 and trumpet in bar 4, which needs 2s\n"
     report = """
@@ -297,6 +297,7 @@ test "a player's part counts the bars that they're cut from as rests" with scena
   })
 }
 
+// README.md shows this cut, its report and its parts.
 test "a scene change is cut and made into parts, and what's refused afterward changes nothing"
     with scenarios {
   with_packed(sample("scene"), () => {

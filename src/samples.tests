@@ -5,20 +5,18 @@ import ./score { Score }
 import ./selection { Passage, Selection }
 import ./writer
 
-const lantern_bytes: [u8] = embed "../examples/lantern.txt"
-const rooftop_bytes: [u8] = embed "../examples/rooftop.txt"
-const score_files = embed "../test/scores/"
+const examples = embed "../examples/"
+const test_scores = embed "../test/scores/"
 
-pub fn lantern_text() -> Text { lantern_bytes.utf8_lossy() }
-
-pub fn rooftop_text() -> Text { rooftop_bytes.utf8_lossy() }
-
-// Returns the score or the part in test/scores/NAME.txt.
+// Returns the score or the part in NAME.txt, from examples/ or test/scores/.
 pub fn sample(name: Str) -> Text {
-  (_, contents) = score_files.first_where(((file, _)) => file == "{name}.txt")
+  (_, contents) = examples.first_where(((file, _)) => file == "{name}.txt")
+    else test_scores.first_where(((file, _)) => file == "{name}.txt")
     else panic("there's no sample named {name}")
   contents.utf8_lossy()
 }
+
+pub fn lantern_text() -> Text { sample("lantern") }
 
 // The positions of some of the band's players.
 pub const tpt = 0

@@ -235,7 +235,6 @@ pub proof fn a_restated_bar_is_alike(
     if silenced != player
         and bar.staves.get(player) is some(staff)
         and staff.voices.get(voice) is some(events) {
-      lasting.levels_ignore_instrument(new_bars, player, voice, instrument, staff.instrument)
       lasting.levels_ignore_technique(
         after_bars(old_bars, player, voice, instrument),
         after_bars(old_bars, player, voice, staff.instrument),

@@ -64,9 +64,6 @@ pub fn survivors_of(score: Score, selection: Selection) -> Survivors {
     // Whatever has been lost so far, markings on later notes can make up for it.
     invariant can_go_on(bars, score.bars[..at])
     invariant kept_before.size == at + 1 and kept_before[at] == bars.size and bars.size <= at
-    invariant every late in 0..at + 1 {
-      every early in 0..late { kept_before[early] <= kept_before[late] }
-    }
 
     invariant every done in 0..at {
       kept_before[done + 1]
